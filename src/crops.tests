@@ -1,0 +1,22 @@
+test "wheat ripens over five weeks, and then sheds slowly" {
+  weeks: List<Week> = [0, 15, 16, 19, 20, 21, 35]
+  expect weeks.map(week => Crop.wheat.ripeness(week)) == [0, 0, 20, 80, 100, 98, 70]
+}
+
+test "the usual plan cuts a crop at its best, and leaves a wild strip alone" {
+  crop = each(Crop.all)
+  match Plan.usual(crop).cut {
+    some(week) => expect crop.ripeness(week) == 100
+    none => expect crop is :wild
+  }
+}
+
+test "a cut moves by a week, and past the last week it's never" {
+  expect Plan.usual(:wheat).later().cut == 21 and Plan.usual(:wheat).earlier().cut == 19
+
+  first = Plan { crop: :hay, cut: first_cut_week }
+  last = Plan { crop: :hay, cut: last_cut_week }
+  uncut = Plan { crop: :hay, cut: none }
+  expect first.earlier() == first
+  expect last.later() == uncut and uncut.later() == uncut and uncut.earlier() == last
+}

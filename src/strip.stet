@@ -1,0 +1,123 @@
+// The plants on one strip: how they grow, what they offer the animals, and what they sell for.
+import ./calendar { Week, season_of }
+import ./crops { Crop, CutWeek, Percent, Plan }
+
+pub const strip_count = 10
+
+// A strip's position, from the west.
+pub type Place = Int where 0 <= it < strip_count
+
+pub const stubble_cover = 5
+const grass_growth_each_week = 6
+
+// Pest damage is counted in ten-thousandths of the crop.
+const whole_crop = 10_000
+
+type CropShare = Int where 0 <= it <= whole_crop
+
+pub type Strip {
+  // What's in the ground, which stays until the next sowing whatever the plan says.
+  pub readonly crop: Crop,
+  pub readonly cover: Percent,
+  // The week in which this year's crop was cut.
+  pub readonly cut_in: Week? = none,
+  uneaten: CropShare = whole_crop,
+}
+
+// What a cut sold for, and how much more it would have fetched with no pests.
+pub data Harvest { sale: Size, lost: Size }
+
+// A strip on the eve of its first spring. Grass is already established.
+pub fn Strip.new(crop: Crop) -> Strip {
+  Strip { crop, cover: if crop.is_grain() { 0 } else { winter_cover(crop) } }
+}
+
+// Starts a year. The strip is ploughed unless it stays under the same grass.
+pub fn Strip.sow(edit self, crop: Crop) {
+  claim @crop == crop and @cut_in is none
+
+  cover = if crop == @crop and not crop.is_grain() { @cover } else { 0 }
+  self = Strip { crop, cover }
+}
+
+fn winter_cover(crop: Crop) -> Percent { crop.height * 2 / 3 }
+
+pub fn Strip.grow(edit self, week: Week) {
+  claim @crop == old @crop and @cut_in == old @cut_in
+
+  crop = @crop
+  if season_of(week) is :winter {
+    if @cover > winter_cover(crop) { @cover = max(@cover - 4, winter_cover(crop)) }
+  } else if not crop.is_grain() {
+    @cover = min(@cover + grass_growth_each_week, crop.height)
+  } else if @cut_in is none and week >= crop.sprouts {
+    // Grain reaches its full height a little before it's ripe.
+    weeks_to_full_height = crop.ripens - crop.sprouts - 3
+    @cover = min(crop.height * (week - crop.sprouts + 1) / weeks_to_full_height, crop.height)
+  }
+}
+
+// Cuts the strip if its week has come and it's still standing.
+pub fn Strip.cut_if_due(edit self, planned: CutWeek?, week: Week) -> Harvest? {
+  claim (result is not none) == (old @cut_in is none and planned is some(due) and week >= due)
+  claim if result is none { self == old self } else { @cut_in == week and @cover <= stubble_cover }
+  claim @crop == old @crop
+  claim if result is some(harvest) { harvest.sale + harvest.lost <= @crop.price }
+
+  due = try planned
+  if @cut_in is not none or week < due { return none }
+
+  worth = @crop.price * @crop.ripeness(week) / 100
+  sale = worth * @uneaten / whole_crop
+  @cut_in = week
+  @cover = min(@cover, stubble_cover)
+  Harvest { sale, lost: worth - sale }
+}
+
+// Whether there's a crop here that pests could spoil.
+pub fn Strip.is_at_risk(self) -> Bool { @crop.price > 0 and @cut_in is none and @cover > 0 }
+
+// Pests eat `bites` ten-thousandths of what's left of the crop. Returns what that was worth.
+pub fn Strip.be_eaten(edit self, bites: Size) -> Size {
+  if not @is_at_risk() { return 0 }
+  eaten = @uneaten * min(bites, whole_crop) / whole_crop
+  @uneaten -= eaten
+  @crop.price * eaten / whole_crop
+}
+
+pub fn Strip.percent_eaten(self) -> Percent { (whole_crop - @uneaten) / 100 }
+
+// Returns none unless the strip has been cut by this week.
+pub fn Strip.weeks_since_cut(self, week: Week) -> Size? { Size.of(week - try @cut_in) }
+
+// How much greenery there is for grasshoppers.
+pub fn Strip.leaves(self) -> Percent {
+  match @crop {
+    :barley | :wheat | :millet => if @cut_in is none { max(@cover, 5) } else { 2 }
+    :hay => @cover / 2
+    :wild => @cover / 4
+  }
+}
+
+// How much seed there is for mice. A cut spills some grain, which is soon gone.
+pub fn Strip.seeds(self, week: Week) -> Percent {
+  if not @crop.is_grain() { return @cover / 3 }
+  match @weeks_since_cut(week) {
+    none => max(@cover * (50 + @crop.ripeness(week) / 2) / 100, 5)
+    some(0) => 50
+    some(1) => 25
+    some(_) => 2
+  }
+}
+
+// The strip as it would stand in each week of a year under this plan, with no pests.
+pub fn forecast(plan: Plan) -> List<Strip> {
+  var strip = Strip.new(plan.crop), weeks = List<Strip>()
+  for week in 0..calendar.weeks_in_year {
+    strip.grow(week)
+    _ = strip.cut_if_due(plan.cut, week)
+    weeks.push(strip)
+  }
+
+  weeks
+}
