@@ -1,0 +1,163 @@
+// The lives of lizards, kestrels and secretary birds, which need both food and cover.
+import random { Rng }
+import ./calendar { Week, season_of }
+import ./census { Census, Population }
+import ./chance { share }
+import ./crops { Percent }
+import ./hunting { hunt, prospect, seek }
+import ./species { Species }
+import ./strip { Place, strip_count }
+
+// `need` is one hunter's food for a week, counted in grasshoppers. `fertility` is the most young,
+// and `aged` is the deaths from age, for each thousand in a week. `territories` is how many the
+// farm has room for. A year isn't good if there are ever fewer than `safe`.
+pub table Hunter | species: Species | need: Size | fertility: Size | aged: Size | territories: Size
+    | safe: Size {
+  lizard    | :lizard    | 1  | 120 | 6 | 300 | 30
+  kestrel   | :kestrel   | 8  | 70  | 6 | 40  | 8
+  secretary | :secretary | 16 | 45  | 4 | 20  | 4
+}
+
+pub fn Hunter.is_bird(self) -> Bool { self is not :lizard }
+
+// How well fed some hunters have lately been, in thousandths of what they need.
+pub const well_fed = 1000
+pub const starving = 600
+const gorged = 2000
+
+// Cover this tall is all that a hunter needs to roost, nest or hide in.
+pub const safe_cover = 50
+
+const percent_of_lizards_roaming = 25
+const starved_per_thousand = 150
+const exposed_per_thousand = 30
+const arrivals_per_thousand_weeks = 30
+
+type Covers = [Percent; strip_count]
+
+// The condition of one kind of hunter on each strip. Their numbers are in the census.
+pub type Pack { pub readonly hunter: Hunter, conditions: [Size; strip_count] }
+
+pub fn Pack.new(hunter: Hunter) -> Pack { Pack { hunter, conditions: [well_fed; strip_count] } }
+
+// Their average condition, or none if there are none on the farm.
+pub fn Pack.condition(self, census: Census) -> Size? {
+  population = census.of(@hunter.species)
+  if population.total() == 0 { return none }
+
+  var sum = 0
+  for place, condition in @conditions { sum += condition * population.count(place) }
+  sum / population.total()
+}
+
+// A week in which they move, hunt, and then breed or die by how they've fared.
+pub fn Pack.live(edit self, edit census: Census, edit rng: Rng, covers: Covers, week: Week) {
+  // Lizards sleep through the winter, when they can still freeze or be eaten.
+  is_awake = @hunter.is_bird() or season_of(week) is not :winter
+  if is_awake {
+    @welcome_wanderer(edit census, edit rng, covers)
+    @roam(edit census, edit rng, covers)
+    for place, cover in covers { @feed(edit census, edit rng, place, cover) }
+  }
+
+  edit population = census.of(@hunter.species)
+  free_territories = max(@hunter.territories - population.total(), 0)
+  for place in 0..strip_count {
+    shelter = shelter_near(covers, place, @hunter.species.sight)
+    if is_awake { @go_hungry(edit population, edit rng, place) }
+    @wear_out(edit population, edit rng, place, shelter)
+    if season_of(week) is not :winter {
+      @breed(edit population, edit rng, place, shelter, free_territories)
+    }
+  }
+}
+
+// The tallest cover within sight, up to as much as is any use.
+fn shelter_near(covers: Covers, place: Place, sight: Size) -> Size {
+  var tallest = 0
+  for other, cover in covers {
+    if (other - place).abs() <= sight { tallest = max(tallest, cover) }
+  }
+
+  min(tallest, safe_cover)
+}
+
+// Now and then one passes by from the grassland, and it stays if it finds food and cover.
+fn Pack.welcome_wanderer(edit self, edit census: Census, edit rng: Rng, covers: Covers) {
+  if rng.below(1000) >= arrivals_per_thousand_weeks { return }
+
+  kind = @hunter.species
+  place = rng.below(strip_count)
+  food = prospect(census, kind, place, covers[place], census.of(kind).count(place) + 1)
+  if food >= 100 * @hunter.need and shelter_near(covers, place, kind.sight) == safe_cover {
+    census.of(kind).admit(place, 1)
+    @blend_in(place, census.of(kind).count(place), well_fed)
+  }
+}
+
+// They choose one at a time, so each sees where the others have gone and they spread out over the
+// prey. Each chooses at most once.
+fn Pack.roam(edit self, edit census: Census, edit rng: Rng, covers: Covers) {
+  kind = @hunter.species
+  percent_roaming = if @hunter.is_bird() { 100 } else { percent_of_lizards_roaming }
+  var turns = List<Place>()
+  for place in 0..strip_count {
+    turns.grow_by(share(edit rng, census.of(kind).count(place), percent_roaming, 100), place)
+  }
+
+  rng.shuffle(edit turns)
+  for from in turns {
+    to = seek(edit census, kind, from, covers)
+    if to != from { @blend_in(to, census.of(kind).count(to), @conditions[from]) }
+  }
+}
+
+// Averages a newcomer's condition into a strip's. `count` includes the newcomer.
+fn Pack.blend_in(edit self, place: Place, count: Size, condition: Size) {
+  @conditions[place] = (@conditions[place] * (count - 1) + condition + count / 2) / count
+}
+
+// Condition follows the last few weeks' meals, so a feast can't be stored for long.
+fn Pack.feed(edit self, edit census: Census, edit rng: Rng, place: Place, cover: Percent) {
+  count = census.of(@hunter.species).count(place)
+  if count == 0 { return }
+
+  bellyful = @hunter.need * gorged / well_fed
+  food = hunt(edit census, edit rng, @hunter.species, place, cover, bellyful)
+  fed = food * well_fed / (count * @hunter.need)
+  @conditions[place] = (3 * @conditions[place] + fed) / 4
+}
+
+// Half of the birds that can't find food leave the farm before they starve.
+fn Pack.go_hungry(self, edit population: Population, edit rng: Rng, place: Place) {
+  hunger = max(starving - @conditions[place], 0)
+  lost = share(edit rng, population.count(place), starved_per_thousand * hunger, 1000 * starving)
+  leavers = if @hunter.is_bird() { share(edit rng, lost, 1, 2) } else { 0 }
+  population.see_off(place, leavers)
+  population.bury(place, :hunger, lost - leavers)
+}
+
+fn Pack.wear_out(self, edit population: Population, edit rng: Rng, place: Place, shelter: Size) {
+  risk = exposed_per_thousand * (safe_cover - shelter)
+  population.bury(
+    place,
+    :exposure,
+    share(edit rng, population.count(place), risk, 1000 * safe_cover),
+  )
+  population.bury(place, :age, share(edit rng, population.count(place), @hunter.aged, 1000))
+}
+
+// Raising young takes food to spare, cover to nest in and a free territory.
+fn Pack.breed(
+  self,
+  edit population: Population,
+  edit rng: Rng,
+  place: Place,
+  shelter: Size,
+  free_territories: Size,
+) {
+  plenty = (@conditions[place] - well_fed).clamp(0, gorged - well_fed)
+  part = @hunter.fertility * plenty * shelter * free_territories
+  whole = 1000 * (gorged - well_fed) * safe_cover * @hunter.territories
+  population.bear(place, share(edit rng, population.count(place), part, whole))
+}
