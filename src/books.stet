@@ -1,0 +1,45 @@
+// Each year's accounts, and whether the farm has met its goal.
+import ./hunters { Hunter }
+
+pub const rent = 3000
+pub const good_years_to_win = 5
+
+pub data Year {
+  sales: Size = 0,
+  // Seed and rent, which are paid at sowing.
+  costs: Size,
+  // How much more the cuts would have fetched with no pests.
+  lost_to_pests: Size = 0,
+  // The fewest of each hunter at the end of any week.
+  fewest: [Size; 3],
+}
+
+pub fn Year.profit(self) -> Int { @sales - @costs }
+
+pub fn Year.pays(self) -> Bool { @profit() > 0 }
+
+pub fn Year.keeps(self, hunter: Hunter) -> Bool { @fewest[Int(hunter)] >= hunter.safe }
+
+pub fn Year.is_good(self) -> Bool {
+  // A year isn't good if it made no money, or if any hunter died out.
+  claim if result {
+    @sales > @costs and every count in @fewest { count > 0 }
+  }
+
+  @pays() and Hunter.all.all(hunter => @keeps(hunter))
+}
+
+// How many of the latest years have all been good.
+pub fn good_run(years: [Year]) -> Size {
+  last_bad = years.find_last_where(year => not year.is_good()) else return years.size
+  years.size - 1 - last_bad
+}
+
+// The year that completed the first winning run, counting from 1.
+pub fn year_of_win(years: [Year]) -> Size? {
+  for end in good_years_to_win..=years.size {
+    if good_run(years[..end]) >= good_years_to_win { return end }
+  }
+
+  none
+}
