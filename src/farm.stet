@@ -1,0 +1,109 @@
+// The whole farm, a week at a time. The same seed and the same choices always give the same years.
+import arrays
+import random { Rng }
+import ./books { Year }
+import ./calendar { Week, weeks_in_year }
+import ./census { Census }
+import ./crops { Percent, Plan }
+import ./hunters { Hunter, Pack }
+import ./pests { Pest }
+import ./species { Species }
+import ./strip { Place, Strip, strip_count }
+
+pub type Plans = [Plan; strip_count]
+
+// What the last owner did: all wheat, and all cut at once.
+pub const monoculture: Plans = [Plan.usual(:wheat); strip_count]
+
+pub type Farm {
+  pub readonly plans: Plans,
+  pub readonly strips: [Strip; strip_count],
+  pub readonly census: Census,
+  pub readonly packs: [Pack; 3],
+  pub readonly weeks_run: Size = 0,
+  // The year that's under way, or the one just finished until the next is sown.
+  pub readonly year: Year,
+  pub readonly finished_years: List<Year> = [],
+  rng: Rng,
+}
+
+table first_on_farm(kind: Species) -> Size {
+  :grasshopper => 600
+  :mouse       => 200
+  :lizard      => 80
+  :kestrel     => 16
+  :secretary   => 8
+}
+
+pub fn Farm.new(seed: u32, plans: Plans) -> Farm {
+  var census = Census.new(), rng = random.new(seed)
+  for kind in Species.all {
+    for _ in 0..first_on_farm(kind) { census.of(kind).admit(rng.below(strip_count), 1) }
+  }
+
+  Farm {
+    plans,
+    strips: arrays.map(plans, plan => Strip.new(plan.crop)),
+    census,
+    packs: [Pack.new(:lizard), Pack.new(:kestrel), Pack.new(:secretary)],
+    year: Year { costs: 0, fewest: hunter_counts(census) },
+    rng,
+  }
+}
+
+fn hunter_counts(census: Census) -> [Size; 3] {
+  [census.of(:lizard).total(), census.of(:kestrel).total(), census.of(:secretary).total()]
+}
+
+// The week that `run_week` will run.
+pub fn Farm.next_week(self) -> Week { @weeks_run % weeks_in_year }
+
+pub fn Farm.is_between_years(self) -> Bool { @next_week() == 0 }
+
+// A new cut applies at once, and a new crop at the next sowing.
+pub fn Farm.set_plan(edit self, place: Place, plan: Plan) {
+  @plans[place] = plan
+
+  // The farm is laid out on grassland, so grass that's chosen before the first year is already up.
+  if @weeks_run == 0 { @strips[place] = Strip.new(plan.crop) }
+}
+
+pub fn Farm.run_week(edit self) {
+  week = @next_week()
+  if week == 0 { @sow() }
+  @tend_strips(week)
+
+  // Hunters go first, so they find a new stubble before its pests can flee.
+  covers: [Percent; strip_count] = arrays.map(@strips, strip => strip.cover)
+  for edit pack in @packs { pack.live(edit @census, edit @rng, covers, week) }
+  for pest in Pest.all {
+    edit population = @census.of(pest.species)
+    for place in 0..strip_count {
+      _ = @strips[place].be_eaten(pest.bites(population.count(place)))
+    }
+
+    pest.live(edit population, edit @rng, @strips, week)
+  }
+
+  for at, count in hunter_counts(@census) { @year.fewest[at] = min(@year.fewest[at], count) }
+  @weeks_run += 1
+  if @is_between_years() { @finished_years.push(@year) }
+}
+
+fn Farm.sow(edit self) {
+  for place, plan in @plans { @strips[place].sow(plan.crop) }
+  @year = Year {
+    costs: books.rent + @plans.sum(plan => plan.crop.seed),
+    fewest: hunter_counts(@census),
+  }
+}
+
+fn Farm.tend_strips(edit self, week: Week) {
+  for place, plan in @plans {
+    @strips[place].grow(week)
+    if @strips[place].cut_if_due(plan.cut, week) is some(harvest) {
+      @year.sales += harvest.sale
+      @year.lost_to_pests += harvest.lost
+    }
+  }
+}

@@ -1,0 +1,66 @@
+import ./patchworks { after_weeks, staggered }
+
+test "the same seed and plan give the same years, and another seed gives others" {
+  expect after_weeks(7, staggered, 60).census == after_weeks(7, staggered, 60).census
+  expect after_weeks(7, staggered, 60).census != after_weeks(8, staggered, 60).census
+}
+
+test "each strip is cut in its planned week, and the sale comes in then" (seed: u32, plans: Plans) {
+  var land = Farm.new(seed, plans)
+  for week in 0..weeks_in_year {
+    sales_before = land.year.sales
+    land.run_week()
+    for place, plan in plans {
+      expect land.strips[place].crop == plan.crop
+      expect land.strips[place].cut_in
+        == if plan.cut is some(due) and due <= week { due } else { none }
+    }
+
+    if not plans.any(plan => plan.cut == week) { expect land.year.sales == sales_before }
+  }
+}
+
+test "a year's books have the rent, the seed and all that the crops were worth" {
+  land = after_weeks(1, staggered, weeks_in_year)
+  expect land.finished_years == [land.year] and land.year.costs == books.rent + 700
+  expect land.year.sales + land.year.lost_to_pests == staggered.sum(plan => plan.crop.price)
+  expect land.year.sales > 0 and land.year.lost_to_pests > 0
+}
+
+test "a year's fewest hunters are those of its worst week" {
+  var land = after_weeks(1, staggered, weeks_in_year)
+  var kestrels: List<Size> = [land.census.of(:kestrel).total()]
+  for _ in 0..weeks_in_year {
+    land.run_week()
+    kestrels.push(land.census.of(:kestrel).total())
+  }
+
+  expect land.finished_years[1].fewest[Int(Hunter.kestrel)] == kestrels.min()
+}
+
+test "a new crop waits for the next sowing" {
+  var land = after_weeks(1, monoculture, 5)
+  land.set_plan(3, Plan { crop: :wild, cut: 20 })
+  while not land.is_between_years() { land.run_week() }
+  expect land.strips[3].crop == :wheat
+  land.run_week()
+  expect land.strips[3].crop == :wild
+}
+
+test "a plan that's made before the first year is the same as one that the farm starts with" {
+  var land = Farm.new(1, monoculture)
+  for place, plan in staggered { land.set_plan(place, plan) }
+  expect land.strips == Farm.new(1, staggered).strips
+}
+
+test "a cut that's moved into the past is made next week, and a cut strip isn't cut again" {
+  var land = after_weeks(1, monoculture, 18)
+  land.set_plan(0, Plan { crop: :wheat, cut: 10 })
+  land.run_week()
+  expect land.strips[0].cut_in == 18
+
+  land.set_plan(0, Plan { crop: :wheat, cut: 19 })
+  sales = land.year.sales
+  land.run_week()
+  expect land.strips[0].cut_in == 18 and land.year.sales == sales
+}

@@ -1,0 +1,24 @@
+// Plans for the tests, written as a word for each strip.
+import ./crops { Crop, CutWeek, Plan }
+import ./farm { Farm, Plans }
+
+// A word is a crop's name, which may be followed by the week of its cut, as in "wheat:23".
+pub fn patchwork(words: Str) -> Plans {
+  var plans = farm.monoculture
+  for place, word in words.words().list() {
+    (name, week) = word.cut(':')
+    crop = Crop.from_name(name) else panic("there's no crop {name}")
+    plans[place] = Plan.usual(crop)
+    if week?.to_int() is some(number) { plans[place].cut = CutWeek.of(number) }
+  }
+
+  plans
+}
+
+pub const staggered = patchwork("wheat wild barley millet wild wheat barley millet wild wheat")
+
+pub fn after_weeks(seed: u32, plans: Plans, weeks: Size) -> Farm {
+  var land = Farm.new(seed, plans)
+  for _ in 0..weeks { land.run_week() }
+  land
+}
