@@ -1,7 +1,7 @@
 // Each year's accounts, and whether the farm has met its goal.
 import ./hunters { Hunter }
 
-pub const rent = 3000
+pub const rent = 3800
 pub const good_years_to_win = 5
 
 pub data Year {

@@ -7,9 +7,9 @@ pub type Percent = Int where 0 <= it <= 100
 // `height` is the cover that it gives when full grown, and `seed` is its cost each year.
 pub table Crop | title: Str | sprouts: Week | ripens: Week | height: Percent | price: Size
     | seed: Size {
-  barley | "Barley" | 0 | 14 | 60  | 900  | 100
-  wheat  | "Wheat"  | 2 | 20 | 75  | 1000 | 100
-  millet | "Millet" | 8 | 27 | 85  | 950  | 100
+  barley | "Barley" | 0 | 14 | 70  | 925  | 100
+  wheat  | "Wheat"  | 2 | 20 | 82  | 1000 | 100
+  millet | "Millet" | 8 | 27 | 82  | 1075 | 100
   hay    | "Hay"    | 0 | 12 | 55  | 350  | 0
   wild   | "Wild"   | 0 | 12 | 100 | 0    | 0
 }

@@ -28,8 +28,8 @@ pub type Farm {
 }
 
 table first_on_farm(kind: Species) -> Size {
-  :grasshopper => 600
-  :mouse       => 200
+  :grasshopper => 900
+  :mouse       => 70
   :lizard      => 80
   :kestrel     => 16
   :secretary   => 8

@@ -1,6 +1,6 @@
 // The lives of lizards, kestrels and secretary birds, which need both food and cover.
 import random { Rng }
-import ./calendar { Week, season_of }
+import ./calendar { Season, Week, season_of }
 import ./census { Census, Population }
 import ./chance { share }
 import ./crops { Percent }
@@ -8,30 +8,43 @@ import ./hunting { hunt, prospect, seek }
 import ./species { Species }
 import ./strip { Place, strip_count }
 
-// `need` is one hunter's food for a week, counted in grasshoppers. `fertility` is the most young,
-// and `aged` is the deaths from age, for each thousand in a week. `territories` is how many the
-// farm has room for. A year isn't good if there are ever fewer than `safe`.
+// `need` is one hunter's food for a summer week, counted in grasshoppers. `fertility` is the most
+// young, and `aged` is the deaths from age, for each thousand in a week. `territories` is how many
+// the farm has room for. A year isn't good if there are ever fewer than `safe`.
 pub table Hunter | species: Species | need: Size | fertility: Size | aged: Size | territories: Size
     | safe: Size {
-  lizard    | :lizard    | 1  | 120 | 6 | 300 | 30
-  kestrel   | :kestrel   | 8  | 70  | 6 | 40  | 8
-  secretary | :secretary | 16 | 45  | 4 | 20  | 4
+  lizard    | :lizard    | 1  | 160 | 10 | 380 | 40
+  kestrel   | :kestrel   | 11 | 86  | 7  | 56  | 8
+  secretary | :secretary | 17 | 100 | 3  | 28  | 4
 }
 
 pub fn Hunter.is_bird(self) -> Bool { self is not :lizard }
 
+// Hunters need the most food while they have young to raise, and more in the cold than in spring.
+table percent_of_need(season: Season) -> Size {
+  :spring            => 36
+  :summer or :autumn => 100
+  :winter            => 45
+}
+
+// Their food for a week, in hundredths of a grasshopper.
+fn Hunter.need_in(self, season: Season) -> Size { @need * percent_of_need(season) }
+
 // How well fed some hunters have lately been, in thousandths of what they need.
 pub const well_fed = 1000
-pub const starving = 600
-const gorged = 2000
+pub const starving = 770
+pub const gorged = 2000
+
+// At a feast a hunter kills far more than it needs, but gets no fatter than `gorged`.
+const feast_percent_of_need = 450
 
 // Cover this tall is all that a hunter needs to roost, nest or hide in.
 pub const safe_cover = 50
 
 const percent_of_lizards_roaming = 25
-const starved_per_thousand = 150
-const exposed_per_thousand = 30
-const arrivals_per_thousand_weeks = 30
+const starved_per_thousand = 230
+const exposed_per_thousand = 45
+const arrivals_per_thousand_weeks = 250
 
 type Covers = [Percent; strip_count]
 
@@ -52,12 +65,14 @@ pub fn Pack.condition(self, census: Census) -> Size? {
 
 // A week in which they move, hunt, and then breed or die by how they've fared.
 pub fn Pack.live(edit self, edit census: Census, edit rng: Rng, covers: Covers, week: Week) {
+  season = season_of(week)
+
   // Lizards sleep through the winter, when they can still freeze or be eaten.
-  is_awake = @hunter.is_bird() or season_of(week) is not :winter
+  is_awake = @hunter.is_bird() or season is not :winter
   if is_awake {
-    @welcome_wanderer(edit census, edit rng, covers)
+    if season is :winter | :spring { @welcome_wanderer(edit census, edit rng, covers, season) }
     @roam(edit census, edit rng, covers)
-    for place, cover in covers { @feed(edit census, edit rng, place, cover) }
+    for place, cover in covers { @feed(edit census, edit rng, place, cover, season) }
   }
 
   edit population = census.of(@hunter.species)
@@ -66,7 +81,7 @@ pub fn Pack.live(edit self, edit census: Census, edit rng: Rng, covers: Covers, 
     shelter = shelter_near(covers, place, @hunter.species.sight)
     if is_awake { @go_hungry(edit population, edit rng, place) }
     @wear_out(edit population, edit rng, place, shelter)
-    if season_of(week) is not :winter {
+    if season is :summer | :autumn {
       @breed(edit population, edit rng, place, shelter, free_territories)
     }
   }
@@ -82,14 +97,22 @@ fn shelter_near(covers: Covers, place: Place, sight: Size) -> Size {
   min(tallest, safe_cover)
 }
 
-// Now and then one passes by from the grassland, and it stays if it finds food and cover.
-fn Pack.welcome_wanderer(edit self, edit census: Census, edit rng: Rng, covers: Covers) {
+// Before the breeding season, one may come from the grassland to look for a home. It stays if its
+// kind is scarce here, and it finds food and cover.
+fn Pack.welcome_wanderer(
+  edit self,
+  edit census: Census,
+  edit rng: Rng,
+  covers: Covers,
+  season: Season,
+) {
+  kind = @hunter.species
+  if census.of(kind).total() >= @hunter.safe { return }
   if rng.below(1000) >= arrivals_per_thousand_weeks { return }
 
-  kind = @hunter.species
   place = rng.below(strip_count)
   food = prospect(census, kind, place, covers[place], census.of(kind).count(place) + 1)
-  if food >= 100 * @hunter.need and shelter_near(covers, place, kind.sight) == safe_cover {
+  if food >= @hunter.need_in(season) and shelter_near(covers, place, kind.sight) == safe_cover {
     census.of(kind).admit(place, 1)
     @blend_in(place, census.of(kind).count(place), well_fed)
   }
@@ -118,14 +141,22 @@ fn Pack.blend_in(edit self, place: Place, count: Size, condition: Size) {
 }
 
 // Condition follows the last few weeks' meals, so a feast can't be stored for long.
-fn Pack.feed(edit self, edit census: Census, edit rng: Rng, place: Place, cover: Percent) {
+fn Pack.feed(
+  edit self,
+  edit census: Census,
+  edit rng: Rng,
+  place: Place,
+  cover: Percent,
+  season: Season,
+) {
   count = census.of(@hunter.species).count(place)
   if count == 0 { return }
 
-  bellyful = @hunter.need * gorged / well_fed
+  need = @hunter.need_in(season)
+  bellyful = need * feast_percent_of_need / 100
   food = hunt(edit census, edit rng, @hunter.species, place, cover, bellyful)
-  fed = food * well_fed / (count * @hunter.need)
-  @conditions[place] = (3 * @conditions[place] + fed) / 4
+  fed = 100 * food * well_fed / (count * need)
+  @conditions[place] = min((2 * @conditions[place] + fed) / 3, gorged)
 }
 
 // Half of the birds that can't find food leave the farm before they starve.
@@ -156,7 +187,7 @@ fn Pack.breed(
   shelter: Size,
   free_territories: Size,
 ) {
-  plenty = (@conditions[place] - well_fed).clamp(0, gorged - well_fed)
+  plenty = max(@conditions[place] - well_fed, 0)
   part = @hunter.fertility * plenty * shelter * free_territories
   whole = 1000 * (gorged - well_fed) * safe_cover * @hunter.territories
   population.bear(place, share(edit rng, population.count(place), part, whole))

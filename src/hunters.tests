@@ -7,9 +7,7 @@ const winter = 40
 // this cover and are topped up each week to this many grasshoppers.
 fn after_weeks(hunter: Hunter, cover: Percent, prey: Size, week: Week) -> Population {
   var census = Census.new(), pack = Pack.new(hunter), rng = random.new(1)
-  for place in 0..strip_count {
-    census.of(hunter.species).admit(place, hunter.territories / 2 / strip_count)
-  }
+  for nth in 0..hunter.territories / 2 { census.of(hunter.species).admit(nth % strip_count, 1) }
 
   for _ in 0..20 {
     for place in 0..strip_count {
@@ -28,7 +26,7 @@ fn total(population: Population, part: fn(Tally) -> Size) -> Size {
 
 test "with food and cover, hunters raise young and none starves or freezes" {
   hunter = each(Hunter.all)
-  population = after_weeks(hunter, 60, 2000, summer)
+  population = after_weeks(hunter, 60, 5000, summer)
   expect population.total() > hunter.territories / 2 and total(population, it => it.born) > 0
   expect total(population, it => it.starved + it.departed + it.exposed) == 0
 }
@@ -58,7 +56,7 @@ test "a wanderer settles only where there's food and cover" {
     var census = Census.new(), pack = Pack.new(hunter), rng = random.new(1)
     for place in 0..strip_count { census.of(:grasshopper).admit(place, prey) }
     for _ in 0..500 {
-      pack.welcome_wanderer(edit census, edit rng, [cover; strip_count])
+      pack.welcome_wanderer(edit census, edit rng, [cover; strip_count], :spring)
     }
 
     expect (census.of(hunter.species).total() > 0) == settles

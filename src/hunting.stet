@@ -6,7 +6,7 @@ import ./crops { Percent }
 import ./species { Species, hunters_to_catch_half }
 import ./strip { Place, strip_count }
 
-const percent_hidden_by_full_cover = 90
+const percent_hidden_by_full_cover = 95
 
 pub fn hidden(count: Size, cover: Percent) -> Size {
   claim result <= count
@@ -44,7 +44,7 @@ pub fn prospect(
 }
 
 // Lets one species hunt on one strip for a week, and returns the food that it got. Each hunter
-// stops at about `bellyful`, so most of a feast gets away.
+// stops at about `bellyful` hundredths of a grasshopper, so most of a feast gets away.
 pub fn hunt(
   edit census: Census,
   edit rng: Rng,
@@ -72,7 +72,7 @@ pub fn hunt(
   on_offer = prospect(census, hunter, place, cover, hunters)
   if hunters == 0 or on_offer == 0 { return 0 }
 
-  effort = Effort { hunter, hunters, wanted: min(100 * bellyful, on_offer), on_offer }
+  effort = Effort { hunter, hunters, wanted: min(bellyful, on_offer), on_offer }
   catch_prey(edit census.of(:grasshopper), edit rng, :grasshopper, place, cover, effort)
     + catch_prey(edit census.of(:mouse), edit rng, :mouse, place, cover, effort)
     + catch_prey(edit census.of(:lizard), edit rng, :lizard, place, cover, effort)

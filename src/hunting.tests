@@ -8,16 +8,16 @@ fn census_of(animals: [(Species, Place, Size)]) -> Census {
 
 test hidden {
   100, 0   => 0
-  100, 50  => 45
-  100, 100 => 90
+  100, 50  => 47
+  100, 100 => 95
   1, 100   => 0
 }
 
 test "kestrels catch more in stubble than in tall cover, and are fed by what they catch" {
-  for (cover, caught) in [(0, 100), (100, 10)] {
-    var census = census_of([(:kestrel, 3, 5), (:mouse, 3, 200), (:mouse, 4, 200)])
+  for (cover, caught) in [(0, 100), (100, 5)] {
+    var census = census_of([(:kestrel, 3, 3), (:mouse, 3, 200), (:mouse, 4, 200)])
     var rng = random.new(1)
-    expect hunt(edit census, edit rng, :kestrel, 3, cover, 1000) == 10 * caught
+    expect hunt(edit census, edit rng, :kestrel, 3, cover, 100_000) == 10 * caught
     expect census.of(:mouse).count(3) == 200 - caught and census.of(:mouse).count(4) == 200
     expect census.of(:mouse).tallies[3].eaten_by[Int(Species.kestrel)] == caught
   }
@@ -25,14 +25,14 @@ test "kestrels catch more in stubble than in tall cover, and are fed by what the
 
 test "a hunter stops when it's full" {
   var census = census_of([(:kestrel, 0, 1), (:mouse, 0, 600)]), rng = random.new(1)
-  expect hunt(edit census, edit rng, :kestrel, 0, 0, 50) == 50
+  expect hunt(edit census, edit rng, :kestrel, 0, 0, 5000) == 50
 }
 
 test "lizards leave mice alone" (seed: u32) {
-  var census = census_of([(:lizard, 0, 40), (:mouse, 0, 100), (:grasshopper, 0, 100)])
+  var census = census_of([(:lizard, 0, 23), (:mouse, 0, 100), (:grasshopper, 0, 100)])
   var rng = random.new(seed)
-  expect hunt(edit census, edit rng, :lizard, 0, 0, 1000) == 50
-  expect census.of(:mouse).total() == 100 and census.of(:lizard).total() == 40
+  expect hunt(edit census, edit rng, :lizard, 0, 0, 100_000) == 50
+  expect census.of(:mouse).total() == 100 and census.of(:lizard).total() == 23
 }
 
 test "a kestrel flies to the most prey within its sight, and no further" {

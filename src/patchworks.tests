@@ -15,7 +15,9 @@ pub fn patchwork(words: Str) -> Plans {
   plans
 }
 
-pub const staggered = patchwork("wheat wild barley millet wild wheat barley millet wild wheat")
+// Three wild strips, and cuts on six different dates.
+pub const staggered =
+  patchwork("barley wild millet wheat wild barley:17 millet:30 wheat:23 wild millet")
 
 pub fn after_weeks(seed: u32, plans: Plans, weeks: Size) -> Farm {
   var land = Farm.new(seed, plans)

@@ -11,19 +11,19 @@ import ./strip { Place, Strip, strip_count }
 // thousand a winter week kills in the open. `appetite` is the ten-thousandths of a crop that a
 // hundred of them eat in a week.
 pub table Pest | species: Species | fertility: Size | frailty: Size | appetite: Size | drift: Size {
-  grasshopper  | :grasshopper     | 400             | 200           | 40             | 3
-  mouse        | :mouse           | 250             | 80            | 250            | 1
+  grasshopper  | :grasshopper     | 530             | 25            | 16             | 22
+  mouse        | :mouse           | 280             | 18            | 860            | 1
 }
 
 const aged_per_thousand = 20
-const percent_starved_of_surplus = 35
-const percent_fleeing_of_surplus = 25
+const percent_starved_of_surplus = 40
+const percent_fleeing_of_surplus = 17
 const percent_roaming = 6
 
 // How many of them a strip can feed.
 pub fn Pest.room(self, strip: Strip, week: Week) -> Size {
   match self {
-    :grasshopper => 20 * strip.leaves()
+    :grasshopper => 26 * strip.leaves()
     :mouse => 4 * strip.seeds(week)
   }
 }

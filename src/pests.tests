@@ -27,14 +27,16 @@ test "pests multiply in standing grain, until it's full" {
 }
 
 test "they starve in stubble" {
-  population = after_weeks(each(Pest.all), 300, [stubble; strip_count], 24, 8)
-  expect population.total() < 500 and population.tallies.all(tally => tally.starved > 200)
+  pest = each(Pest.all)
+  population = after_weeks(pest, 300, [stubble; strip_count], 24, 8)
+  expect population.total() < strip_count * (pest.room(stubble, 24) + 10)
+  expect population.tallies.all(tally => tally.starved > 150)
 }
 
 test "they flee from stubble to the strip beside it" {
   var strips = [stubble; strip_count]
   strips[4] = standing
-  population = after_weeks(each(Pest.all), 100, strips, 24, 1)
+  population = after_weeks(each(Pest.all), 200, strips, 24, 1)
   expect population.tallies[4].came >= 30 and population.tallies[4].went == 0
   expect population.tallies[4].came == population.tallies[3].went + population.tallies[5].went
 }

@@ -15,13 +15,13 @@ pub const species_count = 5
 // How many of these hunters it takes to catch half of the prey that's in view in one week, or none
 // if they don't eat it.
 pub table hunters_to_catch_half(hunter: Species, prey: Species) -> Size? {
-  :lizard    | :grasshopper => 40
-  :kestrel   | :grasshopper => 20
-  :kestrel   | :mouse       => 5
-  :kestrel   | :lizard      => 60
-  :secretary | :grasshopper => 6
-  :secretary | :mouse       => 4
-  :secretary | :lizard      => 15
+  :lizard    | :grasshopper => 23
+  :kestrel   | :grasshopper => 52
+  :kestrel   | :mouse       => 3
+  :kestrel   | :lizard      => 120
+  :secretary | :grasshopper => 17
+  :secretary | :mouse       => 9
+  :secretary | :lizard      => 73
   _          | _            => none
 }
 

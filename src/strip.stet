@@ -93,20 +93,21 @@ pub fn Strip.weeks_since_cut(self, week: Week) -> Size? { Size.of(week - try @cu
 // How much greenery there is for grasshoppers.
 pub fn Strip.leaves(self) -> Percent {
   match @crop {
-    :barley | :wheat | :millet => if @cut_in is none { max(@cover, 5) } else { 2 }
-    :hay => @cover / 2
-    :wild => @cover / 4
+    :barley | :wheat | :millet => if @cut_in is none { max(@cover, 3) } else { 3 }
+    :hay => @cover * 2 / 3
+    :wild => 45
   }
 }
 
 // How much seed there is for mice. A cut spills some grain, which is soon gone.
 pub fn Strip.seeds(self, week: Week) -> Percent {
-  if not @crop.is_grain() { return @cover / 3 }
+  if @crop is :wild { return 20 }
+  if @crop is :hay { return @cover / 4 }
   match @weeks_since_cut(week) {
-    none => max(@cover * (50 + @crop.ripeness(week) / 2) / 100, 5)
+    none => max(@cover * (50 + @crop.ripeness(week) / 2) / 100, 3)
     some(0) => 50
     some(1) => 25
-    some(_) => 2
+    some(_) => 3
   }
 }
 
