@@ -1,0 +1,64 @@
+// The strips side by side, each with its plan and its animals.
+import extra/tui { Frame, Style }
+import ./calendar
+import ./game { Game }
+import ./paint { backdrop, centered, faint, highlight, ink, plain }
+import ./species { Species, species_count }
+import ./strip { Place, strip_count }
+
+pub const label_width = 10
+pub const table_height = 2 + species_count
+
+pub fn strip_width(frame: Frame) -> Size { max(frame.columns - label_width, 0) / strip_count }
+
+pub fn draw_table(edit frame: Frame, game: Game) {
+  paint.clear(edit frame)
+  frame.put(0, 0, "Crop", ink(faint))
+  frame.put(0, 1, "Cut", ink(faint))
+  for row, kind in Species.all {
+    frame.put(0, 2 + row, paint.short_title(kind), ink(paint.species_color(kind)))
+  }
+
+  for place in 0..strip_count { draw_column(edit frame, game, place) }
+}
+
+fn draw_column(edit frame: Frame, game: Game, place: Place) {
+  width = strip_width(frame)
+  left = label_width + place * width
+  is_selected = place == game.selected
+  on = if is_selected { highlight } else { backdrop }
+
+  // The selection is reversed as well as shaded, so that it shows with no colors.
+  plan = game.farm.plans[place]
+  crop_style = ink(paint.crop_color(plan.crop), on, bold: true)
+  frame.put(left, 0, centered(plan.crop.title, width), Style { ..crop_style, reverse: is_selected })
+  date = if plan.cut is some(week) { calendar.short_name(week) } else { "never" }
+  frame.put(left, 1, centered(date, width), ink(plain, on))
+
+  for row, kind in Species.all {
+    count = game.farm.census.of(kind).count(place)
+    (text, color) = if count == 0 { ("·", faint) } else { ("{count}", paint.species_color(kind)) }
+    frame.put(left, 2 + row, centered(text.pad_start(4), width), ink(color, on))
+  }
+}
+
+// A line about the selected strip as it stands now.
+pub fn describe_selected(game: Game) -> Text {
+  ground = game.farm.strips[game.selected]
+  plan = game.selected_plan()
+  var text = "Strip {game.selected + 1}: "
+  if plan.crop != ground.crop { text.add("{ground.crop.name} until the next sowing, ") }
+  text.add("cover {ground.cover}%")
+  if plan.crop == ground.crop and ground.crop.price > 0 {
+    text.add(", pests ate {ground.percent_eaten()}%")
+  }
+
+  text.add(match plan.cut {
+    some(week) if plan.crop.price > 0 => {
+      ". Its cut is worth up to {paint.money(plan.crop.price * plan.crop.ripeness(week) / 100)}."
+    }
+    else => ". It will earn nothing."
+  })
+
+  text
+}

@@ -1,0 +1,47 @@
+// A game in progress: the farm, and what the player is doing with it. This module knows nothing
+// about the screen.
+import ./crops { Crop, Plan }
+import ./farm { Farm }
+import ./strip { Place, strip_count }
+
+pub table Speed | week_lasts: Duration | symbol: Str {
+  slow          | 800ms                | "▶"
+  steady        | 300ms                | "▶▶"
+  fast          | 60ms                 | "▶▶▶"
+}
+
+pub data Game {
+  seed: u32,
+  farm: Farm,
+  selected: Place = 0,
+  is_running: Bool = false,
+  speed: Speed = :steady,
+}
+
+pub fn Game.new(seed: u32) -> Game { Game { seed, farm: Farm.new(seed, farm.monoculture) } }
+
+// Moves the selection east or west, and round from one edge of the farm to the other.
+pub fn Game.select_next(edit self, step: Int) {
+  @selected = (@selected + step).floor_mod(strip_count)
+}
+
+pub fn Game.selected_plan(self) -> Plan { @farm.plans[@selected] }
+
+// Choosing the crop that's already planned keeps its date.
+pub fn Game.choose_crop(edit self, crop: Crop) {
+  if crop != @selected_plan().crop { @farm.set_plan(@selected, Plan.usual(crop)) }
+}
+
+pub fn Game.cut_later(edit self) { @farm.set_plan(@selected, @selected_plan().later()) }
+
+pub fn Game.cut_earlier(edit self) { @farm.set_plan(@selected, @selected_plan().earlier()) }
+
+pub fn Game.change_speed(edit self, step: Int) {
+  @speed = Speed.all.get(Int(@speed) + step) else @speed
+}
+
+// The game pauses at the end of each year, which is the last chance to change what's sown.
+pub fn Game.run_week(edit self) {
+  @farm.run_week()
+  if @farm.is_between_years() { @is_running = false }
+}

@@ -1,0 +1,46 @@
+// Plays a game through the view, with no terminal.
+import extra/term_ui as ui
+import extra/tui { Frame }
+import ./game { Game }
+import ./view
+
+pub const up = "\x1b[A"
+pub const down = "\x1b[B"
+pub const right = "\x1b[C"
+pub const left = "\x1b[D"
+
+pub data Player { game: Game, session: ui.Session }
+
+pub fn Player.new(size: (Int, Int) = (80, 24)) -> Player {
+  Player { game: Game.new(1), session: ui.Session.new(size) }
+}
+
+pub fn Player.frame(edit self) -> Frame {
+  edit current = @game
+  @session.render((edit provider) => with ui.View = edit provider { view.show(edit current) })
+}
+
+// Returns the text on the screen after these keys.
+pub fn Player.press(edit self, keys: Str) -> Text {
+  @session.send_keys(keys)
+  @frame().text()
+}
+
+pub fn Player.wait(edit self, time: Duration) {
+  for _ in 0..time.ms() / 20 {
+    @session.advance(20ms)
+    _ = @frame()
+  }
+}
+
+pub fn screen_after(keys: Str) -> Text {
+  var player = Player.new()
+  player.press(keys)
+}
+
+// The words of the first line that starts with this text.
+pub fn row_of(screen: Str, start: Str) -> List<Text> {
+  line = screen.lines().first_where(line => line.trim().starts_with(start))
+    else panic("no row {start} in\n{screen}")
+  line.words().map(word => "{word}")
+}
