@@ -58,6 +58,9 @@ fn hunter_counts(census: Census) -> [Size; 3] {
 // The week that `run_week` will run.
 pub fn Farm.next_week(self) -> Week { @weeks_run % weeks_in_year }
 
+// The week that the farm is shown in, which is the first until one has run.
+pub fn Farm.last_week(self) -> Week { max(@weeks_run - 1, 0) % weeks_in_year }
+
 pub fn Farm.is_between_years(self) -> Bool { @next_week() == 0 }
 
 // A new cut applies at once, and a new crop at the next sowing.

@@ -6,6 +6,7 @@ import ./crops { Crop }
 import ./field
 import ./game { Game }
 import ./paint { faint, ink, plain }
+import ./picture
 
 const min_columns = 80
 const min_rows = 24
@@ -30,12 +31,12 @@ pub fn show(edit game: Game) {
 fn screen(game: Game) {
   ui.column(height: :fill, style: ink(plain), () => {
     header(game)
+    ui.canvas((edit frame) => picture.draw(edit frame, game.farm))
     ui.canvas(
       height: :fixed(field.table_height),
       (edit frame) => field.draw_table(edit frame, game),
     )
     ui.label(field.describe_selected(game))
-    ui.spacer()
     key_line(game)
   })
 }
