@@ -2,6 +2,7 @@
 // about the screen.
 import ./crops { Crop, Plan }
 import ./farm { Farm }
+import ./history { History }
 import ./strip { Place, strip_count }
 
 pub table Speed | week_lasts: Duration | symbol: Str {
@@ -10,15 +11,29 @@ pub table Speed | week_lasts: Duration | symbol: Str {
   fast          | 60ms                 | "▶▶▶"
 }
 
+pub table Page | title: Str {
+  field        | "Field"
+  graphs       | "Graphs"
+}
+
 pub data Game {
   seed: u32,
   farm: Farm,
+  history: History,
+  page: Page = :field,
   selected: Place = 0,
   is_running: Bool = false,
   speed: Speed = :steady,
 }
 
-pub fn Game.new(seed: u32) -> Game { Game { seed, farm: Farm.new(seed, farm.monoculture) } }
+pub fn Game.new(seed: u32) -> Game {
+  land = Farm.new(seed, farm.monoculture)
+  Game { seed, farm: land, history: History.new(land) }
+}
+
+pub fn Game.turn_page(edit self, step: Int) {
+  @page = Page.all[(Int(@page) + step).floor_mod(Page.all.size)]
+}
 
 // Moves the selection east or west, and round from one edge of the farm to the other.
 pub fn Game.select_next(edit self, step: Int) {
@@ -42,6 +57,8 @@ pub fn Game.change_speed(edit self, step: Int) {
 
 // The game pauses at the end of each year, which is the last chance to change what's sown.
 pub fn Game.run_week(edit self) {
+  before = @farm.census
   @farm.run_week()
+  @history.record(before, @farm)
   if @farm.is_between_years() { @is_running = false }
 }

@@ -1,10 +1,11 @@
 // What the screen shows, and what each key does.
 import extra/term_ui as ui
-import extra/tui { Run }
+import extra/tui { Run, Style }
 import ./calendar { weeks_in_year }
 import ./crops { Crop }
 import ./field
-import ./game { Game }
+import ./game { Game, Page }
+import ./graphs
 import ./paint { faint, ink, plain }
 import ./picture
 
@@ -20,7 +21,7 @@ pub fn show(edit game: Game) {
         "The farm needs {min_columns} columns and {min_rows} rows. Enlarge the window, or press q."
       )
     } else {
-      screen(game)
+      screen(game, rows)
     }
   })
 
@@ -28,22 +29,43 @@ pub fn show(edit game: Game) {
   if game.is_running and ui.every("week", game.speed.week_lasts) { game.run_week() }
 }
 
-fn screen(game: Game) {
+fn screen(game: Game, rows: Size) {
   ui.column(height: :fill, style: ink(plain), () => {
     header(game)
-    ui.canvas((edit frame) => picture.draw(edit frame, game.farm))
-    ui.canvas(
-      height: :fixed(field.table_height),
-      (edit frame) => field.draw_table(edit frame, game),
-    )
-    ui.label(field.describe_selected(game))
+    match game.page {
+      :field => field_page(game, rows - min_rows)
+      :graphs => ui.canvas((edit frame) => graphs.draw(edit frame, game, 6 * weeks_in_year))
+    }
+
     key_line(game)
   })
 }
 
+// The picture takes some of a tall window's spare rows, and the graphs take the rest.
+fn field_page(game: Game, spare_rows: Size) {
+  picture_height = picture.min_height + min(spare_rows / 2, 6)
+  ui.canvas(height: :fixed(picture_height), (edit frame) => picture.draw(edit frame, game.farm))
+  ui.canvas(height: :fixed(field.table_height), (edit frame) => field.draw_table(edit frame, game))
+  ui.label(field.describe_selected(game))
+  ui.canvas((edit frame) => graphs.draw(edit frame, game, 2 * weeks_in_year))
+}
+
 fn header(game: Game) {
   clock = if game.is_running { game.speed.symbol } else { "paused" }
-  ui.label("{date(game.farm.weeks_run)}  {clock}", style: ink(plain, bold: true))
+  ui.row(() => {
+    ui.label("{date(game.farm.weeks_run)}  {clock}", style: ink(plain, bold: true))
+    ui.spacer()
+    for page in Page.all {
+      style = if page == game.page {
+        Style { ..ink(plain, bold: true), underline: true }
+      } else {
+        ink(faint)
+      }
+
+      ui.label(" ")
+      ui.label(page.title, style: style)
+    }
+  })
 }
 
 // The screen shows the farm as the last week left it.
@@ -60,6 +82,7 @@ fn key_line(game: Game) {
     ("↑↓", "cut"),
     ("Space", if game.is_running { "pause" } else { "run" }),
     ("+-", "speed"),
+    ("Tab", "page"),
     ("q", "quit"),
   ]
   var runs = List<Run>()
@@ -88,5 +111,7 @@ fn handle_keys(edit game: Game) {
 
   if ui.is_pressed(:char('+')) or ui.is_pressed(:char('=')) { game.change_speed(1) }
   if ui.is_pressed(:char('-')) { game.change_speed(-1) }
+  if ui.is_pressed(:tab) { game.turn_page(1) }
+  if ui.is_pressed(:tab, mods: :shift) { game.turn_page(-1) }
   if ui.is_pressed(:char('q')) { ui.quit() }
 }

@@ -63,3 +63,8 @@ test "a small window says so, and q still quits" {
   _ = player.press("q")
   expect player.session.has_quit()
 }
+
+test "Tab turns the page, and Shift-Tab turns it back" {
+  expect screen_after("\t").contains("max ") and not screen_after("\t").contains("Crop")
+  expect screen_after("\t\x1b[Z") == screen_after("")
+}

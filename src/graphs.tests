@@ -1,0 +1,29 @@
+fn drawn(weeks_run: Size, size: (Int, Int), weeks: Size) -> List<Text> {
+  var current = Game.new(1), frame = Frame.new(size)
+  for _ in 0..weeks_run { current.run_week() }
+  draw(edit frame, current, weeks)
+  frame.text().lines().map(line => "{line}")
+}
+
+test "the grasshoppers peak just before the cut that's marked, and crash after it" {
+  lines = drawn(47, (58, 7), 48)
+  cut = lines[6].char_list().find('▲') else panic("no cut is marked")
+  hoppers = lines[1].char_list()
+  expect cut == label_width + 21 and lines[6].count("▲") == 1
+  expect hoppers[cut - 1] == '▇' and hoppers[cut + 12] == '▁'
+}
+
+test "a species that has died out is crossed, and the years are numbered" {
+  lines = drawn(3 * weeks_in_year + 20, (80, 22), 280)
+  expect lines[20].contains("×××") and not lines[4].contains("×")
+  expect ["Y1", "Y2", "Y3", "Y4"].all(year => lines[21].contains(year))
+}
+
+test "a game that's older than its history still fills the graph" {
+  lines = drawn(history.weeks_kept + 50, (80, 7), history.weeks_kept)
+  expect lines[1].trim_end().char_count() == 80
+}
+
+test "any game can be graphed at any size" (weeks_run: u8, columns: u8, rows: u8, weeks: u8) {
+  expect drawn(weeks_run, (columns, rows), weeks).size <= rows
+}
