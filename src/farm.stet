@@ -24,6 +24,8 @@ pub type Farm {
   // The year that's under way, or the one just finished until the next is sown.
   pub readonly year: Year,
   pub readonly finished_years: List<Year> = [],
+  // The worth of what each pest ate in the last week.
+  pub readonly crops_eaten: [Size; 2] = [0, 0],
   rng: Rng,
 }
 
@@ -80,12 +82,8 @@ pub fn Farm.run_week(edit self) {
   covers: [Percent; strip_count] = arrays.map(@strips, strip => strip.cover)
   for edit pack in @packs { pack.live(edit @census, edit @rng, covers, week) }
   for pest in Pest.all {
-    edit population = @census.of(pest.species)
-    for place in 0..strip_count {
-      _ = @strips[place].be_eaten(pest.bites(population.count(place)))
-    }
-
-    pest.live(edit population, edit @rng, @strips, week)
+    @lose_crops_to(pest)
+    pest.live(edit @census.of(pest.species), edit @rng, @strips, week)
   }
 
   for at, count in hunter_counts(@census) { @year.fewest[at] = min(@year.fewest[at], count) }
@@ -109,4 +107,13 @@ fn Farm.tend_strips(edit self, week: Week) {
       @year.lost_to_pests += harvest.lost
     }
   }
+}
+
+fn Farm.lose_crops_to(edit self, pest: Pest) {
+  var worth = 0
+  for place in 0..strip_count {
+    worth += @strips[place].be_eaten(pest.bites(@census.of(pest.species).count(place)))
+  }
+
+  @crops_eaten[Int(pest)] = worth
 }

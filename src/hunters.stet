@@ -20,6 +20,9 @@ pub table Hunter | species: Species | need: Size | fertility: Size | aged: Size 
 
 pub fn Hunter.is_bird(self) -> Bool { self is not :lizard }
 
+// Lizards sleep through the winter, when they can still freeze or be eaten.
+pub fn Hunter.is_awake(self, season: Season) -> Bool { @is_bird() or season is not :winter }
+
 // Hunters need the most food while they have young to raise, and more in the cold than in spring.
 table percent_of_need(season: Season) -> Size {
   :spring            => 36
@@ -66,9 +69,7 @@ pub fn Pack.condition(self, census: Census) -> Size? {
 // A week in which they move, hunt, and then breed or die by how they've fared.
 pub fn Pack.live(edit self, edit census: Census, edit rng: Rng, covers: Covers, week: Week) {
   season = season_of(week)
-
-  // Lizards sleep through the winter, when they can still freeze or be eaten.
-  is_awake = @hunter.is_bird() or season is not :winter
+  is_awake = @hunter.is_awake(season)
   if is_awake {
     if season is :winter | :spring { @welcome_wanderer(edit census, edit rng, covers, season) }
     @roam(edit census, edit rng, covers)

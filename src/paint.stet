@@ -9,7 +9,7 @@ pub const highlight: u8 = 237
 pub const plain: u8 = 252
 pub const faint: u8 = 244
 pub const good: u8 = 114
-pub const warning: u8 = 214
+pub const warning: u8 = 221
 pub const bad: u8 = 203
 
 pub fn ink(color: u8, on: u8 = backdrop, bold: Bool = false) -> Style {
@@ -20,7 +20,7 @@ pub table species_color(kind: Species) -> u8 {
   :grasshopper => 154
   :mouse       => 217
   :lizard      => 80
-  :kestrel     => 209
+  :kestrel     => 215
   :secretary   => 189
 }
 

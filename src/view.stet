@@ -4,6 +4,7 @@ import extra/tui { Run, Style }
 import ./calendar { weeks_in_year }
 import ./crops { Crop }
 import ./field
+import ./food_web
 import ./game { Game, Page }
 import ./graphs
 import ./paint { faint, ink, plain }
@@ -47,7 +48,10 @@ fn field_page(game: Game, spare_rows: Size) {
   ui.canvas(height: :fixed(picture_height), (edit frame) => picture.draw(edit frame, game.farm))
   ui.canvas(height: :fixed(field.table_height), (edit frame) => field.draw_table(edit frame, game))
   ui.label(field.describe_selected(game))
-  ui.canvas((edit frame) => graphs.draw(edit frame, game, 2 * weeks_in_year))
+  ui.row(height: :fill, gap: 1, () => {
+    ui.canvas((edit frame) => graphs.draw(edit frame, game, 2 * weeks_in_year))
+    ui.canvas(width: :fixed(food_web.width), (edit frame) => food_web.draw(edit frame, game))
+  })
 }
 
 fn header(game: Game) {
