@@ -1,5 +1,6 @@
 // A game in progress: the farm, and what the player is doing with it. This module knows nothing
 // about the screen.
+import ./census { Census }
 import ./crops { Crop, Plan }
 import ./farm { Farm }
 import ./history { History }
@@ -14,12 +15,16 @@ pub table Speed | week_lasts: Duration | symbol: Str {
 pub table Page | title: Str {
   field        | "Field"
   graphs       | "Graphs"
+  ledger       | "Ledger"
 }
 
 pub data Game {
   seed: u32,
   farm: Farm,
   history: History,
+  // The animals as they were before the last week, and before the year that it was in.
+  week_start: Census,
+  year_start: Census,
   page: Page = :field,
   selected: Place = 0,
   is_running: Bool = false,
@@ -28,7 +33,13 @@ pub data Game {
 
 pub fn Game.new(seed: u32) -> Game {
   land = Farm.new(seed, farm.monoculture)
-  Game { seed, farm: land, history: History.new(land) }
+  Game {
+    seed,
+    farm: land,
+    history: History.new(land),
+    week_start: land.census,
+    year_start: land.census,
+  }
 }
 
 pub fn Game.turn_page(edit self, step: Int) {
@@ -57,8 +68,10 @@ pub fn Game.change_speed(edit self, step: Int) {
 
 // The game pauses at the end of each year, which is the last chance to change what's sown.
 pub fn Game.run_week(edit self) {
-  before = @farm.census
+  @week_start = @farm.census
+  if @farm.is_between_years() { @year_start = @farm.census }
+
   @farm.run_week()
-  @history.record(before, @farm)
+  @history.record(@week_start, @farm)
   if @farm.is_between_years() { @is_running = false }
 }

@@ -7,6 +7,7 @@ import ./field
 import ./food_web
 import ./game { Game, Page }
 import ./graphs
+import ./ledger_page
 import ./paint { faint, ink, plain }
 import ./picture
 
@@ -36,6 +37,7 @@ fn screen(game: Game, rows: Size) {
     match game.page {
       :field => field_page(game, rows - min_rows)
       :graphs => ui.canvas((edit frame) => graphs.draw(edit frame, game, 6 * weeks_in_year))
+      :ledger => ui.canvas((edit frame) => ledger_page.draw(edit frame, game))
     }
 
     key_line(game)

@@ -1,5 +1,6 @@
 import ./farm
 import ./crops { Plan }
+import ./patchworks { after_weeks }
 import ./player { Player, down, left, right, row_of, screen_after, up }
 
 test "the game opens paused, on ten strips of wheat" {
@@ -67,4 +68,24 @@ test "a small window says so, and q still quits" {
 test "Tab turns the page, and Shift-Tab turns it back" {
   expect screen_after("\t").contains("max ") and not screen_after("\t").contains("Crop")
   expect screen_after("\t\x1b[Z") == screen_after("")
+}
+
+test "every row of the ledger adds up, from the counts that were on the farm" {
+  weeks = each(1, 21, 48, 49, 70)
+  var player = Player.new()
+  screen = player.press("{right}\t\t{".".repeat(weeks)}")
+  rows = screen.lines()
+    .map(line => line.words().filter_map(word => word.to_int()))
+    .filter(row => row.size == 9)
+  expect rows.size == 15
+  for row in rows {
+    expect row[..3].sum() - row[3..8].sum() == row[8] and row.all(amount => amount >= 0)
+  }
+
+  week_ago = after_weeks(1, farm.monoculture, weeks - 1).census.of(:mouse)
+  at_sowing = after_weeks(1, farm.monoculture, (weeks - 1) / 48 * 48).census.of(:mouse)
+  now = player.game.farm.census.of(:mouse)
+  expect [rows[1][0], rows[6][0], rows[11][0]]
+    == [week_ago.count(1), at_sowing.count(1), at_sowing.total()]
+  expect [rows[1][8], rows[6][8], rows[11][8]] == [now.count(1), now.count(1), now.total()]
 }
