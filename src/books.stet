@@ -1,8 +1,11 @@
 // Each year's accounts, and whether the farm has met its goal.
+import ./crops { Plan }
 import ./hunters { Hunter }
 
 pub const rent = 3800
 pub const good_years_to_win = 5
+
+pub fn costs_of(plans: [Plan]) -> Size { rent + plans.sum(plan => plan.crop.seed) }
 
 pub data Year {
   sales: Size = 0,

@@ -28,6 +28,8 @@ pub fn Crop.ripeness(self, week: Week) -> Percent {
   100 - weeks_late * percent_shed_each_week
 }
 
+pub fn Crop.worth_in(self, week: Week) -> Size { @price * @ripeness(week) / 100 }
+
 // The cutters work from late spring until the end of autumn.
 pub const first_cut_week = 8
 pub const last_cut_week = 35
@@ -40,6 +42,15 @@ pub data Plan { crop: Crop, cut: CutWeek? }
 // A crop that's cut as soon as it's ripe, or a wild strip that's left alone.
 pub fn Plan.usual(crop: Crop) -> Plan {
   Plan { crop, cut: if crop is :wild { none } else { CutWeek.of(crop.ripens) } }
+}
+
+pub fn Plan.cut_name(self) -> Text {
+  if @cut is some(week) { calendar.short_name(week) } else { "never" }
+}
+
+// What the cut would fetch with no pests.
+pub fn Plan.worth(self) -> Size {
+  if @cut is some(week) { @crop.worth_in(week) } else { 0 }
 }
 
 // Leaving the strip uncut comes after the last week.

@@ -93,10 +93,7 @@ pub fn Farm.run_week(edit self) {
 
 fn Farm.sow(edit self) {
   for place, plan in @plans { @strips[place].sow(plan.crop) }
-  @year = Year {
-    costs: books.rent + @plans.sum(plan => plan.crop.seed),
-    fewest: hunter_counts(@census),
-  }
+  @year = Year { costs: books.costs_of(@plans), fewest: hunter_counts(@census) }
 }
 
 fn Farm.tend_strips(edit self, week: Week) {

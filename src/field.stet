@@ -1,6 +1,5 @@
 // The strips side by side, each with its plan and its animals.
 import extra/tui { Frame, Style }
-import ./calendar
 import ./game { Game }
 import ./paint { backdrop, centered, faint, highlight, ink, plain }
 import ./species { Species, species_count }
@@ -32,8 +31,7 @@ fn draw_column(edit frame: Frame, game: Game, place: Place) {
   plan = game.farm.plans[place]
   crop_style = ink(paint.crop_color(plan.crop), on, bold: true)
   frame.put(left, 0, centered(plan.crop.title, width), Style { ..crop_style, reverse: is_selected })
-  date = if plan.cut is some(week) { calendar.short_name(week) } else { "never" }
-  frame.put(left, 1, centered(date, width), ink(plain, on))
+  frame.put(left, 1, centered(plan.cut_name(), width), ink(plain, on))
 
   for row, kind in Species.all {
     count = game.farm.census.of(kind).count(place)
@@ -53,12 +51,6 @@ pub fn describe_selected(game: Game) -> Text {
     text.add(", pests ate {ground.percent_eaten()}%")
   }
 
-  text.add(match plan.cut {
-    some(week) if plan.crop.price > 0 => {
-      ". Its cut is worth up to {paint.money(plan.crop.price * plan.crop.ripeness(week) / 100)}."
-    }
-    else => ". It will earn nothing."
-  })
-
-  text
+  if plan.worth() == 0 { return "{text}. It will earn nothing." }
+  "{text}. Its cut is worth up to {paint.money(plan.worth())}."
 }

@@ -14,6 +14,7 @@ pub table Speed | week_lasts: Duration | symbol: Str {
 
 pub table Page | title: Str {
   field        | "Field"
+  plan         | "Plan"
   graphs       | "Graphs"
   ledger       | "Ledger"
 }

@@ -5,10 +5,8 @@ import ./field { label_width }
 import ./game { Game }
 import ./history { Sample }
 import ./hunters { Hunter }
-import ./paint { faint, ink, plain, species_color }
+import ./paint { bars, faint, ink, plain, species_color }
 import ./species { Species, species_count }
-
-const bars = [" ", "▁", "▂", "▃", "▄", "▅", "▆", "▇", "█"]
 
 // The weeks that one column shows, and how many had been run by the first of them.
 type Column { first_week: Size, samples: [Sample] }

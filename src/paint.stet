@@ -12,6 +12,9 @@ pub const good: u8 = 114
 pub const warning: u8 = 221
 pub const bad: u8 = 203
 
+// From none to eight eighths of a cell.
+pub const bars = [" ", "▁", "▂", "▃", "▄", "▅", "▆", "▇", "█"]
+
 pub fn ink(color: u8, on: u8 = backdrop, bold: Bool = false) -> Style {
   Style { color: :numbered(color), background: :numbered(on), bold }
 }

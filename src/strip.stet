@@ -67,7 +67,7 @@ pub fn Strip.cut_if_due(edit self, planned: CutWeek?, week: Week) -> Harvest? {
   due = try planned
   if @cut_in is not none or week < due { return none }
 
-  worth = @crop.price * @crop.ripeness(week) / 100
+  worth = @crop.worth_in(week)
   sale = worth * @uneaten / whole_crop
   @cut_in = week
   @cover = min(@cover, stubble_cover)

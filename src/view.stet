@@ -1,6 +1,6 @@
 // What the screen shows, and what each key does.
 import extra/term_ui as ui
-import extra/tui { Run, Style }
+import extra/tui { Key, Run, Style }
 import ./calendar { weeks_in_year }
 import ./crops { Crop }
 import ./field
@@ -10,6 +10,7 @@ import ./graphs
 import ./ledger_page
 import ./paint { faint, ink, plain }
 import ./picture
+import ./planner
 
 const min_columns = 80
 const min_rows = 24
@@ -36,6 +37,7 @@ fn screen(game: Game, rows: Size) {
     header(game)
     match game.page {
       :field => field_page(game, rows - min_rows)
+      :plan => ui.canvas((edit frame) => planner.draw(edit frame, game))
       :graphs => ui.canvas((edit frame) => graphs.draw(edit frame, game, 6 * weeks_in_year))
       :ledger => ui.canvas((edit frame) => ledger_page.draw(edit frame, game))
     }
@@ -82,10 +84,11 @@ fn date(weeks_run: Size) -> Text {
 }
 
 fn key_line(game: Game) {
+  (strip_keys, cut_keys) = if game.page is :plan { ("↑↓", "←→") } else { ("←→", "↑↓") }
   keys = [
-    ("←→", "strip"),
+    (strip_keys, "strip"),
     ("1-5", "crop"),
-    ("↑↓", "cut"),
+    (cut_keys, "cut"),
     ("Space", if game.is_running { "pause" } else { "run" }),
     ("+-", "speed"),
     ("Tab", "page"),
@@ -101,10 +104,17 @@ fn key_line(game: Game) {
 }
 
 fn handle_keys(edit game: Game) {
-  if ui.is_pressed(:left) { game.select_next(-1) }
-  if ui.is_pressed(:right) { game.select_next(1) }
-  if ui.is_pressed(:up) { game.cut_later() }
-  if ui.is_pressed(:down) { game.cut_earlier() }
+  // The plan has the strips down the page and the weeks across it, so its arrows are swapped.
+  [previous, next, earlier, later]: [Key; 4] = if game.page is :plan {
+    [:up, :down, :left, :right]
+  } else {
+    [:left, :right, :down, :up]
+  }
+
+  if ui.is_pressed(previous) { game.select_next(-1) }
+  if ui.is_pressed(next) { game.select_next(1) }
+  if ui.is_pressed(earlier) { game.cut_earlier() }
+  if ui.is_pressed(later) { game.cut_later() }
   for at, digit in "12345".char_list() {
     if ui.is_pressed(:char(digit)) { game.choose_crop(Crop.all[at]) }
   }

@@ -66,14 +66,14 @@ test "a small window says so, and q still quits" {
 }
 
 test "Tab turns the page, and Shift-Tab turns it back" {
-  expect screen_after("\t").contains("max ") and not screen_after("\t").contains("Crop")
+  expect screen_after("\t").contains("Feasts") and screen_after("\t\t").contains("max ")
   expect screen_after("\t\x1b[Z") == screen_after("")
 }
 
 test "every row of the ledger adds up, from the counts that were on the farm" {
   weeks = each(1, 21, 48, 49, 70)
   var player = Player.new()
-  screen = player.press("{right}\t\t{".".repeat(weeks)}")
+  screen = player.press("{right}\t\t\t{".".repeat(weeks)}")
   rows = screen.lines()
     .map(line => line.words().filter_map(word => word.to_int()))
     .filter(row => row.size == 9)
@@ -88,4 +88,10 @@ test "every row of the ledger adds up, from the counts that were on the farm" {
   expect [rows[1][0], rows[6][0], rows[11][0]]
     == [week_ago.count(1), at_sowing.count(1), at_sowing.total()]
   expect [rows[1][8], rows[6][8], rows[11][8]] == [now.count(1), now.count(1), now.total()]
+}
+
+test "on the plan, Up and Down choose a strip, and Left and Right move its cut" {
+  var player = Player.new()
+  _ = player.press("\t{down}{down}{up}{right}{right}{right}{left}")
+  expect player.game.selected == 1 and player.game.selected_plan().cut == 22
 }

@@ -1,0 +1,26 @@
+import ./farm { Farm, Plans, monoculture }
+import ./patchworks { staggered }
+
+fn drawn(plans: Plans) -> List<Text> {
+  var frame = Frame.new((80, 21))
+  draw(edit frame, Game { ..Game.new(1), farm: Farm.new(1, plans) })
+  frame.text().lines().map(line => "{line}")
+}
+
+test "a monoculture has one feast, and no cover for most of the year" {
+  lines = drawn(monoculture)
+  expect lines[12].count("■") == 2 and lines[13].count("×") > 36
+  expect lines[12].ends_with("Total $10,000") and lines[13].ends_with("Costs  $4,800")
+}
+
+test "a staggered patchwork has many feasts, and cover all year" {
+  lines = drawn(staggered)
+  expect lines[12].count("■") == 12 and lines[13].count("■") == weeks_in_year
+}
+
+test "each cut is marked in its own week" (plans: Plans) {
+  lines = drawn(plans)
+  for place, plan in plans {
+    expect lines[2 + place].char_list().find('▲') == plan.cut.map(week => first_column + week)
+  }
+}
