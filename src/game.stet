@@ -17,6 +17,7 @@ pub table Page | title: Str {
   plan         | "Plan"
   graphs       | "Graphs"
   ledger       | "Ledger"
+  years        | "Years"
 }
 
 pub data Game {

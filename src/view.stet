@@ -11,6 +11,7 @@ import ./ledger_page
 import ./paint { faint, ink, plain }
 import ./picture
 import ./planner
+import ./report
 
 const min_columns = 80
 const min_rows = 24
@@ -40,8 +41,11 @@ fn screen(game: Game, rows: Size) {
       :plan => ui.canvas((edit frame) => planner.draw(edit frame, game))
       :graphs => ui.canvas((edit frame) => graphs.draw(edit frame, game, 6 * weeks_in_year))
       :ledger => ui.canvas((edit frame) => ledger_page.draw(edit frame, game))
+      :years => ui.canvas((edit frame) => report.draw(edit frame, game.farm.finished_years))
     }
 
+    (news, color) = report.news(game.farm)
+    ui.label(news, style: ink(color))
     key_line(game)
   })
 }
@@ -63,6 +67,7 @@ fn header(game: Game) {
   ui.row(() => {
     ui.label("{date(game.farm.weeks_run)}  {clock}", style: ink(plain, bold: true))
     ui.spacer()
+    ui.label("{report.goal(game.farm.finished_years)}  ", style: ink(paint.good))
     for page in Page.all {
       style = if page == game.page {
         Style { ..ink(plain, bold: true), underline: true }

@@ -1,0 +1,39 @@
+import ./farm { monoculture }
+import ./patchworks { after_weeks, patchwork, staggered }
+import ./player { row_of }
+
+const good = Year { sales: 6000, costs: 4500, lost_to_pests: 900, fewest: [50, 9, 5] }
+const bad = Year { ..good, sales: 4000, fewest: [50, 2, 5] }
+
+fn drawn(years: [Year]) -> Text {
+  var frame = Frame.new((80, 21))
+  draw(edit frame, years)
+  frame.text()
+}
+
+test "the goal counts the good years since the last bad one" {
+  expect goal([]) == "Goal ○○○○○" and goal([good, bad, good, good]) == "Goal ●●○○○"
+  expect goal([bad, good, good, good, good, good, bad]) == "★ Won in 6"
+}
+
+test "the news says why a year wasn't good, and fits on a line" {
+  (ruined, _) = news(after_weeks(1, monoculture, 5 * 48))
+  expect ruined.ends_with("Too few lizards, kestrels, secretary birds. Space sows.")
+    and ruined.size <= 80
+  expect news(after_weeks(1, patchwork("wild ".repeat(10)), 48)).0
+    .starts_with("Year 1 lost $3,800.")
+  expect news(after_weeks(1, staggered, 96)).0.contains("kept its hunters")
+  expect news(after_weeks(1, staggered, 2)).0 == "Sales $0, costs $4,500."
+}
+
+test "each year has a row, under the total" {
+  page = drawn([good, bad])
+  expect page.contains("Profit so far: $1,000")
+  expect row_of(page, "1 ").join(" ") == "1 $6,000 $4,500 $900 $1,500 50/40 9/8 5/4 good"
+  expect row_of(page, "2 ").join(" ") == "2 $4,000 $4,500 $900 -$500 50/40 2/8 5/4"
+}
+
+test "a long game shows its latest years" {
+  page = drawn(List.filled(100, good))
+  expect page.count("good") == 18 and row_of(page, "100 ").size == 9
+}
