@@ -1,8 +1,9 @@
 // A game in progress: the farm, and what the player is doing with it. This module knows nothing
 // about the screen.
+import ./books
 import ./census { Census }
 import ./crops { Crop, Plan }
-import ./farm { Farm }
+import ./farm { Farm, Plans }
 import ./history { History }
 import ./strip { Place, strip_count }
 
@@ -20,6 +21,8 @@ pub table Page | title: Str {
   years        | "Years"
 }
 
+pub type Dialog = help | restart | won
+
 pub data Game {
   seed: u32,
   farm: Farm,
@@ -28,13 +31,14 @@ pub data Game {
   week_start: Census,
   year_start: Census,
   page: Page = :field,
+  dialog: Dialog? = none,
   selected: Place = 0,
   is_running: Bool = false,
   speed: Speed = :steady,
 }
 
-pub fn Game.new(seed: u32) -> Game {
-  land = Farm.new(seed, farm.monoculture)
+pub fn Game.new(seed: u32, plans: Plans = farm.monoculture) -> Game {
+  land = Farm.new(seed, plans)
   Game {
     seed,
     farm: land,
@@ -42,6 +46,11 @@ pub fn Game.new(seed: u32) -> Game {
     week_start: land.census,
     year_start: land.census,
   }
+}
+
+// The seed and the plan are kept, so that the player can see what one change does.
+pub fn Game.restart(edit self) {
+  self = Game { ..Game.new(@seed, @farm.plans), page: @page, selected: @selected, speed: @speed }
 }
 
 pub fn Game.turn_page(edit self, step: Int) {
@@ -75,5 +84,8 @@ pub fn Game.run_week(edit self) {
 
   @farm.run_week()
   @history.record(@week_start, @farm)
-  if @farm.is_between_years() { @is_running = false }
+  if not @farm.is_between_years() { return }
+
+  @is_running = false
+  if books.year_of_win(@farm.finished_years) == @farm.finished_years.size { @dialog = :won }
 }

@@ -1,9 +1,9 @@
-import ./farm { Farm, Plans, monoculture }
+import ./farm { Plans, monoculture }
 import ./patchworks { staggered }
 
 fn drawn(plans: Plans) -> List<Text> {
   var frame = Frame.new((80, 21))
-  draw(edit frame, Game { ..Game.new(1), farm: Farm.new(1, plans) })
+  draw(edit frame, Game.new(1, plans))
   frame.text().lines().map(line => "{line}")
 }
 

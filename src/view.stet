@@ -3,6 +3,7 @@ import extra/term_ui as ui
 import extra/tui { Key, Run, Style }
 import ./calendar { weeks_in_year }
 import ./crops { Crop }
+import ./dialogs
 import ./field
 import ./food_web
 import ./game { Game, Page }
@@ -28,6 +29,8 @@ pub fn show(edit game: Game) {
       screen(game, rows)
     }
   })
+
+  if game.dialog is some(dialog) { return dialogs.show(edit game, dialog) }
 
   handle_keys(edit game)
   if game.is_running and ui.every("week", game.speed.week_lasts) { game.run_week() }
@@ -97,6 +100,7 @@ fn key_line(game: Game) {
     ("Space", if game.is_running { "pause" } else { "run" }),
     ("+-", "speed"),
     ("Tab", "page"),
+    ("?", "help"),
     ("q", "quit"),
   ]
   var runs = List<Run>()
@@ -134,5 +138,7 @@ fn handle_keys(edit game: Game) {
   if ui.is_pressed(:char('-')) { game.change_speed(-1) }
   if ui.is_pressed(:tab) { game.turn_page(1) }
   if ui.is_pressed(:tab, mods: :shift) { game.turn_page(-1) }
+  if ui.is_pressed(:char('r')) { game.dialog = :restart }
+  if ui.is_pressed(:char('?')) { game.dialog = :help }
   if ui.is_pressed(:char('q')) { ui.quit() }
 }

@@ -1,0 +1,65 @@
+// The boxes that cover the farm. The weeks stand still while one is open.
+import extra/term_ui as ui
+import extra/tui { Style }
+import ./books { good_years_to_win }
+import ./game { Dialog, Game }
+import ./hunters { Hunter }
+
+pub fn show(edit game: Game, dialog: Dialog) {
+  match dialog {
+    :help => boxed(edit game, "Hunters in the Stubble", 78, help)
+    :won => boxed(edit game, "A patchwork that lasts", 50, () => {
+      ui.text(
+        "{good_years_to_win} years in a row have paid and kept their hunters. You've won! Play on to see how much more this farm can earn."
+      )
+      ui.label("Enter closes this.", style: ui.theme().muted)
+    })
+    :restart => ui.dialog("restart", "Start again?", () => {
+      ui.text("The farm goes back to year 1, with this plan.")
+      if ui.is_pressed(:char('y'), help: "start again") { game.restart() }
+      if ui.is_pressed(:char('n'), help: "play on") or ui.is_pressed(:escape) { game.dialog = none }
+      quit_key()
+      ui.key_help()
+    })
+  }
+}
+
+// A dialog that's only there to be read.
+fn boxed(edit game: Game, title: Str, width: Size, content: fn()) {
+  ui.dialog(title, title, width: :fixed(width), () => {
+    ui.column(gap: 1, padding: (1, 0), content)
+    if ui.is_pressed(:enter) or ui.is_pressed(:escape) or ui.is_pressed(:char('?')) {
+      game.dialog = none
+    }
+
+    quit_key()
+  })
+}
+
+// A dialog takes every key, so each has to listen for this one itself.
+fn quit_key() {
+  if ui.is_pressed(:char('q')) { ui.quit() }
+}
+
+fn help() {
+  ui.text(
+    "Grasshoppers ' and mice • eat your grain. Lizards ~, kestrels \\v/ and secretary birds =o> eat them. Hunters go to the best hunting in sight, but tall cover hides most of the prey."
+  )
+  ui.text(
+    "A cut lays the prey bare. The feast is brief, and the pests recover first from the famine that follows. Stagger the cuts to keep the birds fed, and leave wild strips for food and cover in winter."
+  )
+  ui.text(
+    "To win, make a profit {good_years_to_win} years in a row, and never have fewer than {Hunter.lizard.safe} lizards, {Hunter.kestrel.safe} kestrels or {Hunter.secretary.safe} secretary birds.",
+    style: Style { bold: true },
+  )
+  ui.text(keys)
+  ui.label("Enter closes this.", style: ui.theme().muted)
+}
+
+const keys = """
+  ← →  choose a strip                         Space  run or pause
+  ↑ ↓  cut it later or earlier, or never      .      run one week
+  1-5  sow it next with barley, wheat,        + -    faster or slower
+       millet or hay, or leave it wild        Tab    next page
+  r    start again with the same plan         q      quit
+  """

@@ -1,0 +1,48 @@
+import ./calendar
+import ./patchworks { staggered }
+import ./player { Player, screen_after }
+
+test "the help fits on the smallest screen, and Enter closes it" {
+  screen = screen_after("?")
+  expect screen.contains("Grasshoppers ' and mice") and screen.contains("Enter closes this.")
+  expect screen_after("?\r") == screen_after("")
+}
+
+test "the weeks and the plan stand still behind a dialog" {
+  var player = Player.new()
+  _ = player.press(" ?5.")
+  player.wait(1s)
+  expect player.game.farm.weeks_run == 0 and player.game.selected_plan().crop == :wheat
+
+  _ = player.press("\r")
+  player.wait(1s)
+  expect player.game.farm.weeks_run == 3
+}
+
+test "starting again asks first, and replays the same plan the same way" {
+  weeks = ".".repeat(30)
+  expect screen_after("5{weeks}rn") == screen_after("5{weeks}")
+  expect screen_after("{weeks}5ry") == screen_after("5")
+  expect screen_after("{weeks}5ry{weeks}") == screen_after("5{weeks}")
+}
+
+test "a win is announced once, and play goes on" {
+  var player = Player.new(), announced = List<Size>()
+  player.game = Game.new(2, staggered)
+  for _ in 0..8 * calendar.weeks_in_year {
+    player.game.run_week()
+    if player.game.dialog is none { continue }
+
+    expect player.press("").contains("You've won!")
+    expect player.press("\r").contains("★ Won in")
+    announced.push(player.game.farm.weeks_run)
+  }
+
+  expect announced == [good_years_to_win * calendar.weeks_in_year]
+}
+
+test "q quits from a dialog" {
+  var player = Player.new()
+  _ = player.press(each("?q", "rq"))
+  expect player.session.has_quit()
+}
