@@ -4,7 +4,7 @@ import random { Rng }
 import ./books { Year }
 import ./calendar { Week, weeks_in_year }
 import ./census { Census }
-import ./crops { Percent, Plan }
+import ./crops { CutWeek, Percent, Plan }
 import ./hunters { Hunter, Pack }
 import ./pests { Pest }
 import ./species { Species }
@@ -18,6 +18,8 @@ pub const monoculture: Plans = [Plan.usual(:wheat); strip_count]
 pub type Farm {
   pub readonly plans: Plans,
   pub readonly strips: [Strip; strip_count],
+  // When the crops that are in the ground will be cut. A plan for another crop has its own date.
+  pub readonly cuts: [CutWeek?; strip_count],
   pub readonly census: Census,
   pub readonly packs: [Pack; 3],
   pub readonly weeks_run: Size = 0,
@@ -46,6 +48,7 @@ pub fn Farm.new(seed: u32, plans: Plans) -> Farm {
   Farm {
     plans,
     strips: arrays.map(plans, plan => Strip.new(plan.crop)),
+    cuts: arrays.map(plans, plan => plan.cut),
     census,
     packs: [Pack.new(:lizard), Pack.new(:kestrel), Pack.new(:secretary)],
     year: Year { costs: 0, fewest: hunter_counts(census) },
@@ -65,12 +68,21 @@ pub fn Farm.last_week(self) -> Week { max(@weeks_run - 1, 0) % weeks_in_year }
 
 pub fn Farm.is_between_years(self) -> Bool { @next_week() == 0 }
 
-// A new cut applies at once, and a new crop at the next sowing.
+// A new date for the standing crop applies at once. A new crop waits for the next sowing, and so
+// does its date.
 pub fn Farm.set_plan(edit self, place: Place, plan: Plan) {
+  // Planning another crop never spoils the one that's growing.
+  claim if @weeks_run > 0 and plan.crop != old @strips[place].crop {
+    @strips == old @strips and @cuts == old @cuts
+  }
+
+  claim @plans[place] == plan and if plan.crop == @strips[place].crop { @cuts[place] == plan.cut }
+
   @plans[place] = plan
 
   // The farm is laid out on grassland, so grass that's chosen before the first year is already up.
   if @weeks_run == 0 { @strips[place] = Strip.new(plan.crop) }
+  if plan.crop == @strips[place].crop { @cuts[place] = plan.cut }
 }
 
 pub fn Farm.run_week(edit self) {
@@ -92,14 +104,18 @@ pub fn Farm.run_week(edit self) {
 }
 
 fn Farm.sow(edit self) {
-  for place, plan in @plans { @strips[place].sow(plan.crop) }
+  for place, plan in @plans {
+    @strips[place].sow(plan.crop)
+    @cuts[place] = plan.cut
+  }
+
   @year = Year { costs: books.costs_of(@plans), fewest: hunter_counts(@census) }
 }
 
 fn Farm.tend_strips(edit self, week: Week) {
-  for place, plan in @plans {
+  for place, due in @cuts {
     @strips[place].grow(week)
-    if @strips[place].cut_if_due(plan.cut, week) is some(harvest) {
+    if @strips[place].cut_if_due(due, week) is some(harvest) {
       @year.sales += harvest.sale
       @year.lost_to_pests += harvest.lost
     }

@@ -66,3 +66,14 @@ test "a cut that's moved into the past is made next week, and a cut strip isn't 
   land.run_week()
   expect land.strips[0].cut_in == 18 and land.year.sales == sales
 }
+
+test "planning another crop doesn't change when the standing one is cut" {
+  var land = after_weeks(1, staggered, 16)
+  land.set_plan(3, Plan.usual(each(:barley, :wild)))
+  land.set_plan(4, Plan.usual(:barley))
+  while not land.is_between_years() { land.run_week() }
+  expect land.strips[3].cut_in == 20 and land.strips[4].cut_in is none
+
+  for _ in 0..weeks_in_year { land.run_week() }
+  expect land.strips[3].cut_in == land.plans[3].cut and land.strips[4].cut_in == 14
+}

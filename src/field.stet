@@ -1,5 +1,6 @@
 // The strips side by side, each with its plan and its animals.
 import extra/tui { Frame, Style }
+import ./crops { Plan }
 import ./game { Game }
 import ./paint { backdrop, centered, faint, highlight, ink, plain }
 import ./species { Species, species_count }
@@ -44,13 +45,18 @@ fn draw_column(edit frame: Frame, game: Game, place: Place) {
 pub fn describe_selected(game: Game) -> Text {
   ground = game.farm.strips[game.selected]
   plan = game.selected_plan()
-  var text = "Strip {game.selected + 1}: "
-  if plan.crop != ground.crop { text.add("{ground.crop.name} until the next sowing, ") }
-  text.add("cover {ground.cover}%")
-  if plan.crop == ground.crop and ground.crop.price > 0 {
-    text.add(", pests ate {ground.percent_eaten()}%")
+  name = "Strip {game.selected + 1}"
+  if plan.crop != ground.crop {
+    standing = Plan { crop: ground.crop, cut: game.farm.cuts[game.selected] }
+    return "{name}: {plan.crop.name} from the next sowing. Until then {ground.crop.name}, cut {standing.cut_name()}."
   }
 
-  if plan.worth() == 0 { return "{text}. It will earn nothing." }
-  "{text}. Its cut is worth up to {paint.money(plan.worth())}."
+  damage = if ground.crop.price > 0 { ", pests ate {ground.percent_eaten()}%" } else { "" }
+  worth = if plan.worth() == 0 {
+    "It will earn nothing"
+  } else {
+    "Its cut is worth up to {paint.money(plan.worth())}"
+  }
+
+  "{name}: cover {ground.cover}%{damage}. {worth}."
 }

@@ -35,7 +35,8 @@ test "the selected strip is described, with a crop that's waiting to be sown" {
   expect screen_after(down)
     .contains("Strip 1: cover 0%, pests ate 0%. Its cut is worth up to $800.")
   expect screen_after(".5")
-    .contains("Strip 1: wheat until the next sowing, cover 0%. It will earn nothing.")
+    .contains("Strip 1: wild from the next sowing. Until then wheat, cut Sum 9.")
+  expect screen_after("5").contains("Strip 1: cover 66%. It will earn nothing.")
 }
 
 test "Space runs the weeks at the chosen speed, and pauses them" {
