@@ -82,8 +82,9 @@ fn draw_axis(edit frame: Frame, row: Size, columns: [Column]) {
   frame.put(0, row, "Cuts", ink(faint))
   frame.put(label_width, row, "─".repeat(frame.columns - label_width), ink(paint.highlight))
   for at, column in columns {
-    year = column.first_week.ceil_div(weeks_in_year)
-    if year * weeks_in_year < column.first_week + column.samples.size {
+    // A year's number goes where its first week has been run.
+    year = max(column.first_week - 1, 0).ceil_div(weeks_in_year)
+    if year * weeks_in_year + 1 < column.first_week + column.samples.size {
       frame.put(label_width + at, row, "Y{year + 1}", ink(faint))
     }
 

@@ -27,3 +27,7 @@ test "a game that's older than its history still fills the graph" {
 test "any game can be graphed at any size" (weeks_run: u8, columns: u8, rows: u8, weeks: u8) {
   expect drawn(weeks_run, (columns, rows), weeks).size <= rows
 }
+
+test "a year isn't numbered until it has begun" {
+  expect not drawn(48, (80, 7), 70)[6].contains("Y2") and drawn(49, (80, 7), 70)[6].contains("Y2")
+}
