@@ -1,4 +1,5 @@
-import ./patchworks { after_weeks, staggered }
+import ./ledger { Account }
+import ./patchworks { after_weeks, patchwork, staggered }
 
 test "the same seed and plan give the same years, and another seed gives others" {
   expect after_weeks(7, staggered, 60).census == after_weeks(7, staggered, 60).census
@@ -76,4 +77,39 @@ test "planning another crop doesn't change when the standing one is cut" {
 
   for _ in 0..weeks_in_year { land.run_week() }
   expect land.strips[3].cut_in == land.plans[3].cut and land.strips[4].cut_in == 14
+}
+
+// The claims show that a population's own figures add up. This shows that the farm only ever adds
+// to them, and never swaps a population for another.
+test "whatever the player does, each week's changes are births, deaths and moves" (
+  seed: u32,
+  plans: Plans,
+  changes: List<(Place, Plan)>,
+) {
+  var land = Farm.new(seed, plans)
+  for week in 0..2 * weeks_in_year {
+    if week % 5 == 0 and changes.get(week / 5) is some((place, plan)) { land.set_plan(place, plan) }
+
+    before = land.census
+    land.run_week()
+    for kind in Species.all {
+      for place in 0..strip_count {
+        Account { opening, born, moved_in, eaten, starved, exposed, aged, moved_out, closing } =
+          ledger.of_strip(before.of(kind), land.census.of(kind), place)
+        expect [born, moved_in, eaten, starved, exposed, aged, moved_out].all(amount => amount >= 0)
+        expect closing - opening == born + moved_in - eaten - starved - exposed - aged - moved_out
+      }
+    }
+  }
+}
+
+test "populations stay in bounds for a century" {
+  var land = Farm.new(1, each(staggered, monoculture, patchwork("wild ".repeat(10))))
+  for _ in 0..100 * weeks_in_year {
+    land.run_week()
+    expect land.census.of(:grasshopper).total() < 30_000 and land.census.of(:mouse).total() < 4000
+    expect Hunter.all.all(
+      hunter => land.census.of(hunter.species).total() <= hunter.territories + 10
+    )
+  }
 }

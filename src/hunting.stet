@@ -151,6 +151,12 @@ pub fn seek(
   require census.of(hunter).count(from) > 0
   claim (result - from).abs() <= hunter.sight
   claim result == best_in_sight(prospects(old census, hunter, from, covers), from, hunter.sight)
+  claim if result == from {
+    census == old census
+  } else {
+    census.of(hunter).count(result) == (old census).of(hunter).count(result) + 1
+      and census.of(hunter).count(from) == (old census).of(hunter).count(from) - 1
+  }
 
   to = best_in_sight(prospects(census, hunter, from, covers), from, hunter.sight)
   if to != from { census.of(hunter).move(from, to, 1) }

@@ -36,3 +36,8 @@ test "it says so if there's no terminal" {
   Terminal.attached = false
   expect main() == 1 and Log.lines.any(line => line.contains("can't use the terminal"))
 }
+
+test "a seed that's out of range is refused before the screen opens" {
+  Env.arguments = ["--seed", each("-1", "4294967296", "wheat")]
+  expect main() == 2 and Stdout.out.is_empty()
+}

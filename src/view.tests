@@ -96,3 +96,19 @@ test "on the plan, Up and Down choose a strip, and Left and Right move its cut" 
   _ = player.press("\t{down}{down}{up}{right}{right}{right}{left}")
   expect player.game.selected == 1 and player.game.selected_plan().cut == 22
 }
+
+test "any keys can be pressed in a window of any size" (choices: List<u8>, columns: u8, rows: u8) {
+  var player = Player.new((columns, rows / 4))
+  _ = player.frame()
+  for choice in choices.first_items(40) {
+    events = player.session.active_events()
+    player.session.send_event(events[choice % events.size])
+    player.session.advance(300ms)
+    expect player.frame().rows == rows / 4
+  }
+}
+
+test "no page is cut short on the smallest screen" {
+  screen = screen_after(".".repeat(each(0, 70, 10 * 48)) + "\t".repeat(each(0..Page.all.size)))
+  expect not screen.contains("…") and screen.contains("q quit")
+}
