@@ -1,5 +1,4 @@
 // The whole farm, a week at a time. The same seed and the same choices always give the same years.
-import arrays
 import random { Rng }
 import ./books { Year }
 import ./calendar { Week, weeks_in_year }
@@ -45,15 +44,18 @@ pub fn Farm.new(seed: u32, plans: Plans) -> Farm {
     for _ in 0..first_on_farm(kind) { census.of(kind).admit(rng.below(strip_count), 1) }
   }
 
-  Farm {
+  var land = Farm {
     plans,
-    strips: arrays.map(plans, plan => Strip.new(plan.crop)),
-    cuts: arrays.map(plans, plan => plan.cut),
+    strips: [Strip.new(:wild); strip_count],
+    cuts: [none; strip_count],
     census,
     packs: [Pack.new(:lizard), Pack.new(:kestrel), Pack.new(:secretary)],
     year: Year { costs: 0, fewest: hunter_counts(census) },
     rng,
   }
+
+  for place, plan in plans { land.set_plan(place, plan) }
+  land
 }
 
 fn hunter_counts(census: Census) -> [Size; 3] {
@@ -91,7 +93,7 @@ pub fn Farm.run_week(edit self) {
   @tend_strips(week)
 
   // Hunters go first, so they find a new stubble before its pests can flee.
-  covers: [Percent; strip_count] = arrays.map(@strips, strip => strip.cover)
+  covers = @covers()
   for edit pack in @packs { pack.live(edit @census, edit @rng, covers, week) }
   for pest in Pest.all {
     @lose_crops_to(pest)
@@ -101,6 +103,12 @@ pub fn Farm.run_week(edit self) {
   for at, count in hunter_counts(@census) { @year.fewest[at] = min(@year.fewest[at], count) }
   @weeks_run += 1
   if @is_between_years() { @finished_years.push(@year) }
+}
+
+fn Farm.covers(self) -> [Percent; strip_count] {
+  var covers: [Percent; strip_count] = [0; strip_count]
+  for place, strip in @strips { covers[place] = strip.cover }
+  covers
 }
 
 fn Farm.sow(edit self) {

@@ -1,5 +1,4 @@
 // What happened in each of the latest weeks, for the graphs and the food web.
-import arrays
 import ./calendar { weeks_in_year }
 import ./census { Census }
 import ./farm { Farm }
@@ -20,7 +19,9 @@ pub fn Sample.count(self, kind: Species) -> Size { @counts[Int(kind)] }
 pub fn Sample.meals(self, hunter: Species, prey: Species) -> Size { @eaten[Int(prey)][Int(hunter)] }
 
 fn counts_in(census: Census) -> [Size; species_count] {
-  arrays.map(census.populations, population => population.total())
+  var counts: [Size; species_count] = [0; species_count]
+  for at, population in census.populations { counts[at] = population.total() }
+  counts
 }
 
 fn meals_so_far(census: Census, hunter: Species, prey: Species) -> Size {
