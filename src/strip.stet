@@ -79,6 +79,8 @@ pub fn Strip.is_at_risk(self) -> Bool { @crop.price > 0 and @cut_in is none and 
 
 // Pests eat `bites` ten-thousandths of what's left of the crop. Returns what that was worth.
 pub fn Strip.be_eaten(edit self, bites: Size) -> Size {
+  claim @crop == old @crop and @cut_in == old @cut_in
+
   if not @is_at_risk() { return 0 }
   eaten = @uneaten * min(bites, whole_crop) / whole_crop
   @uneaten -= eaten
