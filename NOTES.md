@@ -13,4 +13,17 @@ SPEC.md is a brief, so these were decided here, and the owner may want them othe
 4. Tall cover hides some of the prey, and hidden prey isn't caught.
 5. A strip grows what I chose and is cut when I chose, and I'm paid for it once.
 6. Harvest brings a brief feast and then a famine, and the pests recover before their hunters.
-7. A staggered patchwork with wild strips can win. Cutting everything at once can't, and nor can leaving it all wild.
+7. A staggered patchwork with wild strips can win. Cutting everything at once seldom does, and leaving it all wild never does.
+
+## Other rules
+- A year has 48 weeks and starts at sowing, when the rent and seed are paid. The game pauses at the end of each year. Debt doesn't end it.
+- A new crop and its date wait for the next sowing. A new date for the standing crop applies at once, and if it's already past, the strip is cut in the next week.
+- Choosing another crop sets the date to the week it's ripe. A strip is cut at most once a year, from spring week 9 to autumn week 12.
+- A crop is worth nothing until four weeks before it's ripe, and loses 2% of its price in each week after. One that's never cut earns nothing.
+- Hay and wild strips that are chosen before the first year start grown. Later they start from bare ground. A wild strip can be mown, and earns nothing.
+- Kestrels detect four strips on each side, secretary birds three and lizards one. Every bird chooses a strip each week, and a quarter of the lizards do. A strip is worth less to a hunter the more of its kind are there.
+- Cover hides a share of the prey, and not particular animals, so each kind of hunter sees its share of what the last one left.
+- Hunters breed in summer and autumn if they're well fed, and less with no cover of 50% in sight. With none they also die of exposure, which the ledger calls Cold. Lizards sleep through winter.
+- Half of the birds that hunger takes leave the farm rather than die. A hunter comes from outside only in winter or spring, while its kind is below its safe number, and where it finds food and cover. Pests drift in outside winter.
+- Wild strips hide their prey too well to feed many birds, so an all-wild farm loses birds as well as money.
+- The graphs keep the last ten years. Each column shows its weeks' highest count, and each species has its own scale.
