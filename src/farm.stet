@@ -29,6 +29,14 @@ pub type Farm {
   pub readonly crops_eaten: [Size; 2] = [0, 0],
   rng: Rng,
 }
+  // Where the plan shows the crop that's in the ground, it shows that crop's real date.
+  claim every place in 0..strip_count {
+    if @plans[place].crop == @strips[place].crop { @cuts[place] == @plans[place].cut }
+  }
+  // Before the first year, no crop waits behind another.
+  claim if @weeks_run == 0 {
+    every place in 0..strip_count { @plans[place].crop == @strips[place].crop }
+  }
 
 table first_on_farm(kind: Species) -> Size {
   :grasshopper => 900
@@ -45,7 +53,7 @@ pub fn Farm.new(seed: u32, plans: Plans) -> Farm {
   }
 
   var land = Farm {
-    plans,
+    plans: [Plan.usual(:wild); strip_count],
     strips: [Strip.new(:wild); strip_count],
     cuts: [none; strip_count],
     census,
@@ -69,6 +77,11 @@ pub fn Farm.next_week(self) -> Week { @weeks_run % weeks_in_year }
 pub fn Farm.last_week(self) -> Week { max(@weeks_run - 1, 0) % weeks_in_year }
 
 pub fn Farm.is_between_years(self) -> Bool { @next_week() == 0 }
+
+// The crop that's in the ground, and its date.
+pub fn Farm.standing_plan(self, place: Place) -> Plan {
+  Plan { crop: @strips[place].crop, cut: @cuts[place] }
+}
 
 // A new date for the standing crop applies at once. A new crop waits for the next sowing, and so
 // does its date.

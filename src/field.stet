@@ -1,6 +1,5 @@
 // The strips side by side, each with its plan and its animals.
 import extra/tui { Frame, Style }
-import ./crops { Plan }
 import ./game { Game }
 import ./paint { backdrop, centered, faint, highlight, ink, plain }
 import ./species { Species, species_count }
@@ -47,7 +46,7 @@ pub fn describe_selected(game: Game) -> Text {
   plan = game.selected_plan()
   name = "Strip {game.selected + 1}"
   if plan.crop != ground.crop {
-    standing = Plan { crop: ground.crop, cut: game.farm.cuts[game.selected] }
+    standing = game.farm.standing_plan(game.selected)
     return "{name}: {plan.crop.name} from the next sowing. Until then {ground.crop.name}, cut {standing.cut_name()}."
   }
 

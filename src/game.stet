@@ -64,14 +64,42 @@ pub fn Game.select_next(edit self, step: Int) {
 
 pub fn Game.selected_plan(self) -> Plan { @farm.plans[@selected] }
 
-// Choosing the crop that's already planned keeps its date.
+// Choosing the crop that's already planned keeps its date, and so does going back to the one that's
+// in the ground.
 pub fn Game.choose_crop(edit self, crop: Crop) {
-  if crop != @selected_plan().crop { @farm.set_plan(@selected, Plan.usual(crop)) }
+  claim @selected_plan().crop == crop
+
+  // Once the farm is sown, no choice of crop changes what's standing, or when it's cut.
+  claim if old @farm.weeks_run > 0 {
+    @farm.strips == old @farm.strips and @farm.cuts == old @farm.cuts
+  }
+
+  if crop == @selected_plan().crop { return }
+  standing = @farm.standing_plan(@selected)
+  @farm.set_plan(@selected, if crop == standing.crop { standing } else { Plan.usual(crop) })
 }
 
-pub fn Game.cut_later(edit self) { @farm.set_plan(@selected, @selected_plan().later()) }
+pub fn Game.cut_later(edit self) {
+  claim moves_only_the_planned_cut(old @farm, @farm, @selected)
 
-pub fn Game.cut_earlier(edit self) { @farm.set_plan(@selected, @selected_plan().earlier()) }
+  @farm.set_plan(@selected, @selected_plan().later())
+}
+
+pub fn Game.cut_earlier(edit self) {
+  claim moves_only_the_planned_cut(old @farm, @farm, @selected)
+
+  @farm.set_plan(@selected, @selected_plan().earlier())
+}
+
+// A standing crop's date can change only on this strip, and only if that's the crop planned there.
+spec fn moves_only_the_planned_cut(before: Farm, after: Farm, selected: Place) -> Bool {
+  every place in 0..strip_count {
+    after.plans[place].crop == before.plans[place].crop
+      and if place != selected or before.plans[place].crop != before.strips[place].crop {
+        after.cuts[place] == before.cuts[place]
+      }
+  }
+}
 
 pub fn Game.change_speed(edit self, step: Int) {
   @speed = Speed.all.get(Int(@speed) + step) else @speed

@@ -24,6 +24,60 @@ test "choosing the same crop again keeps its date" {
   expect row_of(screen_after("{up}2"), "Cut")[1..3] == ["Sum", "10"]
 }
 
+test "planning another crop and then going back keeps the standing one's date" {
+  var player = Player.new()
+  screen = player.press("{up}{up}{up}...{each("5", "1{down}", "34")}2")
+  expect row_of(screen, "Cut")[1..3] == ["Sum", "12"]
+
+  _ = player.press(".".repeat(21))
+  expect player.game.farm.strips[0].cut_in == 23
+}
+
+table Press | keys: Str {
+  barley    | "1"
+  wheat     | "2"
+  millet    | "3"
+  hay       | "4"
+  wild      | "5"
+  later     | up
+  earlier   | down
+  month     | "...."
+  half_year | "........................"
+}
+
+type Presses = List<Press> where it.size <= 24
+
+test "whatever keys are pressed, a strip grows what was chosen and is cut when that was chosen" (
+  presses: Presses,
+) {
+  var player = Player.new(), cut_in: Int? = none
+  var planned = Plan { crop: :wheat, cut: 20 }, standing = Plan { crop: :wheat, cut: 20 }
+  for press in [Press.month] + presses {
+    weeks_before = player.game.farm.weeks_run
+    _ = player.press(press.keys)
+    if Crop.from_name(press.name) is some(crop) and crop != planned.crop {
+      planned = if crop == standing.crop { standing } else { Plan.usual(crop) }
+    } else if press is :later | :earlier {
+      planned = if press is :later { planned.later() } else { planned.earlier() }
+      if planned.crop == standing.crop { standing = planned }
+    }
+
+    for weeks in weeks_before..weeks_before + press.keys.count(".") {
+      week = weeks % 48
+      if week == 0 {
+        standing = planned
+        cut_in = none
+      }
+
+      if cut_in is none and standing.cut is some(due) and due <= week { cut_in = week }
+    }
+
+    land = player.game.farm
+    expect land.plans[0] == planned and land.cuts[0] == standing.cut
+    expect land.strips[0].crop == standing.crop and land.strips[0].cut_in == cut_in
+  }
+}
+
 test "the table shows each strip's real counts" {
   var player = Player.new()
   screen = player.press(".".repeat(15))
