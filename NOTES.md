@@ -4,6 +4,7 @@
 SPEC.md is a brief, so these were decided here, and the owner may want them otherwise.
 - It doesn't say when a patchwork "pays and keeps its hunters". A year is *good* if it makes a profit after seed and rent, and no hunter falls below its safe number in any week. Five good years in a row win, and play goes on.
 - It doesn't say whether the farm is closed. Animals also cross the boundary, which counts as a move, so a farm that has lost its hunters can win them back.
+- It doesn't say whether a strip can be cut in winter. No winter date can be chosen, but an uncut strip that's given a date in winter is cut in the next week, since that date is past. That saves a forgotten crop, but it also mows a wild strip whose date was meant for next year.
 - It doesn't ask for saved games, so there are none.
 
 ## Rules that must always hold
@@ -18,7 +19,7 @@ SPEC.md is a brief, so these were decided here, and the owner may want them othe
 ## Other rules
 - A year has 48 weeks and starts at sowing, when the rent and seed are paid. The game pauses at the end of each year. Debt doesn't end it.
 - A new crop and its date wait for the next sowing. A new date for the standing crop applies at once, and if it's already past, the strip is cut in the next week.
-- Choosing another crop sets the date to the week it's ripe, but going back to the standing crop brings back that crop's own date. A strip is cut at most once a year, from spring week 9 to autumn week 12.
+- Choosing another crop sets the date to the week it's ripe, but going back to the standing crop brings back that crop's own date. A strip is cut at most once a year, and its date is from spring week 9 to autumn week 12.
 - A crop is worth nothing until four weeks before it's ripe, and loses 2% of its price in each week after. One that's never cut earns nothing.
 - Hay and wild strips that are chosen before the first year start grown. Later they start from bare ground. A wild strip can be mown, and earns nothing.
 - Kestrels detect four strips on each side, secretary birds three and lizards one. Every bird chooses a strip each week, and a quarter of the lizards do. A strip is worth less to a hunter the more of its kind are there.

@@ -22,6 +22,9 @@ const percent_shed_each_week = 2
 
 // How much of its price a crop would fetch in this week, if no pest had touched it.
 pub fn Crop.ripeness(self, week: Week) -> Percent {
+  claim (result == 0) == (week < @ripens - 4)
+  claim if week >= @ripens { result == 100 - 2 * (week - @ripens) } else { result < 100 }
+
   weeks_late = week - @ripens
   if weeks_late <= -weeks_to_ripen { return 0 }
   if weeks_late < 0 { return 100 + weeks_late * 100 / weeks_to_ripen }

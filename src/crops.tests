@@ -3,6 +3,14 @@ test "wheat ripens over five weeks, and then sheds slowly" {
   expect weeks.map(week => Crop.wheat.ripeness(week)) == [0, 0, 20, 80, 100, 98, 70]
 }
 
+test "every crop is worthless until four weeks before it's ripe, and then sheds 2% a week" {
+  crop = each(Crop.all)
+  for week in 0..calendar.weeks_in_year {
+    expect (crop.ripeness(week) > 0) == (week >= crop.ripens - 4)
+    if week > crop.ripens { expect crop.ripeness(week) == crop.ripeness(week - 1) - 2 }
+  }
+}
+
 test "the usual plan cuts a crop at its best, and leaves a wild strip alone" {
   crop = each(Crop.all)
   match Plan.usual(crop).cut {

@@ -35,8 +35,12 @@ pub type Farm {
   }
   // Before the first year, no crop waits behind another.
   claim if @weeks_run == 0 {
-    every place in 0..strip_count { @plans[place].crop == @strips[place].crop }
+    every place in 0..strip_count {
+      @plans[place].crop == @strips[place].crop and @strips[place].cut_in is none
+    }
   }
+  // The player has been paid once for each of this year's cuts, and for nothing else.
+  claim @year.sales == @strips.sum(ground => ground.earned())
 
 table first_on_farm(kind: Species) -> Size {
   :grasshopper => 900
@@ -93,6 +97,10 @@ pub fn Farm.set_plan(edit self, place: Place, plan: Plan) {
 
   claim @plans[place] == plan and if plan.crop == @strips[place].crop { @cuts[place] == plan.cut }
 
+  // Planning alone never uproots a crop, makes it ready to cut again or touches the books.
+  claim if @weeks_run > 0 { @strips == old @strips }
+  claim @year == old @year and @census == old @census
+
   @plans[place] = plan
 
   // The farm is laid out on grassland, so grass that's chosen before the first year is already up.
@@ -101,9 +109,16 @@ pub fn Farm.set_plan(edit self, place: Place, plan: Plan) {
 }
 
 pub fn Farm.run_week(edit self) {
+  claim @weeks_run == old @weeks_run + 1 and @plans == old @plans
+  claim every place in 0..strip_count { follows_its_plan(old self, self, place) }
+  claim @year.costs
+    == if (old self).is_between_years() { books.costs_of(@plans) } else { old @year.costs }
+  claim @finished_years
+    == if @is_between_years() { old @finished_years + [@year] } else { old @finished_years }
+
   week = @next_week()
   if week == 0 { @sow() }
-  @tend_strips(week)
+  @tend_strips()
 
   // Hunters go first, so they find a new stubble before its pests can flee.
   covers = @covers()
@@ -116,6 +131,21 @@ pub fn Farm.run_week(edit self) {
   for at, count in hunter_counts(@census) { @year.fewest[at] = min(@year.fewest[at], count) }
   @weeks_run += 1
   if @is_between_years() { @finished_years.push(@year) }
+}
+
+// In one week, a strip changes its crop only at sowing, and then to the one that was planned. It's
+// cut only if it's still standing and its date has come, and then it always is.
+spec fn follows_its_plan(before: Farm, after: Farm, place: Place) -> Bool {
+  week = before.weeks_run % 48
+  plan = if week == 0 { before.plans[place] } else { before.standing_plan(place) }
+  was_cut_in = if week == 0 { none } else { before.strips[place].cut_in }
+  is_due = was_cut_in is none and plan.cut is some(due) and due <= week
+  after.standing_plan(place) == plan
+    and if is_due {
+      after.strips[place].cut_in == week
+    } else {
+      after.strips[place].cut_in == was_cut_in
+    }
 }
 
 fn Farm.covers(self) -> [Percent; strip_count] {
@@ -133,7 +163,8 @@ fn Farm.sow(edit self) {
   @year = Year { costs: books.costs_of(@plans), fewest: hunter_counts(@census) }
 }
 
-fn Farm.tend_strips(edit self, week: Week) {
+fn Farm.tend_strips(edit self) {
+  week = @next_week()
   for place, due in @cuts {
     @strips[place].grow(week)
     if @strips[place].cut_if_due(due, week) is some(harvest) {

@@ -21,6 +21,39 @@ test "each strip is cut in its planned week, and the sale comes in then" (seed: 
   }
 }
 
+test "each cut is paid for once, at its worth less what the pests ate" (seed: u32, plans: Plans) {
+  var land = Farm.new(seed, plans)
+  for _ in 0..weeks_in_year + 24 {
+    land.run_week()
+    var sales = 0, worth = 0
+    for ground in land.strips {
+      week = ground.cut_in else continue
+      worth += ground.crop.worth_in(week)
+      sales += ground.crop.worth_in(week) * ground.uneaten / 10_000
+    }
+
+    expect land.year.sales == sales and land.year.lost_to_pests == worth - sales
+    expect land.year.costs == 3800 + 100 * plans.count(plan => plan.crop.is_grain())
+  }
+}
+
+test "pests spoil the strip that they're on, and are blamed for it" {
+  pest = each(Pest.all)
+  var land = after_weeks(1, patchwork("wheat hay:20 wild barley:8 wheat"), 13)
+  land.census = Census.new()
+  for place in 0..4 { land.census.of(pest.species).admit(place, 200) }
+
+  // Two hundred grasshoppers eat 0.32% of what's left, and as many mice eat 17.2%.
+  before = land.strips.map(ground => ground.uneaten)
+  bites = if pest is :mouse { 1720 } else { 32 }
+  eaten = before.map(left => left * bites / 10_000)
+  land.run_week()
+  expect land.strips.map(ground => ground.uneaten)
+    == [before[0] - eaten[0], before[1] - eaten[1]] + before[2..]
+  expect land.crops_eaten[Int(pest)] == 1000 * eaten[0] / 10_000 + 350 * eaten[1] / 10_000
+  expect land.crops_eaten.sum() == land.crops_eaten[Int(pest)]
+}
+
 test "a year's books have the rent, the seed and all that the crops were worth" {
   land = after_weeks(1, staggered, weeks_in_year)
   expect land.finished_years == [land.year] and land.year.costs == books.rent + 700
@@ -66,6 +99,13 @@ test "a cut that's moved into the past is made next week, and a cut strip isn't 
   sales = land.year.sales
   land.run_week()
   expect land.strips[0].cut_in == 18 and land.year.sales == sales
+}
+
+test "a strip that's first given a date in winter is cut in the next week" {
+  var land = after_weeks(1, patchwork("wild"), 40)
+  land.set_plan(0, land.plans[0].earlier())
+  land.run_week()
+  expect land.strips[0].cut_in == 40
 }
 
 test "planning another crop doesn't change when the standing one is cut" {

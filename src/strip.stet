@@ -13,7 +13,7 @@ const grass_growth_each_week = 6
 // Pest damage is counted in ten-thousandths of the crop.
 const whole_crop = 10_000
 
-type CropShare = Int where 0 <= it <= whole_crop
+pub type CropShare = Int where 0 <= it <= whole_crop
 
 pub type Strip {
   // What's in the ground, which stays until the next sowing whatever the plan says.
@@ -21,11 +21,19 @@ pub type Strip {
   pub readonly cover: Percent,
   // The week in which this year's crop was cut.
   pub readonly cut_in: Week? = none,
-  uneaten: CropShare = whole_crop,
+  pub readonly uneaten: CropShare = whole_crop,
 }
 
 // What a cut sold for, and how much more it would have fetched with no pests.
 pub data Harvest { sale: Size, lost: Size }
+
+// What this year's cut has earned: the crop's worth in that week, less the share that pests ate.
+pub spec fn Strip.earned(self) -> Int {
+  claim 0 <= result <= @crop.price
+
+  week = @cut_in else return 0
+  @crop.price * @crop.ripeness(week) / 100 * @uneaten / 10_000
+}
 
 // A strip on the eve of its first spring. Grass is already established.
 pub fn Strip.new(crop: Crop) -> Strip {
@@ -43,7 +51,7 @@ pub fn Strip.sow(edit self, crop: Crop) {
 fn winter_cover(crop: Crop) -> Percent { crop.height * 2 / 3 }
 
 pub fn Strip.grow(edit self, week: Week) {
-  claim @crop == old @crop and @cut_in == old @cut_in
+  claim @crop == old @crop and @cut_in == old @cut_in and @earned() == (old self).earned()
 
   crop = @crop
   if season_of(week) is :winter {
@@ -63,6 +71,9 @@ pub fn Strip.cut_if_due(edit self, planned: CutWeek?, week: Week) -> Harvest? {
   claim if result is none { self == old self } else { @cut_in == week and @cover <= stubble_cover }
   claim @crop == old @crop
   claim if result is some(harvest) { harvest.sale + harvest.lost <= @crop.price }
+  claim if result is some(harvest) {
+    harvest.sale == @earned() and harvest.sale + harvest.lost == @crop.worth_in(week)
+  }
 
   due = try planned
   if @cut_in is not none or week < due { return none }
@@ -79,7 +90,8 @@ pub fn Strip.is_at_risk(self) -> Bool { @crop.price > 0 and @cut_in is none and 
 
 // Pests eat `bites` ten-thousandths of what's left of the crop. Returns what that was worth.
 pub fn Strip.be_eaten(edit self, bites: Size) -> Size {
-  claim @crop == old @crop and @cut_in == old @cut_in
+  claim @crop == old @crop and @cut_in == old @cut_in and @earned() == (old self).earned()
+  claim @cover == old @cover
 
   if not @is_at_risk() { return 0 }
   eaten = @uneaten * min(bites, whole_crop) / whole_crop

@@ -36,6 +36,12 @@ test "what the pests eat comes off the sale" {
   expect strip.be_eaten(2500) == 0
 }
 
+test "a crop that the pests have finished sells for nothing" {
+  var strip = forecast(Plan.usual(:wheat))[19]
+  expect strip.be_eaten(each(10_000, 50_000)) == 1000
+  expect strip.cut_if_due(20, 20) == Harvest { sale: 0, lost: 1000 }
+}
+
 test "sowing ploughs a strip, unless it stays under the same grass" {
   var kept = Strip.new(:wild), ploughed = Strip.new(:wild)
   kept.sow(:wild)
