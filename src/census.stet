@@ -29,6 +29,14 @@ pub spec fn is_accounted_for(tally: Tally) -> Bool {
   tally.count == tally.born - deaths + moves
 }
 
+spec fn died_of(tally: Tally, cause: Death) -> Int {
+  match cause {
+    :hunger => tally.starved
+    :exposure => tally.exposed
+    :age => tally.aged
+  }
+}
+
 // One species across the farm.
 pub type Population { pub readonly tallies: [Tally; strip_count] }
   claim every tally in @tallies { is_accounted_for(tally) }
@@ -51,6 +59,7 @@ pub spec fn changed_by(before: Population, after: Population, place: Place, chan
 
 pub fn Population.bear(edit self, place: Place, young: Size) {
   claim changed_by(old self, self, place, young)
+  claim @tallies[place].born == old @tallies[place].born + young
 
   @tallies[place].count += young
   @tallies[place].born += young
@@ -59,6 +68,10 @@ pub fn Population.bear(edit self, place: Place, young: Size) {
 pub fn Population.bury(edit self, place: Place, cause: Death, dead: Size) {
   require dead <= @count(place)
   claim changed_by(old self, self, place, -dead)
+  claim every each_cause: Death {
+    died_of(@tallies[place], each_cause)
+      == died_of(old @tallies[place], each_cause) + if each_cause == cause { dead } else { 0 }
+  }
 
   edit tally = @tallies[place]
   tally.count -= dead
@@ -92,6 +105,7 @@ pub fn Population.move(edit self, from: Place, to: Place, movers: Size) {
 
 pub fn Population.admit(edit self, place: Place, newcomers: Size) {
   claim changed_by(old self, self, place, newcomers)
+  claim @tallies[place].arrived == old @tallies[place].arrived + newcomers
 
   @tallies[place].count += newcomers
   @tallies[place].arrived += newcomers
@@ -100,6 +114,7 @@ pub fn Population.admit(edit self, place: Place, newcomers: Size) {
 pub fn Population.see_off(edit self, place: Place, leavers: Size) {
   require leavers <= @count(place)
   claim changed_by(old self, self, place, -leavers)
+  claim @tallies[place].departed == old @tallies[place].departed + leavers
 
   @tallies[place].count -= leavers
   @tallies[place].departed += leavers

@@ -1,6 +1,7 @@
 import ./farm
 import ./crops { Plan }
 import ./patchworks { after_weeks }
+import ./species { Species }
 import ./player { Player, down, left, right, row_of, screen_after, up }
 
 test "the game opens paused, on ten strips of wheat" {
@@ -18,6 +19,12 @@ test "the keys change the selected strip's plan, and no other" {
   expect player.game.farm.plans == expected
   expect row_of(screen, "Cut")[3..5] == ["Sum", "5"] and row_of(screen, "Cut").last() == "never"
   expect ui.highlighted_text(player.frame()).trim() == "Wild"
+}
+
+test "each digit sows the crop that the help gives it" {
+  for at, title in ["Barley", "Wheat", "Millet", "Hay", "Wild"] {
+    expect row_of(screen_after("{at + 1}"), "Crop")[1] == title
+  }
 }
 
 test "choosing the same crop again keeps its date" {
@@ -81,8 +88,11 @@ test "whatever keys are pressed, a strip grows what was chosen and is cut when t
 test "the table shows each strip's real counts" {
   var player = Player.new()
   screen = player.press(".".repeat(15))
-  counts = player.game.farm.census.of(:grasshopper).tallies.map(tally => "{tally.count}")
-  expect row_of(screen, "Hoppers")[1..] == counts
+  for at, title in ["Hoppers", "Mice", "Lizards", "Kestrels", "Secretary"] {
+    counts = player.game.farm.census.of(Species.all[at]).tallies
+      .map(tally => if tally.count == 0 { "·" } else { "{tally.count}" })
+    expect row_of(screen, title)[1..] == counts
+  }
 }
 
 test "the selected strip is described, with a crop that's waiting to be sown" {

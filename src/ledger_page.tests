@@ -1,0 +1,56 @@
+import ./census { Tally }
+import ./patchworks { after_weeks, staggered }
+
+// The figure that belongs under a heading, read straight from the census.
+fn figure(heading: Str, then: Tally, now: Tally, is_whole_farm: Bool) -> Int {
+  (came, went) = if is_whole_farm { (0, 0) } else { (now.came - then.came, now.went - then.went) }
+  match heading {
+    "Start" => then.count
+    "+Born" => now.born - then.born
+    "+In" => now.arrived - then.arrived + came
+    "-Eaten" => now.eaten_by.sum() - then.eaten_by.sum()
+    "-Unfed" => now.starved - then.starved
+    "-Cold" => now.exposed - then.exposed
+    "-Age" => now.aged - then.aged
+    "-Out" => now.departed - then.departed + went
+    "=Now" => now.count
+    else => panic("there's no column {heading}")
+  }
+}
+
+test "every figure is under its own cause, beside its species, for the weeks in its title" {
+  weeks = each(1, 16, 40, 48, 49, 90)
+  var current = Game.new(1, staggered), frame = Frame.new((80, 21))
+  for _ in 0..weeks { current.run_week() }
+  current.selected = 3
+  draw(edit frame, current)
+  page = frame.text()
+  lines = page.lines()
+
+  week_ago = after_weeks(1, staggered, weeks - 1).census
+  at_sowing = after_weeks(1, staggered, (weeks - 1) / 48 * 48).census
+  for (title, earlier, first, end) in [
+    ("Strip 4, week", week_ago, 3, 4),
+    ("Strip 4, year", at_sowing, 3, 4),
+    ("Whole farm, year", at_sowing, 0, 10),
+  ] {
+    top = lines.find_where(line => line.starts_with(title)) else panic("there's no {title}")
+    columns = lines[top].trim_prefix(title).words().list()
+    expect columns.size == 9
+    for at, kind in Species.all {
+      then = earlier.of(kind).tallies
+      now = current.farm.census.of(kind).tallies
+      var expected = "{kind.title}"
+      for heading in columns {
+        var sum = 0
+        for place in first..end {
+          sum += figure(heading, then[place], now[place], end - first > 1)
+        }
+
+        expected.add(" {sum}")
+      }
+
+      expect lines[top + 1 + at].words().list().join(" ") == expected
+    }
+  }
+}
