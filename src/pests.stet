@@ -39,6 +39,22 @@ pub fn Pest.live(
   strips: [Strip; strip_count],
   week: Week,
 ) {
+  // They're born or drift in only outside winter, and die of cold only in it.
+  claim every place in 0..strip_count {
+    before = (old population).tallies[place]
+    after = population.tallies[place]
+    if season_of(week) is :winter {
+      after.born == before.born and after.arrived == before.arrived
+    } else {
+      after.exposed == before.exposed
+    }
+  }
+
+  // Only a hunt counts one as eaten.
+  claim every place in 0..strip_count {
+    population.tallies[place].eaten_by == (old population).tallies[place].eaten_by
+  }
+
   @spread(edit population, edit rng, strips, week)
   for place, strip in strips {
     @die(edit population, edit rng, place, strip, week)

@@ -1,5 +1,7 @@
 import ./crops { Plan }
+import ./farm { Plans }
 import ./strip { forecast }
+import ./weeks { for_each_week, is_rounded }
 
 const standing = forecast(Plan.usual(:wheat))[19]
 const stubble = forecast(Plan.usual(:wheat))[24]
@@ -50,4 +52,36 @@ test "none is born in winter, and cover keeps off the cold" {
 
 test "they drift back to a farm that has none" {
   expect after_weeks(each(Pest.all), 0, [standing; strip_count], 19, 2).total() > 0
+}
+
+test "on the real farm, each pest's birth, death or arrival has the cause that's recorded" (
+  seed: u32,
+  plans: Plans,
+) {
+  for_each_week(seed, plans, week => {
+    is_winter = week.season() is :winter
+    for pest in Pest.all {
+      for place, ground in week.after.strips {
+        tally = week.tally(pest.species, place)
+        room = pest.room(ground, week.number())
+        var alive = tally.count - tally.eaten_by.sum() + tally.came - tally.went
+        expect is_rounded(tally.starved, max(alive - room, 0) * percent_starved_of_surplus, 100)
+
+        alive -= tally.starved
+        cold = if is_winter { pest.frailty * (100 - ground.cover) } else { 0 }
+        expect is_rounded(tally.exposed, alive * cold, 100_000)
+
+        alive -= tally.exposed
+        expect is_rounded(tally.aged, alive * aged_per_thousand, 1000) and tally.departed == 0
+
+        alive -= tally.aged
+        if is_winter or alive >= room {
+          expect tally.born == 0 and tally.arrived == 0
+        } else {
+          expect is_rounded(tally.born, alive * pest.fertility * (room - alive), 1000 * room)
+          expect is_rounded(tally.arrived, pest.drift * ground.cover, 100)
+        }
+      }
+    }
+  })
 }
