@@ -4,7 +4,7 @@ import ./books { Year }
 import ./calendar { Week, weeks_in_year }
 import ./census { Census }
 import ./crops { CutWeek, Percent, Plan }
-import ./hunters { Hunter, Pack }
+import ./hunters { Hunter, Pack, keeps_its_seasons }
 import ./pests { Pest }
 import ./species { Species }
 import ./strip { Place, Strip, strip_count }
@@ -115,6 +115,13 @@ pub fn Farm.run_week(edit self) {
     == if (old self).is_between_years() { books.costs_of(@plans) } else { old @year.costs }
   claim @finished_years
     == if @is_between_years() { old @finished_years + [@year] } else { old @finished_years }
+  claim every hunter: Hunter, place: Place {
+    keeps_its_seasons(
+      (old @census).of(hunter.species).tallies[place],
+      @census.of(hunter.species).tallies[place],
+      old @weeks_run % 48,
+    )
+  }
 
   week = @next_week()
   if week == 0 { @sow() }

@@ -1,7 +1,7 @@
 // The lives of lizards, kestrels and secretary birds, which need both food and cover.
 import random { Rng }
 import ./calendar { Season, Week, season_of }
-import ./census { Census, Population }
+import ./census { Census, Population, Tally }
 import ./chance { share }
 import ./crops { Percent }
 import ./hunting { hunt, prospect, seek }
@@ -68,6 +68,19 @@ pub fn Pack.condition(self, census: Census) -> Size? {
 
 // A week in which they move, hunt, and then breed or die by how they've fared.
 pub fn Pack.live(edit self, edit census: Census, edit rng: Rng, covers: Covers, week: Week) {
+  claim @hunter == old @hunter
+  claim every kind: Species, place: Place {
+    keeps_its_seasons((old census).of(kind).tallies[place], census.of(kind).tallies[place], week)
+  }
+
+  // None dies of cold on a strip that has enough cover.
+  claim every place: Place {
+    if covers[place] >= 50 {
+      census.of(@hunter.species).tallies[place].exposed
+        == (old census).of(@hunter.species).tallies[place].exposed
+    }
+  }
+
   season = season_of(week)
   is_awake = @hunter.is_awake(season)
   if is_awake {
@@ -86,6 +99,11 @@ pub fn Pack.live(edit self, edit census: Census, edit rng: Rng, covers: Covers, 
       @breed(edit population, edit rng, place, shelter, free_territories)
     }
   }
+}
+
+// Hunters are born only in summer and autumn, and come from outside only in winter and spring.
+pub spec fn keeps_its_seasons(before: Tally, after: Tally, week: Week) -> Bool {
+  if 12 <= week < 36 { after.arrived == before.arrived } else { after.born == before.born }
 }
 
 // The tallest cover within sight, up to as much as is any use.

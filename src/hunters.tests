@@ -1,4 +1,6 @@
 import ./census { Tally }
+import ./farm { Plans }
+import ./weeks { RunWeek, for_each_week, is_rounded, sight_of }
 
 const summer = 18
 const winter = 40
@@ -70,4 +72,109 @@ test "a bird takes its hunger with it" {
   pack.conditions[0] = 300
   pack.roam(edit census, edit rng, [0; strip_count])
   expect census.of(:kestrel).count(2) == 1 and pack.condition(census) == 300
+}
+
+test "however well they're fed and hidden, hunters breed only in summer and autumn" {
+  week = each(0, 11, 12, 23, 24, 35, 36, 47)
+  population = after_weeks(each(Hunter.all), 60, 5000, week)
+  expect (total(population, it => it.born) > 0) == (12 <= week < 36)
+}
+
+test "a wanderer comes only in winter or spring, and only until its kind is safe" {
+  hunter = each(Hunter.all)
+  week = each(0, 11, 12, 35, 36, 47)
+  for already in [hunter.safe - 1, hunter.safe] {
+    var rng = random.new(1), arrivals = 0
+    for _ in 0..40 {
+      var census = Census.new(), pack = Pack.new(hunter)
+      census.of(hunter.species).bear(0, already)
+      for place in 0..strip_count { census.of(:grasshopper).admit(place, 5000) }
+      pack.live(edit census, edit rng, [60; strip_count], week)
+      arrivals += total(census.of(hunter.species), it => it.arrived)
+    }
+
+    is_in_season = week < 12 or (week >= 36 and hunter.is_bird())
+    expect (arrivals > 0) == (is_in_season and already < hunter.safe)
+  }
+}
+
+test "half of the birds that hunger takes leave the farm" (seed: u32) {
+  var pack = Pack.new(each(Hunter.kestrel, :secretary)), birds = Population.new()
+  var rng = random.new(seed)
+  birds.admit(0, 1000)
+  pack.conditions[0] = 0
+  pack.go_hungry(edit birds, edit rng, 0)
+  expect birds.tallies[0].starved > 0
+    and (birds.tallies[0].starved - birds.tallies[0].departed).abs() <= 1
+}
+
+// Cover beyond 50% is no better.
+fn tallest_in_sight(week: RunWeek, hunter: Hunter, place: Place) -> Size {
+  near = week.after.strips[max(place - sight_of(hunter), 0)..min(place + sight_of(hunter) + 1, 10)]
+  min(near.map(ground => ground.cover).max() else panic("it can't see its own strip"), 50)
+}
+
+test "on the real farm, each hunter's birth, death or leaving has the cause that's recorded" (
+  seed: u32,
+  plans: Plans,
+) {
+  for_each_week(seed, plans, week => {
+    for pack in week.after.packs {
+      hunter = pack.hunter
+      is_asleep = hunter is :lizard and week.season() is :winter
+      on_farm = List.filled_by(strip_count, place => week.hunters_on(hunter.species, place)).sum()
+      for place, condition in pack.conditions {
+        tally = week.tally(hunter.species, place)
+        var alive = week.hunters_on(hunter.species, place)
+        hunger = if is_asleep { 0 } else { max(starving - condition, 0) }
+        lost = tally.starved + tally.departed
+        expect is_rounded(lost, alive * starved_per_thousand * hunger, 1000 * starving)
+        expect is_rounded(tally.departed, if hunter is :lizard { 0 } else { lost }, 2)
+
+        alive -= lost
+        shelter = tallest_in_sight(week, hunter, place)
+        expect is_rounded(tally.exposed, alive * exposed_per_thousand * (50 - shelter), 1000 * 50)
+
+        alive -= tally.exposed
+        expect is_rounded(tally.aged, alive * hunter.aged, 1000)
+
+        alive -= tally.aged
+        plenty = if week.season() is :summer | :autumn { max(condition - well_fed, 0) } else { 0 }
+        expect is_rounded(
+          tally.born,
+          alive * hunter.fertility * plenty * shelter * max(hunter.territories - on_farm, 0),
+          1000 * (gorged - well_fed) * 50 * hunter.territories,
+        )
+        if is_asleep { expect tally.went == 0 and tally.arrived == 0 }
+        if week.season() is :summer | :autumn { expect tally.arrived == 0 }
+      }
+    }
+  })
+}
+
+test "on the real farm, a hunter's condition follows the meals that were taken from its strip" (
+  seed: u32,
+  plans: Plans,
+) {
+  for_each_week(seed, plans, week => {
+    for at, pack in week.after.packs {
+      kind = pack.hunter.species
+      for place, condition in pack.conditions {
+        // A newcomer brings its own condition.
+        count = week.hunters_on(kind, place)
+        tally = week.tally(kind, place)
+        if count == 0 or tally.came + tally.arrived > 0 { continue }
+
+        before = week.before.packs[at].conditions[place]
+        food =
+          Species.all.sum(prey => week.tally(prey, place).eaten_by[Int(kind)] * prey.nourishment)
+        if kind is :lizard and week.season() is :winter {
+          expect food == 0 and condition == before
+        } else {
+          fed = 100 * food * well_fed / (count * pack.hunter.need_in(week.season()))
+          expect condition == min((2 * before + fed) / 3, gorged)
+        }
+      }
+    }
+  })
 }

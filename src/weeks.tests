@@ -2,6 +2,7 @@
 import ./calendar { Season, Week, weeks_in_year }
 import ./census { Tally }
 import ./farm { Farm, Plans, monoculture }
+import ./hunters { Hunter }
 import ./patchworks { staggered }
 import ./species { Species }
 import ./strip { Place }
@@ -55,6 +56,13 @@ pub fn RunWeek.tally(self, kind: Species, place: Place) -> Tally {
 pub fn RunWeek.hunters_on(self, kind: Species, place: Place) -> Size {
   tally = @tally(kind, place)
   tally.count + tally.arrived + tally.came - tally.went
+}
+
+// These are from NOTES.md, so that a slip in the program's own table shows.
+pub table sight_of(hunter: Hunter) -> Size {
+  :lizard    => 1
+  :kestrel   => 4
+  :secretary => 3
 }
 
 // Chance only decides which way a share is rounded, so this holds for every seed.
