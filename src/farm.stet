@@ -5,6 +5,7 @@ import ./calendar { Week, weeks_in_year }
 import ./census { Census }
 import ./crops { CutWeek, Percent, Plan }
 import ./hunters { Hunter, Pack, keeps_its_seasons }
+import ./hunting
 import ./pests { Pest }
 import ./species { Species }
 import ./strip { Place, Strip, strip_count }
@@ -121,6 +122,11 @@ pub fn Farm.run_week(edit self) {
       @census.of(hunter.species).tallies[place],
       old @weeks_run % 48,
     )
+  }
+
+  // Hunters choose their strips by the cover that's really there, after this week's cuts.
+  claim every hunting.seek(_, _, _, covers) returned _ {
+    every place: Place { covers[place] == @strips[place].cover }
   }
 
   week = @next_week()

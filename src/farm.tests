@@ -1,5 +1,8 @@
+import ./census { Population }
 import ./ledger { Account }
 import ./patchworks { after_weeks, patchwork, staggered }
+import ./species { hunters_to_catch_half }
+import ./weeks { RunWeek, for_each_week, not_hidden, sight_of }
 
 test "the same seed and plan give the same years, and another seed gives others" {
   expect after_weeks(7, staggered, 60).census == after_weeks(7, staggered, 60).census
@@ -141,6 +144,50 @@ test "whatever the player does, each week's changes are births, deaths and moves
       }
     }
   }
+}
+
+// What a strip offered to a hunter that would have it to itself.
+fn food_alone(week: RunWeek, hunter: Species, place: Place) -> Int {
+  Species.all.sum(prey => {
+    half = hunters_to_catch_half(hunter, prey) else return 0
+    seen = not_hidden(week.prey_for(hunter, prey, place), week.after.strips[place])
+    100 * prey.nourishment * seen / (1 + half)
+  })
+}
+
+// Each week is run again with only one hunter of a kind, so that its choice can be seen.
+test "on the real farm, a hunter goes to the most prey in view within its sight" (
+  seed: u32,
+  plans: Plans,
+) {
+  var lizards_moved = 0
+  for_each_week(seed, plans, crowded => {
+    for hunter in Hunter.all {
+      kind = hunter.species
+      from = crowded.before.weeks_run * 7 % strip_count
+      var land = copy crowded.before
+      land.census.of(kind) = Population.new()
+      land.census.of(kind).bear(from, 1)
+      week = RunWeek.of(land)
+      tallies = week.after.census.of(kind).tallies
+      if tallies.any(tally => tally.arrived > 0) { continue }
+
+      // Only some lizards look around.
+      to = tallies.find_where(tally => tally.came > 0) else from
+      if hunter is :lizard and to == from { continue }
+      if hunter is :lizard { lizards_moved += 1 }
+
+      expect (to - from).abs() <= sight_of(hunter)
+      expect to == from or food_alone(week, kind, to) > food_alone(week, kind, from)
+      for other in 0..strip_count {
+        if (other - from).abs() <= sight_of(hunter) {
+          expect food_alone(week, kind, other) <= food_alone(week, kind, to)
+        }
+      }
+    }
+  })
+
+  expect lizards_moved > 0
 }
 
 test "populations stay in bounds for a century" {

@@ -178,3 +178,18 @@ test "on the real farm, a hunter's condition follows the meals that were taken f
     }
   })
 }
+
+test "every bird chooses a strip each week, a quarter of the lizards do, and none goes twice" (
+  seed: u32,
+) {
+  hunter = each(Hunter.all)
+  var census = Census.new(), pack = Pack.new(hunter), rng = random.new(seed)
+  census.of(hunter.species).admit(0, 100)
+  for place in 1..strip_count { census.of(:grasshopper).admit(place, 1000 * place * place) }
+
+  pack.live(edit census, edit rng, [60; strip_count], summer)
+  population = census.of(hunter.species)
+  moves = if hunter is :lizard { 25 } else { 100 }
+  expect population.tallies[0].went == moves and total(population, it => it.went) == moves
+  expect population.tallies[sight_of(hunter) + 1..].all(tally => tally.came == 0)
+}

@@ -35,12 +35,38 @@ pub fn prospect(
   cover: Percent,
   hunters: Size,
 ) -> Size {
+  claim result == food_for_each(census, hunter, place, cover, hunters)
+  claim result == 0 or has_prey(census, hunter, place)
+
   Species.all.sum(prey => match hunters_to_catch_half(hunter, prey) {
     some(half) => {
       100 * prey.nourishment * in_view(census.of(prey).count(place), cover) / (hunters + half)
     }
     none => 0
   })
+}
+
+// The claims' own account of `prospect`, which is a share of each prey that isn't hidden.
+spec fn food_for_each(
+  census: Census,
+  hunter: Species,
+  place: Place,
+  cover: Percent,
+  hunters: Int,
+) -> Int {
+  food_from(:grasshopper, census.of(:grasshopper).count(place), cover, hunter, hunters)
+    + food_from(:mouse, census.of(:mouse).count(place), cover, hunter, hunters)
+    + food_from(:lizard, census.of(:lizard).count(place), cover, hunter, hunters)
+}
+
+spec fn food_from(prey: Species, count: Int, cover: Percent, hunter: Species, hunters: Int) -> Int {
+  half = hunters_to_catch_half(hunter, prey) else return 0
+  seen = count - count * cover * percent_hidden_by_full_cover / 10_000
+  100 * prey.nourishment * seen / (max(hunters, 0) + half)
+}
+
+spec fn has_prey(census: Census, hunter: Species, place: Place) -> Bool {
+  any prey: Species { hunter.eats(prey) and census.of(prey).count(place) > 0 }
 }
 
 // Lets one species hunt on one strip for a week, and returns the food that it got. Each hunter
@@ -132,6 +158,14 @@ fn prospects(
   from: Place,
   covers: [Percent; strip_count],
 ) -> [Int; strip_count] {
+  claim every place: Place {
+    result[place] == score(census, hunter, from, place, covers[place])
+  }
+
+  claim every place: Place {
+    result[place] == 0 or (result[place] > 0 and has_prey(census, hunter, place))
+  }
+
   var worth = [0; strip_count]
   for place in 0..strip_count {
     hunters = census.of(hunter).count(place) + if place == from { 0 } else { 1 }
@@ -139,6 +173,12 @@ fn prospects(
   }
 
   worth
+}
+
+// How a strip looks to a hunter at `from`, which would be one more mouth on any other.
+spec fn score(census: Census, hunter: Species, from: Place, place: Place, cover: Percent) -> Int {
+  hunters = census.of(hunter).count(place) + if place == from { 0 } else { 1 }
+  food_for_each(census, hunter, place, cover, hunters)
 }
 
 // Moves one hunter to the best hunting that it can detect, and returns where it ends up.
@@ -157,6 +197,21 @@ pub fn seek(
     census.of(hunter).count(result) == (old census).of(hunter).count(result) + 1
       and census.of(hunter).count(from) == (old census).of(hunter).count(from) - 1
   }
+
+  // No strip in sight is better than the one that it ends up on, and it leaves only for a better.
+  claim every other: Place {
+    if (other - from).abs() <= hunter.sight {
+      score(old census, hunter, from, other, covers[other])
+        <= score(old census, hunter, from, result, covers[result])
+    }
+  }
+
+  claim result == from
+    or score(old census, hunter, from, result, covers[result])
+      > score(old census, hunter, from, from, covers[from])
+
+  // It never leaves for a strip that has nothing for it to eat.
+  claim result == from or has_prey(old census, hunter, result)
 
   to = best_in_sight(prospects(census, hunter, from, covers), from, hunter.sight)
   if to != from { census.of(hunter).move(from, to, 1) }

@@ -1,3 +1,6 @@
+import ./hunters { Hunter }
+import ./weeks { sight_of }
+
 const bare: [Percent; strip_count] = [0; strip_count]
 
 fn census_of(animals: [(Species, Place, Size)]) -> Census {
@@ -55,4 +58,19 @@ test "it avoids a strip that's crowded with other kestrels" {
 test "it stays if nothing is better, and takes the nearer of two that are as good" {
   expect best_in_sight([0; strip_count], 5, 4) == 5
   expect best_in_sight([0, 7, 0, 0, 0, 0, 0, 7, 0, 0], 5, 4) == 7
+}
+
+test "each hunter detects a feast at the edge of its sight on either side, and none beyond" {
+  hunter = each(Hunter.all)
+  from = each(0..strip_count)
+  for feast in 0..strip_count {
+    var census = census_of([(hunter.species, from, 1), (:grasshopper, feast, 1000)])
+    is_in_sight = (feast - from).abs() <= sight_of(hunter)
+    expect seek(edit census, hunter.species, from, bare) == if is_in_sight { feast } else { from }
+  }
+}
+
+test "it counts itself among the others on a strip that it would join" {
+  var census = census_of([(:kestrel, 0, 1), (:kestrel, 1, 1), (:mouse, 0, 50), (:mouse, 1, 60)])
+  expect seek(edit census, :kestrel, 0, bare) == 0
 }

@@ -10,6 +10,9 @@ pub table Species | title: Str        | nourishment: Size | sight: Size {
   secretary       | "Secretary birds" | 0                 | 3
 }
 
+// These three are the game's rules, and not numbers to tune.
+claim Species.lizard.sight == 1 and Species.kestrel.sight == 4 and Species.secretary.sight == 3
+
 pub const species_count = 5
 
 // How many of these hunters it takes to catch half of the prey that's in view in one week, or none

@@ -5,7 +5,7 @@ import ./farm { Farm, Plans, monoculture }
 import ./hunters { Hunter }
 import ./patchworks { staggered }
 import ./species { Species }
-import ./strip { Place }
+import ./strip { Place, Strip }
 
 pub data RunWeek { before: Farm, after: Farm }
 
@@ -57,6 +57,20 @@ pub fn RunWeek.hunters_on(self, kind: Species, place: Place) -> Size {
   tally = @tally(kind, place)
   tally.count + tally.arrived + tally.came - tally.went
 }
+
+// How many of a prey were on a strip when this hunter's turn came. Lizards go first, then kestrels
+// and secretary birds, and the pests last.
+pub fn RunWeek.prey_for(self, hunter: Species, prey: Species, place: Place) -> Size {
+  tally = @tally(prey, place)
+  if prey is :lizard {
+    return @after.census.of(prey).count(place) + tally.eaten_by[Int(hunter)..].sum()
+  }
+
+  tally.count - tally.eaten_by[..Int(hunter)].sum()
+}
+
+// Full cover hides 95% of the prey.
+pub fn not_hidden(count: Size, ground: Strip) -> Size { count - count * ground.cover * 95 / 10_000 }
 
 // These are from NOTES.md, so that a slip in the program's own table shows.
 pub table sight_of(hunter: Hunter) -> Size {
