@@ -2,7 +2,7 @@
 import random { Rng }
 import ./books { Year }
 import ./calendar { Week, weeks_in_year }
-import ./census { Census }
+import ./census { Census, Population }
 import ./crops { CutWeek, Percent, Plan }
 import ./hunters { Hunter, Pack, keeps_its_seasons }
 import ./hunting
@@ -124,10 +124,15 @@ pub fn Farm.run_week(edit self) {
     )
   }
 
-  // Hunters choose their strips by the cover that's really there, after this week's cuts.
+  // Hunters choose their strips, and hunt, in the cover that's really there after this week's cuts.
+  claim every hunting.hunt(_, _, _, place, cover, _) returned _ { cover == @strips[place].cover }
   claim every hunting.seek(_, _, _, covers) returned _ {
     every place: Place { covers[place] == @strips[place].cover }
   }
+
+  // Nothing gets around the claims on a hunt or on a hunter's move.
+  claim never uses Population.feed_to except [hunting.hunt]
+  claim never uses Population.move except [hunting.seek, Pest.live]
 
   week = @next_week()
   if week == 0 { @sow() }

@@ -1,4 +1,3 @@
-import ./census { Population }
 import ./ledger { Account }
 import ./patchworks { after_weeks, patchwork, staggered }
 import ./species { hunters_to_catch_half }

@@ -4,7 +4,7 @@ import ./calendar { Season, Week, season_of }
 import ./census { Census, Population, Tally }
 import ./chance { share }
 import ./crops { Percent }
-import ./hunting { hunt, prospect, seek }
+import ./hunting { hidden, hunt, prospect, seek }
 import ./species { Species }
 import ./strip { Place, strip_count }
 
@@ -73,6 +73,13 @@ pub fn Pack.live(edit self, edit census: Census, edit rng: Rng, covers: Covers, 
     keeps_its_seasons((old census).of(kind).tallies[place], census.of(kind).tallies[place], week)
   }
 
+  // In their whole week, they take none of the prey that was hidden when their turn came.
+  claim every prey: Species, place: Place {
+    if prey != @hunter.species {
+      census.of(prey).count(place) >= hidden((old census).of(prey).count(place), covers[place])
+    }
+  }
+
   // None dies of cold on a strip that has enough cover.
   claim every place: Place {
     if covers[place] >= 50 {
@@ -86,7 +93,17 @@ pub fn Pack.live(edit self, edit census: Census, edit rng: Rng, covers: Covers, 
   if is_awake {
     if season is :winter | :spring { @welcome_wanderer(edit census, edit rng, covers, season) }
     @roam(edit census, edit rng, covers)
-    for place, cover in covers { @feed(edit census, edit rng, place, cover, season) }
+    for place, cover in covers {
+      invariant every prey: Species, other: Place {
+        before = (old census).of(prey).count(other)
+        now = census.of(prey).count(other)
+        if prey != @hunter.species {
+          if other < place { now >= hidden(before, covers[other]) } else { now == before }
+        }
+      }
+
+      @feed(edit census, edit rng, place, cover, season)
+    }
   }
 
   edit population = census.of(@hunter.species)
@@ -108,6 +125,8 @@ pub spec fn keeps_its_seasons(before: Tally, after: Tally, week: Week) -> Bool {
 
 // The tallest cover within sight, up to as much as is any use.
 fn shelter_near(covers: Covers, place: Place, sight: Size) -> Size {
+  claim min(covers[place], safe_cover) <= result <= safe_cover
+
   var tallest = 0
   for other, cover in covers {
     if (other - place).abs() <= sight { tallest = max(tallest, cover) }
@@ -140,6 +159,11 @@ fn Pack.welcome_wanderer(
 // They choose one at a time, so each sees where the others have gone and they spread out over the
 // prey. Each chooses at most once.
 fn Pack.roam(edit self, edit census: Census, edit rng: Rng, covers: Covers) {
+  claim @hunter == old @hunter
+  claim every other: Species {
+    if other != @hunter.species { census.of(other) == (old census).of(other) }
+  }
+
   kind = @hunter.species
   percent_roaming = if @hunter.is_bird() { 100 } else { percent_of_lizards_roaming }
   var turns = List<Place>()

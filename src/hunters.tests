@@ -1,6 +1,7 @@
 import ./census { Tally }
 import ./farm { Plans }
-import ./weeks { RunWeek, for_each_week, is_rounded, sight_of }
+import ./species { hunters_to_catch_half }
+import ./weeks { RunWeek, for_each_week, is_rounded, not_hidden, sight_of }
 
 const summer = 18
 const winter = 40
@@ -192,4 +193,62 @@ test "every bird chooses a strip each week, a quarter of the lizards do, and non
   moves = if hunter is :lizard { 25 } else { 100 }
   expect population.tallies[0].went == moves and total(population, it => it.went) == moves
   expect population.tallies[sight_of(hunter) + 1..].all(tally => tally.came == 0)
+}
+
+fn seen_by(week: RunWeek, hunter: Species, prey: Species, place: Place) -> Size {
+  not_hidden(week.prey_for(hunter, prey, place), week.after.strips[place])
+}
+
+// The fewest and the most of a prey that these hunters could take, as chance rounds down or up.
+fn catch_range(week: RunWeek, hunter: Hunter, prey: Species, place: Place) -> (Int, Int) {
+  kind = hunter.species
+  hunters = week.hunters_on(kind, place)
+  half = hunters_to_catch_half(kind, prey) else return (0, 0)
+  on_offer = Species.all.sum(other => {
+    other_half = hunters_to_catch_half(kind, other) else return 0
+    100 * other.nourishment * seen_by(week, kind, other, place) / (hunters + other_half)
+  })
+
+  if on_offer == 0 or (hunter is :lizard and week.season() is :winter) { return (0, 0) }
+  wanted = min(hunter.need_in(week.season()) * feast_percent_of_need / 100, on_offer)
+  reach = seen_by(week, kind, prey, place) * hunters
+  fewest = reach / (hunters + half) * wanted / on_offer
+  (fewest, (reach.ceil_div(hunters + half) * wanted).ceil_div(on_offer))
+}
+
+test "on the real farm, hunters take their share of what's in view on their own strip" (
+  seed: u32,
+  plans: Plans,
+) {
+  for_each_week(seed, plans, week => {
+    for place in 0..strip_count {
+      for prey in Species.all {
+        eaten_by = week.tally(prey, place).eaten_by
+        expect eaten_by[Int(Species.grasshopper)] == 0 and eaten_by[Int(Species.mouse)] == 0
+        for hunter in Hunter.all {
+          meals = eaten_by[Int(hunter.species)]
+          (fewest, most) = catch_range(week, hunter, prey, place)
+          expect fewest <= meals <= most
+          if meals > 0 {
+            expect meals <= seen_by(week, hunter.species, prey, place)
+            expect week.hunters_on(hunter.species, place) > 0
+          }
+        }
+      }
+    }
+  })
+}
+
+// NOTES.md allows this, since cover hides a share of the prey and not particular animals.
+test "three kinds of hunter can together take more than was in view when the week began" {
+  var census = Census.new(), rng = random.new(1)
+  census.of(:grasshopper).admit(0, 1000)
+  for hunter in Hunter.all {
+    census.of(hunter.species).admit(0, 1000)
+    left = census.of(:grasshopper).count(0)
+    _ = hunt(edit census, edit rng, hunter.species, 0, 80, 100_000)
+    expect hidden(left, 80) <= census.of(:grasshopper).count(0) < left
+  }
+
+  expect census.of(:grasshopper).count(0) < hidden(1000, 80)
 }

@@ -90,6 +90,8 @@ pub fn hunt(
     meals = before.count(place) - after.count(place)
     meals >= 0
       and changed_by(before, after, place, -meals)
+      and after.tallies[place].eaten_by[Int(hunter)]
+        == before.tallies[place].eaten_by[Int(hunter)] + meals
       and after.count(place) >= hidden(before.count(place), cover)
       and if not hunter.eats(kind) or (old census).of(hunter).count(place) == 0 { meals == 0 }
   }

@@ -139,16 +139,20 @@ fn draw_plants(edit scene: Scene, left: Size, width: Size, ground: Strip, week: 
   }
 }
 
-// One mark stands for many animals. Mice and lizards are on the ground, and grasshoppers above it.
-fn draw_small_animals(edit scene: Scene, left: Size, width: Size, land: Farm, place: Place) {
+// One mark stands for `per_mark` of the animals that are in view.
+fn marks_for(land: Farm, kind: Species, place: Place, per_mark: Size) -> Size {
   cover = land.strips[place].cover
+  (in_view(land.census.of(kind).count(place), cover) + per_mark / 2) / per_mark
+}
+
+// Mice and lizards are on the ground, and grasshoppers above it.
+fn draw_small_animals(edit scene: Scene, left: Size, width: Size, land: Farm, place: Place) {
   for (kind, mark, per_mark, lift) in [
     (Species.grasshopper, "'", 150, 1),
     (:lizard, "~", 8, 0),
     (:mouse, "•", 6, 0),
   ] {
-    marks =
-      min((in_view(land.census.of(kind).count(place), cover) + per_mark / 2) / per_mark, 2 * width)
+    marks = min(marks_for(land, kind, place, per_mark), 2 * width)
     var rng = random.stream(land.weeks_run, place * species.species_count + Int(kind))
     for _ in 0..marks {
       row = scene.ground_row() - lift * (1 + rng.below(2))
