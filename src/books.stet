@@ -29,20 +29,34 @@ pub fn Year.is_good(self) -> Bool {
     @sales > @costs and every count in @fewest { count > 0 }
   }
 
+  claim result == (@sales > @costs and @fewest[0] >= 40 and @fewest[1] >= 8 and @fewest[2] >= 4)
+
   @pays() and Hunter.all.all(hunter => @keeps(hunter))
 }
 
 // How many of the latest years have all been good.
 pub fn good_run(years: [Year]) -> Size {
+  claim result <= years.size and every at in years.size - result..years.size { years[at].is_good() }
+  claim result == years.size or not years[years.size - result - 1].is_good()
+
   last_bad = years.find_last_where(year => not year.is_good()) else return years.size
   years.size - 1 - last_bad
 }
 
 // The year that completed the first winning run, counting from 1.
 pub fn year_of_win(years: [Year]) -> Size? {
+  claim if result is some(year) { ends_five_good_years(years, year) }
+  claim every year in 0..years.size + 1 {
+    if ends_five_good_years(years, year) { result is some(first) and first <= year }
+  }
+
   for end in good_years_to_win..=years.size {
     if good_run(years[..end]) >= good_years_to_win { return end }
   }
 
   none
+}
+
+spec fn ends_five_good_years(years: [Year], end: Int) -> Bool {
+  5 <= end <= years.size and every at in end - 5..end { years[at].is_good() }
 }

@@ -21,3 +21,20 @@ test "five good years in a row win, and a later bad one doesn't undo that" {
   expect year_of_win([bad, good, good, good, good, good]) == 6
   expect year_of_win([good, good, good, good, good, good, bad]) == 5
 }
+
+test "the safe numbers are 40 lizards, 8 kestrels and 4 secretary birds" {
+  expect just_safe == [40, 8, 4]
+}
+
+test "over any twelve years, the win comes with the first five good ones in a row" {
+  for pattern in 0..1 << 12 {
+    years = List.filled_by(12, at => if ((pattern >> at) & 1) == 1 { good } else { bad })
+    var run = 0, won: Int? = none
+    for at, year in years {
+      run = if year == good { run + 1 } else { 0 }
+      if run == 5 and won is none { won = at + 1 }
+    }
+
+    expect year_of_win(years) == won and good_run(years) == run
+  }
+}

@@ -116,6 +116,18 @@ pub fn Farm.run_week(edit self) {
     == if (old self).is_between_years() { books.costs_of(@plans) } else { old @year.costs }
   claim @finished_years
     == if @is_between_years() { old @finished_years + [@year] } else { old @finished_years }
+
+  // A year's fewest of a hunter is the least that it has had, from sowing to the end of this week.
+  claim every hunter: Hunter {
+    so_far = if (old self).is_between_years() {
+      (old @census).of(hunter.species).total()
+    } else {
+      old @year.fewest[Int(hunter)]
+    }
+
+    @year.fewest[Int(hunter)] == min(so_far, @census.of(hunter.species).total())
+  }
+
   claim every hunter: Hunter, place: Place {
     keeps_its_seasons(
       (old @census).of(hunter.species).tallies[place],
@@ -199,4 +211,9 @@ fn Farm.lose_crops_to(edit self, pest: Pest) {
   }
 
   @crops_eaten[Int(pest)] = worth
+}
+
+pub proof fn an_all_wild_year_is_never_good(land: Farm) {
+  require every ground in land.strips { ground.crop is :wild }
+  claim not land.year.is_good()
 }

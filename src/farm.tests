@@ -66,14 +66,17 @@ test "a year's books have the rent, the seed and all that the crops were worth" 
 }
 
 test "a year's fewest hunters are those of its worst week" {
-  var land = after_weeks(1, staggered, weeks_in_year)
-  var kestrels: List<Size> = [land.census.of(:kestrel).total()]
-  for _ in 0..weeks_in_year {
-    land.run_week()
-    kestrels.push(land.census.of(:kestrel).total())
-  }
+  hunter = each(Hunter.all)
+  var land = Farm.new(1, staggered)
+  for year in 0..3 {
+    var counts: List<Size> = [land.census.of(hunter.species).total()]
+    for _ in 0..weeks_in_year {
+      land.run_week()
+      counts.push(land.census.of(hunter.species).total())
+    }
 
-  expect land.finished_years[1].fewest[Int(Hunter.kestrel)] == kestrels.min()
+    expect land.finished_years[year].fewest[Int(hunter)] == counts.min()
+  }
 }
 
 test "a new crop waits for the next sowing" {
