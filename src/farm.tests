@@ -94,6 +94,22 @@ test "a plan that's made before the first year is the same as one that the farm 
   expect land.strips == Farm.new(1, staggered).strips
 }
 
+test "grass that's chosen after the first year starts from bare ground" {
+  var land = after_weeks(1, monoculture, each(5, weeks_in_year))
+  land.set_plan(0, Plan.usual(each(:hay, :wild)))
+  while land.weeks_run <= weeks_in_year { land.run_week() }
+  expect land.strips[0].crop == land.plans[0].crop and land.strips[0].cover == 6
+}
+
+test "in the first year, each strip has the cover that the calendar forecast" (plans: Plans) {
+  forecasts = plans.map(plan => strip.forecast(plan))
+  var land = Farm.new(1, plans)
+  for week in 0..weeks_in_year {
+    land.run_week()
+    expect land.strips.map(ground => ground.cover) == forecasts.map(year => year[week].cover)
+  }
+}
+
 test "a cut that's moved into the past is made next week, and a cut strip isn't cut again" {
   var land = after_weeks(1, monoculture, 18)
   land.set_plan(0, Plan { crop: :wheat, cut: 10 })

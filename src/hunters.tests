@@ -252,3 +252,25 @@ test "three kinds of hunter can together take more than was in view when the wee
 
   expect census.of(:grasshopper).count(0) < hidden(1000, 80)
 }
+
+test "a wanderer needs cover of 50% within its sight, and food that cover doesn't hide" {
+  hunter = each(Hunter.all)
+  half = hunters_to_catch_half(hunter.species, :grasshopper) else panic("they all eat grasshoppers")
+  just_enough = (hunter.need_in(:spring) * (1 + half)).ceil_div(100)
+  for (tall_strip, cover, settles) in [
+    (sight_of(hunter), 50, true),
+    (sight_of(hunter), 49, false),
+    (sight_of(hunter) + 1, 100, false),
+    (0, 50, false),
+  ] {
+    var census = Census.new(), pack = Pack.new(hunter), rng = random.new(1)
+    var covers: Covers = [0; strip_count]
+    covers[tall_strip] = cover
+    census.of(:grasshopper).admit(0, just_enough)
+    for _ in 0..1000 {
+      pack.welcome_wanderer(edit census, edit rng, covers, :spring)
+    }
+
+    expect (census.of(hunter.species).count(0) > 0) == settles
+  }
+}
