@@ -48,3 +48,8 @@ test "the kestrels feast at harvest, and in winter the secretary birds starve" {
   expect harvest[1].contains("feasting") and harvest[1].contains("┏━")
   expect winter[6].contains("starving") and winter[4].contains("asleep")
 }
+
+test "an arrow is heavy for a third of a diet or more, and dotted for none" {
+  expect [0, 1, 32, 33, 99].map(amount => link("", amount, 99, plain).weight)
+    == [Weight.unused, :light, :light, :heavy, :heavy]
+}

@@ -31,3 +31,19 @@ test "any game can be graphed at any size" (weeks_run: u8, columns: u8, rows: u8
 test "a year isn't numbered until it has begun" {
   expect not drawn(48, (80, 7), 70)[6].contains("Y2") and drawn(49, (80, 7), 70)[6].contains("Y2")
 }
+
+// The runs of a one-row graph of kestrels, with a column for each list of weekly counts.
+fn kestrel_graph(counts: [List<Size>]) -> List<tui.Run> {
+  var frame = Frame.new((label_width + counts.size, 1))
+  weeks = counts.map(column => column.map(count => Sample { counts: [0, 0, 0, count, 0] }))
+  var columns = List<Column>()
+  for samples in weeks { columns.push(Column { first_week: 0, samples }) }
+  draw_species(edit frame, 0, 1, :kestrel, columns)
+  frame.runs()[0]
+}
+
+test "a column shows its weeks' highest count, and is red if any of them was below the safe number" {
+  runs = kestrel_graph([[8, 70], [7, 40], [8, 8], [0, 0]])
+  expect runs.map(run => run.text).join("").ends_with("▇▄▁×")
+  expect runs.filter(run => run.style == ink(paint.bad)).map(run => run.text) == ["▄", "×"]
+}

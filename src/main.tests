@@ -2,6 +2,8 @@
 import sockets { FakeSignals }
 import system { FakeEnv, FakeLog, FakeStdin, FakeStdout }
 import unix { FakeTerminal }
+import extra/tui
+import ./player { row_of }
 
 with Env = FakeEnv.new(),
   Log = FakeLog.new(),
@@ -17,6 +19,20 @@ test "q quits, and the terminal is put back" {
   Stdin.after(2s, "q")
   expect main() == 0 and Terminal.mode is :normal
   expect Stdout.out.contains("Spring")
+}
+
+test "--seed gives that seed's farm" {
+  run_as_written()
+  seed = each(6, 7)
+  Env.arguments = ["--seed", "{seed}"]
+  Stdin.after(1s, "q")
+  expect main() == 0
+
+  // Look at the screen as it was before the terminal was put back.
+  var screen = tui.Pane.new(80, 24, 0)
+  _ = screen.push(Stdout.out.cut_bytes("\x1b[?1049l").0)
+  counts = Game.new(u32(seed)).farm.census.of(:grasshopper).tallies.map(tally => "{tally.count}")
+  expect row_of(screen.frame(0).text(), "Hoppers")[1..] == counts
 }
 
 test "Ctrl-C isn't a success" {

@@ -24,3 +24,11 @@ test "each cut is marked in its own week" (plans: Plans) {
     expect lines[2 + place].char_list().find('▲') == plan.cut.map(week => first_column + week)
   }
 }
+
+test "the calendar shows cover only in the weeks when some strip has 50%" (plans: Plans) {
+  marks = drawn(plans)[13].char_list()[first_column..]
+  years = plans.map(plan => forecast(plan))
+  for week in 0..weeks_in_year {
+    expect (marks[week] == '■') == years.any(year => year[week].cover >= 50)
+  }
+}
