@@ -136,23 +136,21 @@ pub fn Farm.run_week(edit self) {
     )
   }
 
-  // Hunters choose their strips, and hunt, in the cover that's really there after this week's cuts.
-  claim every hunting.hunt(_, _, _, place, cover, _) returned _ { cover == @strips[place].cover }
-  claim every hunting.seek(_, _, _, covers) returned _ {
-    every place: Place { covers[place] == @strips[place].cover }
-  }
+  claim every Pest.live(_, _, _, _, week) returned _ { week == old @weeks_run % 48 }
+  claim before Farm.run_hunters(_, _) { Farm.tend_strips returned _ }
 
   // Nothing gets around the claims on a hunt or on a hunter's move.
   claim never uses Population.feed_to except [hunting.hunt]
   claim never uses Population.move except [hunting.seek, Pest.live]
+  claim never uses hunting.hunt except [Farm.run_hunters]
+  claim never uses hunting.seek except [Farm.run_hunters]
 
   week = @next_week()
   if week == 0 { @sow() }
   @tend_strips()
 
   // Hunters go first, so they find a new stubble before its pests can flee.
-  covers = @covers()
-  for edit pack in @packs { pack.live(edit @census, edit @rng, covers, week) }
+  @run_hunters(week)
   for pest in Pest.all {
     @lose_crops_to(pest)
     pest.live(edit @census.of(pest.species), edit @rng, @strips, week)
@@ -178,6 +176,24 @@ spec fn follows_its_plan(before: Farm, after: Farm, place: Place) -> Bool {
     }
 }
 
+fn Farm.run_hunters(edit self, week: Week) {
+  claim every kind: Species, place: Place {
+    keeps_its_seasons((old @census).of(kind).tallies[place], @census.of(kind).tallies[place], week)
+  }
+
+  // They choose their strips, hunt and shelter in the cover that's really there.
+  claim before Pack.live(_, _, _, covers, _) { are_covers_of(covers, old @strips) }
+  claim before hunting.seek(_, _, _, covers) { are_covers_of(covers, old @strips) }
+  claim before hunting.hunt(_, _, _, place, cover, _) { cover == old @strips[place].cover }
+
+  covers = @covers()
+  for edit pack in @packs { pack.live(edit @census, edit @rng, covers, week) }
+}
+
+spec fn are_covers_of(covers: [Percent; strip_count], strips: [Strip; strip_count]) -> Bool {
+  every place: Place { covers[place] == strips[place].cover }
+}
+
 fn Farm.covers(self) -> [Percent; strip_count] {
   var covers: [Percent; strip_count] = [0; strip_count]
   for place, strip in @strips { covers[place] = strip.cover }
@@ -194,6 +210,17 @@ fn Farm.sow(edit self) {
 }
 
 fn Farm.tend_strips(edit self) {
+  claim every place: Place {
+    before = (old @strips)[place]
+    is_due = before.cut_in is none and @cuts[place] is some(due) and due <= @next_week()
+    @strips[place].crop == before.crop
+      and if is_due {
+        @strips[place].cut_in == @next_week()
+      } else {
+        @strips[place].cut_in == before.cut_in
+      }
+  }
+
   week = @next_week()
   for place, due in @cuts {
     @strips[place].grow(week)
@@ -205,6 +232,11 @@ fn Farm.tend_strips(edit self) {
 }
 
 fn Farm.lose_crops_to(edit self, pest: Pest) {
+  claim every place: Place {
+    @strips[place].crop == old @strips[place].crop
+      and @strips[place].cut_in == old @strips[place].cut_in
+  }
+
   var worth = 0
   for place in 0..strip_count {
     worth += @strips[place].be_eaten(pest.bites(@census.of(pest.species).count(place)))

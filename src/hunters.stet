@@ -212,6 +212,12 @@ fn Pack.go_hungry(self, edit population: Population, edit rng: Rng, place: Place
 }
 
 fn Pack.wear_out(self, edit population: Population, edit rng: Rng, place: Place, shelter: Size) {
+  claim every other: Place {
+    if other != place or shelter == safe_cover {
+      population.tallies[other].exposed == (old population).tallies[other].exposed
+    }
+  }
+
   risk = exposed_per_thousand * (safe_cover - shelter)
   population.bury(
     place,

@@ -98,6 +98,7 @@ test "the table shows each strip's real counts" {
 test "the selected strip is described, with a crop that's waiting to be sown" {
   expect screen_after(down)
     .contains("Strip 1: cover 0%, pests ate 0%. Its cut is worth up to $800.")
+  expect screen_after(down.repeat(4)).contains("Its cut is worth up to $200.")
   expect screen_after(".5")
     .contains("Strip 1: wild from the next sowing. Until then wheat, cut Sum 9.")
   expect screen_after("5").contains("Strip 1: cover 66%. It will earn nothing.")
