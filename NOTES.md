@@ -23,7 +23,7 @@ SPEC.md is a brief, so these were decided here, and the owner may want them othe
 - A crop is worth nothing until four weeks before it's ripe, and loses 2% of its price in each week after. One that's never cut earns nothing.
 - Hay and wild strips that are chosen before the first year start grown. Later they start from bare ground. A wild strip can be mown, and earns nothing.
 - Kestrels detect four strips on each side, secretary birds three and lizards one. Every bird chooses a strip each week, and a quarter of the lizards do. A strip is worth less to a hunter the more of its kind are there.
-- Cover hides a share of the prey, and not particular animals, so each kind of hunter sees its share of what the last one left.
+- Cover hides a share of the prey, and not particular animals, so each kind of hunter sees its share of what the last one left. Lizards hunt first, then kestrels, and then secretary birds.
 - Hunters breed in summer and autumn if they're well fed, and less with no cover of 50% in sight. With none they also die of exposure, which the ledger calls Cold. Lizards sleep through winter.
 - Half of the birds that hunger takes leave the farm rather than die. A hunter comes from outside only in winter or spring, while its kind is below its safe number, and where it finds food and cover. Pests drift in outside winter.
 - Wild strips hide their prey too well to feed many birds, so an all-wild farm loses birds as well as money.

@@ -30,15 +30,23 @@ It needs a UTF-8 terminal of at least 80 by 24, and looks best in 256 colors.
 If you're stuck, try three wild strips spread across the farm, and barley, wheat and millet cut about three weeks apart.
 
 ## What's proved
-- Every count on every strip equals its births, less its deaths, plus its moves in and less its moves out. As many animals arrive from other strips as leave for them. The ledger's figures add up, for a strip and for the farm. Choosing the weeks that it covers, and drawing it, are only tested.
-- The food from a hunt is exactly the animals that it removes from that strip, and it changes no other strip. It takes nothing that the hunter doesn't eat, nothing if no hunter is there, and none of the prey that's hidden. That hunters catch anything, and that each hunt is given its strip's cover, are only tested.
-- Bare ground hides nothing, and taller cover never hides less. Cover of 60% or more hides at least half of the prey, rounded down, and no cover hides all of it.
-- A hunter that looks for better hunting ends up on the best-scoring strip within its sight, and moves only if that beats its own. How a strip is scored, and which hunters look each week, are only tested.
-- A strip that's given a date is cut when that date has come, and only once between sowings, for no more than its crop's price. Planning another crop doesn't change the standing one or its date. That the farm passes each strip its date and banks the sale is only tested.
-- A year that made no profit, or whose fewest of some hunter was none, is never called good. Tracking the fewest is only tested.
+Each of these holds for every seed and every plan, and says where its proof stops.
+
+- **The ledger.** Every count on every strip equals its births, less its deaths, plus its moves in and less its moves out. As many animals arrive from other strips as leave for them. The ledger's figures add up, for a strip and for the farm. That the totals behind it never go down, that each birth and death is given the right cause, and that the page shows the right weeks under the right headings, are only tested.
+- **Meals.** The food from a hunt is exactly the animals that it removes from that strip, and it changes no other strip. It takes nothing that the hunter doesn't eat, and nothing if no hunter is there. In a week of the farm, only a hunt records an animal as eaten. That hunters catch anything, how much, and how well it feeds them, are only tested.
+- **Cover.** Bare ground hides nothing, and taller cover never hides less. Cover of 60% or more hides at least half of the prey, rounded down, and no cover hides all of it. Every hunt on the farm is given its strip's cover as it stands after that week's cuts, and each kind of hunter leaves the prey that was hidden when its turn came.
+
+  The proof stops at one kind's turn, and a week has three. Cover hides a share of what's left, so the lizards, kestrels and secretary birds together can eat more than was in view when the week began. A strip with 1,670 grasshoppers under 82% cover has 370 in view, and can lose 433. That the picture draws only the prey in view is only tested.
+- **Moves.** Lizards detect one strip on each side, kestrels four and secretary birds three. A hunter that looks for better hunting ends up on the strip within its sight that has the most food in view for each of its kind there, going by the strips' real cover. It moves only if that beats its own strip, and never to one with nothing that it eats. The proof covers one look. Which hunters look each week, and that none looks twice, are only tested.
+- **Crops and dates.** A strip changes its crop only at sowing, and then to the one that was planned. It's cut in the first week that's run on or after its date, and only once between sowings. Once the first week has run, no choice of crop changes the standing one or its date, even if you choose another and then go back. Moving a date changes a standing crop's only on the selected strip, and only if that's the crop planned there. Which key does what, and how far it moves a date, are only tested.
+- **Pay.** A year's sales are always exactly what its cuts have earned, each counted once. A cut earns the crop's worth in that week, less the share that pests ate. A crop is worth nothing until four weeks before it's ripe, and loses 2% of its price in each week after. A year's costs are set at sowing and don't change. What they come to, how much the pests eat, and the year's "To pests" figure, are only tested.
+- **Seasons.** Hunters are born only in summer and autumn, and come from outside only in winter and spring. None dies of cold on a strip with cover of 50% or more. Pests are born or drift in only outside winter, and die of cold only in it. That any of these happens at all, and that lizards sleep, are only tested.
+- **The goal.** A year is good exactly when it made a profit and never had fewer than 40 lizards, 8 kestrels or 4 secretary birds, at sowing or at the end of any week. The winning year is the first to end five good ones in a row. A year in which every strip is wild is never good. Announcing the win is only tested.
 
 ## What's only tested
+- Every week of four-year games, with generated seeds and plans. Each catch, birth and death is worked out again from the strips and the counts, and has to match but for rounding. A lone hunter's move is checked in the same way. These tests take their rates from the program, so they don't judge those.
 - The balance, over games with fixed seeds. A well-staggered patchwork nearly always wins. The same wild strips with one harvest date seldom do, and the farms that were tried with a single crop or no wild strips never do. A harvest brings a feast and then a famine, the pests come back before the birds, and a ruined farm can be won back.
-- Growth, breeding, starving, the pests' moves, the keys and all that's drawn.
+- Growth, the pests' moves, the keys and all that's drawn.
 
-Overflow and indexes are checked at run time, as is the rule that no more animals die or leave than are there.
+## What's checked at run time
+Overflow, indexes, and the rule that no more animals die or leave than are there. The proofs say nothing about a week that fails one of those checks.
