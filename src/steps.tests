@@ -1,0 +1,25 @@
+// Games in which the player keeps changing the first strip's plan. The other strips stay wheat.
+import ./calendar { Week }
+import ./crops { Crop, CutWeek, Plan }
+import ./game { Game }
+
+pub type Step = choose(Crop) | set_date(CutWeek?) | run_weeks(Week) | finish_year
+
+pub type Steps = List<Step> where it.size <= 8
+
+// Shows the game to `check` before the first step, and after each one.
+pub fn for_each_step(first: Plan, steps: Steps, check: fn(Game)) {
+  var current = Game.new(1)
+  current.farm.set_plan(0, first)
+  check(current)
+  for step in steps {
+    match step {
+      :choose(crop) => current.choose_crop(crop)
+      :set_date(cut) => current.farm.set_plan(0, Plan { ..current.selected_plan(), cut })
+      :run_weeks(weeks) => for _ in 0..weeks { current.run_week() }
+      :finish_year => while not current.farm.is_between_years() { current.run_week() }
+    }
+
+    check(current)
+  }
+}
