@@ -88,6 +88,18 @@ pub fn Farm.standing_plan(self, place: Place) -> Plan {
   Plan { crop: @strips[place].crop, cut: @cuts[place] }
 }
 
+// Whether the strip has been cut, or the year has ended without that.
+pub fn Farm.is_harvest_over(self, place: Place) -> Bool {
+  @strips[place].cut_in is not none or (@weeks_run > 0 and @is_between_years())
+}
+
+// The week in which this year's crop was cut, or will be. It needn't be the date that's planned,
+// which can be moved into the past, or moved after the cut.
+pub fn Farm.cut_week(self, place: Place) -> Week? {
+  if @is_harvest_over(place) { return @strips[place].cut_in }
+  max(try @cuts[place], @next_week())
+}
+
 // A new date for the standing crop applies at once. A new crop waits for the next sowing, and so
 // does its date.
 pub fn Farm.set_plan(edit self, place: Place, plan: Plan) {

@@ -1,5 +1,7 @@
 // The strips side by side, each with its plan and its animals.
 import extra/tui { Frame, Style }
+import ./calendar
+import ./farm { Farm }
 import ./game { Game }
 import ./paint { backdrop, centered, faint, highlight, ink, plain }
 import ./species { Species, species_count }
@@ -46,16 +48,23 @@ pub fn describe_selected(game: Game) -> Text {
   plan = game.selected_plan()
   name = "Strip {game.selected + 1}"
   if plan.crop != ground.crop {
-    standing = game.farm.standing_plan(game.selected)
-    return "{name}: {plan.crop.name} from the next sowing. Until then {ground.crop.name}, cut {standing.cut_name()}."
+    date = game.farm.cut_week(game.selected).map(week => calendar.short_name(week)) else "never"
+    return "{name}: {plan.crop.name} from the next sowing. Until then {ground.crop.name}, cut {date}."
   }
 
   damage = if ground.crop.price > 0 { ", pests ate {ground.percent_eaten()}%" } else { "" }
-  worth = if plan.worth() == 0 {
-    "It will earn nothing"
-  } else {
-    "Its cut is worth up to {paint.money(plan.worth())}"
-  }
+  "{name}: cover {ground.cover}%{damage}. {describe_next_cut(game.farm, game.selected)}."
+}
 
-  "{name}: cover {ground.cover}%{damage}. {worth}."
+fn describe_next_cut(land: Farm, place: Place) -> Text {
+  plan = land.plans[place]
+  if land.is_harvest_over(place) { return "Next year it {describe_worth(plan.worth())}" }
+
+  week = land.cut_week(place) else return "It will earn nothing"
+  cut = if week == land.next_week() { "Its cut next week" } else { "Its cut" }
+  "{cut} {describe_worth(plan.crop.worth_in(week))}"
+}
+
+fn describe_worth(worth: Size) -> Text {
+  if worth == 0 { "will earn nothing" } else { "is worth up to {paint.money(worth)}" }
 }
