@@ -1,5 +1,6 @@
 import ./farm { Plans, monoculture }
 import ./patchworks { staggered }
+import ./player { down, row_of, screen_after }
 
 fn drawn(plans: Plans) -> List<Text> {
   var frame = Frame.new((80, 21))
@@ -31,4 +32,10 @@ test "the calendar shows cover only in the weeks when some strip has 50%" (plans
   for week in 0..weeks_in_year {
     expect (marks[week] == '■') == years.any(year => year[week].cover >= 50)
   }
+}
+
+test "a new wild strip gives no cover in its first spring, and nor does one that was mown late" {
+  year = ".".repeat(weeks_in_year)
+  screen = screen_after(each("{year}5\t", "5{down}{year}\t"))
+  expect row_of(screen, "Cover")[1].starts_with("×××××××")
 }
