@@ -1,10 +1,14 @@
+import ./crops { Plan }
 import ./farm { Plans, monoculture }
 import ./patchworks { staggered }
 import ./player { down, row_of, screen_after }
+import ./steps { Steps, for_each_step }
 
-fn drawn(plans: Plans) -> List<Text> {
+fn drawn(plans: Plans) -> List<Text> { page_of(Game.new(1, plans)) }
+
+fn page_of(current: Game) -> List<Text> {
   var frame = Frame.new((80, 21))
-  draw(edit frame, Game.new(1, plans))
+  draw(edit frame, current)
   frame.text().lines().map(line => "{line}")
 }
 
@@ -38,4 +42,33 @@ test "a new wild strip gives no cover in its first spring, and nor does one that
   year = ".".repeat(weeks_in_year)
   screen = screen_after(each("{year}5\t", "5{down}{year}\t"))
   expect row_of(screen, "Cover")[1].starts_with("×××××××")
+}
+
+fn check_against_next_year(current: Game) {
+  lines = page_of(current)
+  heights = lines[2].char_list()[first_column..]
+  marks = lines[13].char_list()[first_column..]
+
+  var land = copy current.farm
+  while not land.is_between_years() { land.run_week() }
+  for week in 0..weeks_in_year {
+    land.run_week()
+    ground = land.strips[0]
+    expect (marks[week] == '■') == land.strips.any(other => other.cover >= 50)
+    expect "{heights[week]}"
+      == if ground.cut_in == week { "▲" } else { bars[(ground.cover * 7).ceil_div(100)] }
+  }
+}
+
+test "whatever the player has done, the calendar has the cover of the year that's sown next" (
+  first: Plan,
+  steps: Steps,
+) {
+  for_each_step(first, steps, current => {
+    for crop in Crop.all {
+      var replanned = copy current
+      replanned.choose_crop(crop)
+      check_against_next_year(replanned)
+    }
+  })
 }
