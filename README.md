@@ -22,7 +22,7 @@ It needs a UTF-8 terminal of at least 80 by 24, and looks best in 256 colors.
 | `r`, `?`, `q` | Start again with the same plan, help, and quit |
 
 - **Field** has the strips and their animals, small graphs, and the food web. The web's arrows point to the eater, with the last week's meals, and a staple's arrow is heavy.
-- **Plan** is a calendar of each strip's cover and cut, which shows the gaps between feasts. Its strips run down the page, so the arrow keys are swapped there.
+- **Plan** is a calendar of each strip's cover and cut in the year that's sown next, which shows the gaps between feasts. Its strips run down the page, so the arrow keys are swapped there.
 - **Graphs** has each population over the last years, in red where a hunter was too scarce.
 - **Ledger** has the births, deaths and moves behind each count.
 - **Years** has each year's profit and its fewest hunters.

@@ -100,6 +100,18 @@ pub fn Farm.cut_week(self, place: Place) -> Week? {
   max(try @cuts[place], @next_week())
 }
 
+// The strip in each week from the next sowing. Grass starts from wherever this year leaves it.
+pub fn Farm.forecast(self, place: Place) -> List<Strip> {
+  var ground = @strips[place]
+  if not @is_between_years() {
+    rest_of_year = ground.forecast(@cuts[place], @next_week())
+    ground = copy rest_of_year[rest_of_year.size - 1]
+  }
+
+  ground.sow(@plans[place].crop)
+  ground.forecast(@plans[place].cut)
+}
+
 // A new date for the standing crop applies at once. A new crop waits for the next sowing, and so
 // does its date.
 pub fn Farm.set_plan(edit self, place: Place, plan: Plan) {

@@ -1,5 +1,5 @@
 import ./ledger { Account }
-import ./patchworks { after_weeks, patchwork, staggered }
+import ./patchworks { after_weeks, forecast, patchwork, staggered }
 import ./species { hunters_to_catch_half }
 import ./weeks { RunWeek, for_each_week, not_hidden, sight_of }
 
@@ -102,7 +102,7 @@ test "grass that's chosen after the first year starts from bare ground" {
 }
 
 test "in the first year, each strip has the cover that the calendar forecast" (plans: Plans) {
-  forecasts = plans.map(plan => strip.forecast(plan))
+  forecasts = plans.map(plan => forecast(plan))
   var land = Farm.new(1, plans)
   for week in 0..weeks_in_year {
     land.run_week()

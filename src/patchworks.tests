@@ -1,6 +1,7 @@
 // Plans for the tests, written as a word for each strip.
 import ./crops { Crop, CutWeek, Plan }
 import ./farm { Farm, Plans }
+import ./strip { Strip }
 
 // A word is a crop's name, which may be followed by the week of its cut, as in "wheat:23".
 pub fn patchwork(words: Str) -> Plans {
@@ -18,6 +19,9 @@ pub fn patchwork(words: Str) -> Plans {
 // Three wild strips, and cuts on six different dates.
 pub const staggered =
   patchwork("barley wild millet wheat wild barley:17 millet:30 wheat:23 wild millet")
+
+// A strip in each week of its first year, with no pests.
+pub fn forecast(plan: Plan) -> List<Strip> { Strip.new(plan.crop).forecast(plan.cut) }
 
 pub fn after_weeks(seed: u32, plans: Plans, weeks: Size) -> Farm {
   var land = Farm.new(seed, plans)

@@ -1,6 +1,6 @@
 import ./crops { Plan }
 import ./farm { Plans }
-import ./strip { forecast }
+import ./patchworks { forecast }
 import ./weeks { for_each_week, is_rounded }
 
 const standing = forecast(Plan.usual(:wheat))[19]

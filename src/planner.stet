@@ -1,12 +1,13 @@
-// The whole year's plan on one calendar, where gaps in food and cover are easy to see.
+// The year that's sown next on one calendar, where gaps in food and cover are easy to see.
 import extra/tui { Frame, Style }
 import ./books
 import ./calendar { Season, weeks_in_season, weeks_in_year }
 import ./crops { Crop }
+import ./field
 import ./game { Game }
 import ./hunters { safe_cover }
 import ./paint { bars, crop_color, faint, ink, money, plain }
-import ./strip { Place, Strip, forecast, strip_count }
+import ./strip { Place, Strip, strip_count }
 
 const first_column = 11
 const notes_column = first_column + weeks_in_year + 2
@@ -24,6 +25,7 @@ table advice(crop: Crop) -> Str {
 
 pub fn draw(edit frame: Frame, game: Game) {
   paint.clear(edit frame)
+  frame.put(0, 1, "Year {game.farm.weeks_run.ceil_div(weeks_in_year) + 1}", ink(plain, bold: true))
   for at, season in Season.all {
     frame.put(first_column + at * weeks_in_season, 1, "│{season.title}", ink(faint))
   }
@@ -34,9 +36,12 @@ pub fn draw(edit frame: Frame, game: Game) {
 
   frame.put(notes_column, 1, "Cut     Worth", ink(faint))
 
-  years = game.farm.plans.map(plan => forecast(plan))
+  years = List.filled_by(strip_count, place => game.farm.forecast(place))
   for place in 0..strip_count { draw_strip(edit frame, 2 + place, game, place, years[place]) }
   draw_totals(edit frame, 2 + strip_count, game, years)
+
+  // A date can move this year's cut too, which the calendar doesn't show.
+  frame.put(0, 4 + strip_count, field.describe_selected(game), ink(plain))
   draw_crops(edit frame, 5 + strip_count)
 }
 

@@ -1,7 +1,7 @@
 import ./crops { Plan }
 import ./farm { Plans, monoculture }
-import ./patchworks { staggered }
-import ./player { down, row_of, screen_after }
+import ./patchworks { forecast, staggered }
+import ./player { down, left, row_of, screen_after }
 import ./steps { Steps, for_each_step }
 
 fn drawn(plans: Plans) -> List<Text> { page_of(Game.new(1, plans)) }
@@ -42,6 +42,14 @@ test "a new wild strip gives no cover in its first spring, and nor does one that
   year = ".".repeat(weeks_in_year)
   screen = screen_after(each("{year}5\t", "5{down}{year}\t"))
   expect row_of(screen, "Cover")[1].starts_with("×××××××")
+}
+
+test "the calendar names its year, and says when a date also moves this year's cut" {
+  for (weeks, year) in [(0, "1"), (1, "2"), (48, "2"), (49, "3")] {
+    expect screen_after(".".repeat(weeks) + "\t").lines()[2].starts_with("Year {year} ")
+  }
+
+  expect screen_after("5{".".repeat(40)}\t{left}").contains("Its cut next week")
 }
 
 fn check_against_next_year(current: Game) {

@@ -1,6 +1,6 @@
 // The plants on one strip: how they grow, what they offer the animals, and what they sell for.
 import ./calendar { Week, season_of }
-import ./crops { Crop, CutWeek, Percent, Plan }
+import ./crops { Crop, CutWeek, Percent }
 
 pub const strip_count = 10
 
@@ -125,12 +125,12 @@ pub fn Strip.seeds(self, week: Week) -> Percent {
   }
 }
 
-// The strip as it would stand in each week of a year under this plan, with no pests.
-pub fn forecast(plan: Plan) -> List<Strip> {
-  var strip = Strip.new(plan.crop), weeks = List<Strip>()
-  for week in 0..calendar.weeks_in_year {
+// The strip as it would stand in each week from `first` to the end of the year, with no pests.
+pub fn Strip.forecast(self, cut: CutWeek?, first: Week = 0) -> List<Strip> {
+  var strip = self, weeks = List<Strip>()
+  for week in first..calendar.weeks_in_year {
     strip.grow(week)
-    _ = strip.cut_if_due(plan.cut, week)
+    _ = strip.cut_if_due(cut, week)
     weeks.push(strip)
   }
 

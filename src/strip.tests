@@ -1,3 +1,6 @@
+import ./crops { Plan }
+import ./patchworks { forecast }
+
 fn covers(plan: Plan) -> List<Percent> { forecast(plan).map(strip => strip.cover) }
 
 test "grain grows tall, and leaves stubble for the rest of the year" {
