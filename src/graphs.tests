@@ -1,3 +1,5 @@
+import ./patchworks { patchwork }
+
 fn drawn(weeks_run: Size, size: (Int, Int), weeks: Size) -> List<Text> {
   var current = Game.new(1), frame = Frame.new(size)
   for _ in 0..weeks_run { current.run_week() }
@@ -46,4 +48,14 @@ test "a column shows its weeks' highest count, and is red if any of them was bel
   runs = kestrel_graph([[8, 70], [7, 40], [8, 8], [0, 0]])
   expect runs.map(run => run.text).join("").ends_with("▇▄▁×")
   expect runs.filter(run => run.style == ink(paint.bad)).map(run => run.text) == ["▄", "×"]
+}
+
+test "a year's number isn't cut short by a cut's mark, or by the edge of the graph" {
+  var current = Game.new(1, patchwork("hay")), frame = Frame.new((29, 7))
+  for _ in 0..11 * weeks_in_year + 2 { current.run_week() }
+  draw(edit frame, current, 2 * weeks_in_year)
+
+  // These weeks are in years 10 to 12.
+  axis = frame.text().lines()[6].replace("▲", " ").replace("─", " ")
+  expect not axis.words().has("Y1")
 }
