@@ -1,3 +1,4 @@
+import ./farm { Plans }
 import ./patchworks { patchwork }
 
 fn drawn(weeks_run: Size, size: (Int, Int), weeks: Size) -> List<Text> {
@@ -58,4 +59,34 @@ test "a year's number isn't cut short by a cut's mark, or by the edge of the gra
   // These weeks are in years 10 to 12.
   axis = frame.text().lines()[6].replace("▲", " ").replace("─", " ")
   expect not axis.words().has("Y1")
+}
+
+// Every cut is marked, each number is whole and right, and one is left out only for want of room.
+fn check_axis(columns: [Column], width: Size) {
+  var frame = Frame.new((label_width + width, 1))
+  draw_axis(edit frame, 0, columns)
+  axis = frame.text().lines()[0].char_list()[label_width..]
+  for at, column in columns {
+    expect (axis[at] == '▲') == column.samples.any(sample => sample.strips_cut > 0)
+
+    var name = ""
+    for weeks_run in column.first_week..column.first_week + column.samples.size {
+      if weeks_run % 48 == 1 { name = "Y{weeks_run / 48 + 1}" }
+    }
+
+    end = at + name.size
+    has_room = not name.is_empty() and end <= width and not axis[at..end].has('▲')
+    expect (axis[at] == 'Y') == has_room
+    if has_room { expect axis[at..end] == name.char_list() }
+    if axis[at] is '0'..='9' { expect at > 0 and axis[at - 1] is 'Y' | '0'..='9' }
+  }
+}
+
+test "under any plan and at any scale, the axis has the real cuts and years" (plans: Plans) {
+  var current = Game.new(1, plans)
+  for week in 0..12 * weeks_in_year {
+    current.run_week()
+    weeks_each = 1 + week % 5
+    check_axis(columns_of(current, 19, weeks_each), 19)
+  }
 }
