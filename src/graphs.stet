@@ -11,6 +11,8 @@ import ./species { Species, species_count }
 // The weeks that one column shows, and how many had been run by the first of them.
 type Column { first_week: Size, samples: [Sample] }
 
+fn Column.has_cut(self) -> Bool { @samples.any(sample => sample.strips_cut > 0) }
+
 // A column always covers the same weeks, so that the graph scrolls without changing shape.
 fn columns_of(game: Game, count: Size, weeks_each: Size) -> List<Column> {
   samples = game.history.samples[..]
@@ -82,14 +84,18 @@ fn draw_axis(edit frame: Frame, row: Size, columns: [Column]) {
   frame.put(0, row, "Cuts", ink(faint))
   frame.put(label_width, row, "─".repeat(frame.columns - label_width), ink(paint.highlight))
   for at, column in columns {
-    // A year's number goes where its first week has been run.
-    year = max(column.first_week - 1, 0).ceil_div(weeks_in_year)
-    if year * weeks_in_year + 1 < column.first_week + column.samples.size {
-      frame.put(label_width + at, row, "Y{year + 1}", ink(faint))
+    if column.has_cut() {
+      frame.put(label_width + at, row, "▲", ink(paint.crop_color(:wheat)))
     }
 
-    if column.samples.any(sample => sample.strips_cut > 0) {
-      frame.put(label_width + at, row, "▲", ink(paint.crop_color(:wheat)))
+    // A year's number goes where its first week has been run. Part of one would read as another
+    // year, so it's left out unless it all fits.
+    year = max(column.first_week - 1, 0).ceil_div(weeks_in_year)
+    name = "Y{year + 1}"
+    has_room = label_width + at + name.size <= frame.columns
+      and not columns[at..].first_items(name.size).any(under => under.has_cut())
+    if has_room and year * weeks_in_year + 1 < column.first_week + column.samples.size {
+      frame.put(label_width + at, row, name, ink(faint))
     }
   }
 }
