@@ -46,3 +46,7 @@ test "q quits from a dialog" {
   _ = player.press(each("?q", "rq"))
   expect player.session.has_quit()
 }
+
+test "on the plan, the help doesn't say that Left and Right choose a strip" {
+  expect screen_after("\t?").contains("↑ ↓  choose a strip")
+}
