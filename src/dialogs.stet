@@ -2,12 +2,15 @@
 import extra/term_ui as ui
 import extra/tui { Style }
 import ./books { good_years_to_win }
-import ./game { Dialog, Game }
+import ./game { Dialog, Game, Page }
 import ./hunters { Hunter }
 
 pub fn show(edit game: Game, dialog: Dialog) {
   match dialog {
-    :help => boxed(edit game, "Hunters in the Stubble", 78, help)
+    :help => {
+      page = game.page
+      boxed(edit game, "Hunters in the Stubble", 78, () => help(page))
+    }
     :won => boxed(edit game, "A patchwork that lasts", 50, () => {
       ui.text(
         "{good_years_to_win} years in a row have paid and kept their hunters. You've won! Play on to see how much more this farm can earn."
@@ -41,7 +44,7 @@ fn quit_key() {
   if ui.is_pressed(:char('q')) { ui.quit() }
 }
 
-fn help() {
+fn help(page: Page) {
   ui.text(
     "Grasshoppers ' and mice • eat your grain. Lizards ~, kestrels \\v/ and secretary birds =o> eat them. Hunters go to the best hunting in sight, but tall cover hides most of the prey."
   )
@@ -52,14 +55,17 @@ fn help() {
     "To win, make a profit {good_years_to_win} years in a row, and never have fewer than {Hunter.lizard.safe} lizards, {Hunter.kestrel.safe} kestrels or {Hunter.secretary.safe} secretary birds.",
     style: Style { bold: true },
   )
-  ui.text(keys)
+  ui.text(keys(page))
   ui.label("Enter closes this.", style: ui.theme().muted)
 }
 
-const keys = """
-  ← →  choose a strip                         Space  run or pause
-  ↑ ↓  cut it later or earlier, or never      .      run one week
-  1-5  sow it next with barley, wheat,        + -    faster or slower
-       millet or hay, or leave it wild        Tab    next page
-  r    start again with the same plan         q      quit
+fn keys(page: Page) -> Text {
+  (strip_keys, cut_keys) = if page is :plan { ("↑ ↓", "→ ←") } else { ("← →", "↑ ↓") }
   """
+    {strip_keys}  choose a strip                         Space  run or pause
+    {cut_keys}  cut it later or earlier, or never      .      run one week
+    1-5  sow it next with barley, wheat,        + -    faster or slower
+         millet or hay, or leave it wild        Tab    next page
+    r    start again with the same plan         q      quit
+    """
+}
