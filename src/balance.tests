@@ -5,13 +5,11 @@ import ./farm { Farm, Plans, monoculture }
 import ./patchworks { after_weeks, patchwork, staggered }
 import ./species { Species }
 
-const games = 10
-
 fn years_of(seed: Int, plans: Plans, years: Size) -> List<Year> {
   after_weeks(u32(seed), plans, years * weeks_in_year).finished_years
 }
 
-fn wins(plans: Plans) -> Size {
+fn wins(plans: Plans, games: Size = 10) -> Size {
   var won = 0
   for seed in 0..games {
     if year_of_win(years_of(seed, plans, good_years_to_win + 2)) is not none { won += 1 }
@@ -21,6 +19,11 @@ fn wins(plans: Plans) -> Size {
 }
 
 test "a staggered patchwork with wild strips nearly always wins" { expect wins(staggered) >= 9 }
+
+test "the plan that README.md suggests nearly always wins" {
+  hint = patchwork("barley wild wheat millet wild barley wheat millet wild wheat")
+  expect wins(hint, games: 100) >= 90
+}
 
 test "the same wild strips seldom win if all the grain is cut at once" {
   crop = each("barley", "wheat", "millet")
