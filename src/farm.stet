@@ -122,6 +122,13 @@ pub fn Farm.set_plan(edit self, place: Place, plan: Plan) {
 
   claim @plans[place] == plan and if plan.crop == @strips[place].crop { @cuts[place] == plan.cut }
 
+  // Planning one strip leaves every other as it was planned.
+  claim every other: Place {
+    if other != place {
+      @plans[other] == old @plans[other] and @cuts[other] == old @cuts[other]
+    }
+  }
+
   // Planning alone never uproots a crop, makes it ready to cut again or touches the books.
   claim if @weeks_run > 0 { @strips == old @strips }
   claim @year == old @year and @census == old @census
