@@ -4,7 +4,10 @@
 SPEC.md is a brief, so these were decided here, and the owner may want them otherwise.
 - It doesn't say when a patchwork "pays and keeps its hunters". A year is *good* if it makes a profit after seed and rent, and no hunter falls below its safe number in any week. Five good years in a row win, and play goes on.
 - It doesn't say whether the farm is closed. Animals also cross the boundary, which counts as a move, so a farm that has lost its hunters can win them back.
-- It doesn't say whether a strip can be cut in winter. No winter date can be chosen, but an uncut strip that's given a date in winter is cut in the next week, since that date is past. That saves a forgotten crop, but it also mows a wild strip whose date was meant for next year.
+- It doesn't say whether a strip can be cut in winter. No winter date can be chosen, but an uncut strip that's given a date in winter is cut in the next week, since that date is past. That saves a forgotten crop, but it also mows a wild strip whose date was meant for next year. The strip's line warns of it. The alternative is for a date that's given in winter to wait for next year.
+- It doesn't say whether cover hides the same animals from every hunter. Here it doesn't, so about one time in a hundred, the three kinds together eat more of a pest on a strip than was in view when the week began. The excess is 0.2% of the pests eaten. The alternative is one hidden number for the whole week, which would make rule 4 strict.
+- It doesn't say whether only a wild strip can keep hunters through winter. Wheat or millet that's never cut does too, so a farm with no wild strip can win: one did in half of its games. The alternative is for uncut grain to collapse in winter.
+- It doesn't say what a window below 80 by 24 should do. The farm is hidden, but the keys still work, and a running game goes on to the end of the year. The alternative is to stand still, as behind a dialog.
 - It doesn't ask for saved games, so there are none.
 
 ## Rules that must always hold
@@ -27,4 +30,7 @@ SPEC.md is a brief, so these were decided here, and the owner may want them othe
 - Hunters breed in summer and autumn if they're well fed, and less with no cover of 50% in sight. With none they also die of exposure, which the ledger calls Cold. Lizards sleep through winter.
 - Half of the birds that hunger takes leave the farm rather than die. A hunter comes from outside only in winter or spring, while its kind is below its safe number, and where it finds food and cover. Pests drift in outside winter.
 - Wild strips hide their prey too well to feed many birds, so an all-wild farm loses birds as well as money.
-- The graphs keep the last ten years. Each column shows its weeks' highest count, and each species has its own scale.
+- The calendar's Cover row shows whether any strip has 50%, though a hunter needs one within its sight. Its ▼ is the present week.
+- A strip's line gives the worth of its real cut, even if the date is past, and next year's once that cut is made or the year is over.
+- In the food web, a staple is a third of a hunter's food. A pest's arrow is heavy if it did a third of the week's damage.
+- The Graphs page shows from three to ten years, by the window's width. Each column shows its weeks' highest count, and each species has its own scale. A year's number is left out where a cut's mark or the edge leaves no room for it.

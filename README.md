@@ -45,8 +45,9 @@ Each of these holds for every seed and every plan, and says where its proof stop
 
 ## What's only tested
 - Every week of four-year games, with a generated seed and one year under a generated plan. Each catch, birth and death is worked out again from the strips and the counts, and has to match but for rounding. A lone hunter's move is checked in the same way. These tests take their rates from the program, so they don't judge those.
-- The balance, over games with fixed seeds. A well-staggered patchwork nearly always wins. The same wild strips with one harvest date seldom do, and the farms that were tried with a single crop or no wild strips never do. A harvest brings a feast and then a famine, the pests come back before the birds, and a ruined farm can be won back.
-- Growth, the pests' moves, the keys and all that's drawn.
+- The balance, over games with fixed seeds. A well-staggered patchwork nearly always wins. The same wild strips with one harvest date seldom do, and the farms that are tried with a single crop, or with every strip cut, never do. A harvest brings a feast and then a famine, the pests come back before the birds (in about one game in a hundred, one kind of bird keeps up), and a ruined farm can be won back.
+- The calendar's forecast and a strip's line, against what the farm then does, in games with generated changes of plan.
+- Growth, the pests' moves, the keys and all else that's drawn.
 
 ## What's checked at run time
 Overflow, indexes, and the rule that no more animals die or leave than are there. The proofs say nothing about a week that fails one of those checks.
