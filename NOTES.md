@@ -2,35 +2,34 @@
 
 ## Open questions
 SPEC.md is a brief, so these were decided here, and the owner may want them otherwise.
-- It doesn't say when a patchwork "pays and keeps its hunters". A year is *good* if it makes a profit after seed and rent, and no hunter falls below its safe number in any week. Five good years in a row win, and play goes on.
-- It doesn't say whether the farm is closed. Animals also cross the boundary, which counts as a move, so a farm that has lost its hunters can win them back.
 - It doesn't say whether a strip can be cut in winter. No winter date can be chosen, but an uncut strip that's given a date in winter is cut in the next week, since that date is past. That saves a forgotten crop, but it also mows a wild strip whose date was meant for next year. The strip's line warns of it. The alternative is for a date that's given in winter to wait for next year.
-- It doesn't say whether cover hides the same animals from every hunter. Here it doesn't, so about one time in a hundred, the three kinds together eat more of a pest on a strip than was in view when the week began. The excess is 0.2% of the pests eaten. The alternative is one hidden number for the whole week, which would make rule 4 strict.
-- It doesn't say whether only a wild strip can keep hunters through winter. Wheat or millet that's never cut does too, so a farm with no wild strip can win: one did in half of its games. The alternative is for uncut grain to collapse in winter.
 - It doesn't say what a window below 80 by 24 should do. The farm is hidden, but the keys still work, and a running game goes on to the end of the year. The alternative is to stand still, as behind a dialog.
-- It doesn't ask for saved games, so there are none.
 
 ## Rules that must always hold
 1. No animal appears or vanishes. Every change in a strip's numbers is a birth, a death or a move, and an animal that leaves for another strip arrives there.
 2. Each meal removes a real animal from the strip where the hunter is.
 3. A hunter moves only to the best hunting that it can detect, and never to worse than it has.
-4. Tall cover hides some of the prey, and hidden prey isn't caught.
+4. Cover hides a share of the prey from each kind of hunter, and none catches what's hidden from it.
 5. A strip grows what I chose and is cut when I chose, and I'm paid for it once.
 6. Harvest brings a brief feast and then a famine, and the pests recover before their hunters.
 7. A staggered patchwork with wild strips can win. Cutting everything at once seldom does, and leaving it all wild never does.
 
 ## Other rules
 - A year has 48 weeks and starts at sowing, when the rent and seed are paid. The game pauses at the end of each year. Debt doesn't end it.
+- A year is *good* if it makes a profit after seed and rent, and no hunter falls below its safe number in any week. Five good years in a row win, and play goes on.
 - A new crop and its date wait for the next sowing. A new date for the standing crop applies at once, and if it's already past, the strip is cut in the next week.
 - Choosing another crop sets the date to the week it's ripe, but going back to the standing crop brings back that crop's own date. A strip is cut at most once a year, and its date is from spring week 9 to autumn week 12.
 - A crop is worth nothing until four weeks before it's ripe, and loses 2% of its price in each week after. One that's never cut earns nothing.
+- Uncut grain can shelter hunters through winter, as a wild strip does. It costs seed and earns nothing, which is price enough.
 - Hay and wild strips that are chosen before the first year start grown. Later they start from bare ground. A wild strip can be mown, and earns nothing.
 - Kestrels detect four strips on each side, secretary birds three and lizards one. Every bird chooses a strip each week, and a quarter of the lizards do. A strip is worth less to a hunter the more of its kind are there.
 - Cover hides a share of the prey, and not particular animals, so each kind of hunter sees its share of what the last one left. Lizards hunt first, then kestrels, and then secretary birds.
 - Hunters breed in summer and autumn if they're well fed, and less with no cover of 50% in sight. With none they also die of exposure, which the ledger calls Cold. Lizards sleep through winter.
+- Animals cross the farm's boundary, which counts as a move, so a farm that has lost its hunters can win them back.
 - Half of the birds that hunger takes leave the farm rather than die. A hunter comes from outside only in winter or spring, while its kind is below its safe number, and where it finds food and cover. Pests drift in outside winter.
 - Wild strips hide their prey too well to feed many birds, so an all-wild farm loses birds as well as money.
 - The calendar's Cover row shows whether any strip has 50%, though a hunter needs one within its sight. Its ▼ is the present week.
 - A strip's line gives the worth of its real cut, even if the date is past, and next year's once that cut is made or the year is over.
 - In the food web, a staple is a third of a hunter's food. A pest's arrow is heavy if it did a third of the week's damage.
 - The Graphs page shows from three to ten years, by the window's width. Each column shows its weeks' highest count, and each species has its own scale. A year's number is left out where a cut's mark or the edge leaves no room for it.
+- There are no saved games.
