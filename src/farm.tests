@@ -122,11 +122,14 @@ test "a cut that's moved into the past is made next week, and a cut strip isn't 
   expect land.strips[0].cut_in == 18 and land.year.sales == sales
 }
 
-test "a strip that's first given a date in winter is cut in the next week" {
+test "a strip that's first given a date in winter isn't cut until that date next year" {
   var land = after_weeks(1, patchwork("wild"), 40)
   land.set_plan(0, land.plans[0].earlier())
-  land.run_week()
-  expect land.strips[0].cut_in == 40
+  while not land.is_between_years() { land.run_week() }
+  expect land.strips[0].cut_in is none
+
+  for _ in 0..weeks_in_year { land.run_week() }
+  expect land.strips[0].cut_in == 35
 }
 
 test "planning another crop doesn't change when the standing one is cut" {

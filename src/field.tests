@@ -13,9 +13,9 @@ test "a strip that has been cut is described with the week of that cut, wherever
   expect screen.contains("Until then wheat, cut Sum 9.")
 }
 
-test "a wild strip that's given a date in winter says that it's about to be mown" {
+test "a wild strip that's given a date in winter speaks of next year" {
   screen = screen_after("5" + ".".repeat(40) + down)
-  expect screen.contains("Its cut next week will earn nothing.")
+  expect screen.contains("Next year it will earn nothing.")
 }
 
 // The line is judged by running the farm on, and seeing what becomes of the strip.

@@ -49,7 +49,7 @@ test "the calendar names its year, and says when a date also moves this year's c
     expect screen_after(".".repeat(weeks) + "\t").lines()[2].starts_with("Year {year} ")
   }
 
-  expect screen_after("5{".".repeat(40)}\t{left}").contains("Its cut next week")
+  expect screen_after("5{".".repeat(35)}\t{left}").contains("Its cut next week")
 }
 
 fn check_against_next_year(current: Game) {

@@ -1,6 +1,6 @@
 import ./farm
 import ./crops { Plan }
-import ./patchworks { after_weeks }
+import ./patchworks { after_weeks, patchwork }
 import ./species { Species }
 import ./player { Player, down, left, right, row_of, screen_after, up }
 
@@ -83,6 +83,53 @@ test "whatever keys are pressed, a strip grows what was chosen and is cut when t
     expect land.plans[0] == planned and land.cuts[0] == standing.cut
     expect land.strips[0].crop == standing.crop and land.strips[0].cut_in == cut_in
   }
+}
+
+test "a date that's given to a wild strip in winter is next year's" {
+  var player = Player.new()
+  screen = player.press("5{".".repeat(38)}{down.repeat(3)}")
+  expect row_of(screen, "Cut")[1..3] == ["Aut", "10"]
+  expect screen.contains("Strip 1: cover 92%. Next year it will earn nothing.")
+  expect player.press(".").contains("Strip 1: cover 88%.")
+
+  winter = player.press(".".repeat(9))
+  expect winter.contains("Year 1, Winter week 12") and winter.contains("Strip 1: cover 66%.")
+  expect player.game.farm.year.fewest == [39, 7, 2]
+  expect after_weeks(1, patchwork("wild"), 48).year.fewest == [39, 7, 2]
+
+  autumn = player.press(".".repeat(33))
+  expect autumn.contains("Year 2, Autumn week 9") and autumn.contains("Strip 1: cover 100%.")
+  expect player.press(".").contains("Strip 1: cover 5%.")
+}
+
+test "the Plan page knows that a date given in winter leaves the strip standing" {
+  var player = Player.new()
+  screen = player.press("5{".".repeat(38)}{down.repeat(3)}\t")
+  expect row_of(screen, "Cover")[1].starts_with("■".repeat(12))
+  expect player.press("2")
+    .contains("Strip 1: wheat from the next sowing. Until then wild, cut never.")
+
+  // Going back to the standing crop brings back the date that it was given.
+  _ = player.press("5")
+  expect player.game.selected_plan() == Plan { crop: :wild, cut: 33 }
+}
+
+test "a forgotten crop can still be cut in the last week of autumn" {
+  var player = Player.new()
+  screen = player.press("{up.repeat(16)}{".".repeat(35)}{down}")
+  expect screen.contains("Autumn week 11") and screen.contains("Sales $6,836,")
+  expect player.press(".").contains("Sales $7,047,") and player.game.farm.strips[0].cut_in == 35
+}
+
+test "a crop that's still standing when autumn ends earns nothing that year" {
+  var player = Player.new()
+  screen = player.press("{up.repeat(16)}{".".repeat(36)}{down}")
+  expect screen.contains("Next year it is worth up to $700.")
+
+  _ = player.press(".".repeat(12))
+  expect player.game.farm.strips[0].cut_in is none and player.game.farm.year.sales == 6836
+  _ = player.press(".".repeat(48))
+  expect player.game.farm.strips[0].cut_in == 35 and player.game.farm.year.sales == 7271
 }
 
 test "the table shows each strip's real counts" {
