@@ -23,6 +23,8 @@ pub type Strip {
   pub readonly cut_in: Week? = none,
   pub readonly uneaten: CropShare = whole_crop,
 }
+  // No strip is ever cut in winter, which is the last 12 of the year's 48 weeks.
+  claim if @cut_in is some(week) { week < 36 }
 
 // What a cut sold for, and how much more it would have fetched with no pests.
 pub data Harvest { sale: Size, lost: Size }
