@@ -2,7 +2,6 @@
 
 ## Open questions
 SPEC.md is a brief, so these were decided here, and the owner may want them otherwise.
-- It doesn't say whether a strip can be cut in winter. No winter date can be chosen, but an uncut strip that's given a date in winter is cut in the next week, since that date is past. That saves a forgotten crop, but it also mows a wild strip whose date was meant for next year. The strip's line warns of it. The alternative is for a date that's given in winter to wait for next year.
 - It doesn't say what a window below 80 by 24 should do. The farm is hidden, but the keys still work, and a running game goes on to the end of the year. The alternative is to stand still, as behind a dialog.
 
 ## Rules that must always hold
@@ -13,11 +12,13 @@ SPEC.md is a brief, so these were decided here, and the owner may want them othe
 5. A strip grows what I chose and is cut when I chose, and I'm paid for it once.
 6. Harvest brings a brief feast and then a famine, and the pests recover before their hunters.
 7. A staggered patchwork with wild strips can win. Cutting everything at once seldom does, and leaving it all wild never does.
+8. No strip is ever cut in winter, and no date that I give in winter changes that year's animals, cover or money.
 
 ## Other rules
 - A year has 48 weeks and starts at sowing, when the rent and seed are paid. The game pauses at the end of each year. Debt doesn't end it.
 - A year is *good* if it makes a profit after seed and rent, and no hunter falls below its safe number in any week. Five good years in a row win, and play goes on.
-- A new crop and its date wait for the next sowing. A new date for the standing crop applies at once, and if it's already past, the strip is cut in the next week.
+- A new crop and its date wait for the next sowing. Up to the last week of autumn, a new date for the standing crop applies at once, and if it's already past, the strip is cut in the next week.
+- Once autumn week 12 has been run, the year's harvest is over on every strip, cut or not, and any date that's given is next year's. Grain or hay that's still standing earns nothing that year, and the calendar starts from the cover that it leaves.
 - Choosing another crop sets the date to the week it's ripe, but going back to the standing crop brings back that crop's own date. A strip is cut at most once a year, and its date is from spring week 9 to autumn week 12.
 - A crop is worth nothing until four weeks before it's ripe, and loses 2% of its price in each week after. One that's never cut earns nothing.
 - Uncut grain can shelter hunters through winter, as a wild strip does. It costs seed and earns nothing, which is price enough.
@@ -29,7 +30,7 @@ SPEC.md is a brief, so these were decided here, and the owner may want them othe
 - Half of the birds that hunger takes leave the farm rather than die. A hunter comes from outside only in winter or spring, while its kind is below its safe number, and where it finds food and cover. Pests drift in outside winter.
 - Wild strips hide their prey too well to feed many birds, so an all-wild farm loses birds as well as money.
 - The calendar's Cover row shows whether any strip has 50%, though a hunter needs one within its sight. Its ▼ is the present week.
-- A strip's line gives the worth of its real cut, even if the date is past, and next year's once that cut is made or the year is over.
+- A strip's line gives the worth of its real cut, even if the date is past, and next year's once that cut is made or autumn is over. From then on, an uncut crop with another planned after it is "cut never".
 - In the food web, a staple is a third of a hunter's food. A pest's arrow is heavy if it did a third of the week's damage.
 - The Graphs page shows from three to ten years, by the window's width. Each column shows its weeks' highest count, and each species has its own scale. A year's number is left out where a cut's mark or the edge leaves no room for it.
 - There are no saved games.

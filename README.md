@@ -15,7 +15,7 @@ It needs a UTF-8 terminal of at least 80 by 24, and looks best in 256 colors.
 |-|-|
 | ← → | Choose a strip |
 | 1 to 5 | Sow it next with barley, wheat, millet or hay, or leave it wild |
-| ↑ ↓ | Cut it later or earlier. After the last week of autumn comes "never" |
+| ↑ ↓ | Cut it later or earlier. After the last week of autumn comes "never". A date that's given in winter is next year's |
 | Space, `.` | Run or pause, and run one week |
 | `+` `-` | Go faster or slower |
 | Tab, Shift-Tab | Turn the page |
@@ -38,7 +38,7 @@ Each of these holds for every seed and every plan, and says where its proof stop
 
   The proof stops at one kind's turn, and a week has three. Cover hides a share of what's left, so the lizards, kestrels and secretary birds together can eat more than was in view when the week began. A strip with 1,670 grasshoppers under 82% cover has 370 in view, and can lose 433. That the picture draws only the prey in view is only tested.
 - **Moves.** Lizards detect one strip on each side, kestrels four and secretary birds three. A hunter that looks for better hunting ends up on the strip within its sight where its share of the food in view would be largest, going by the strips' real cover and the others of its kind. It moves only if that beats its own strip, and never to one with nothing that it eats. The proof covers one look. Which hunters look each week, and that none looks twice, are only tested.
-- **Crops and dates.** A strip changes its crop only at sowing, and then to the one that was planned. It's cut in the first week that's run on or after its date, and only once between sowings. Planning one strip never changes another's plan. Once the first week has run, no choice of crop changes the standing one or its date, even if you choose another and then go back. Moving a date changes a standing crop's only on the selected strip, and only if that's the crop planned there. Which key does what, and how far it moves a date, are only tested.
+- **Crops and dates.** A strip changes its crop only at sowing, and then to the one that was planned. It's never cut in winter. Before that, it's cut in the first week that's run on or after its date, and only once between sowings. Planning one strip never changes another's plan. Once the first week has run, no choice of crop changes the standing one or its date, even if you choose another and then go back. Moving a date changes a standing crop's only on the selected strip, and only if that's the crop planned there. Which key does what, and how far it moves a date, are only tested.
 - **Pay.** A year's sales are always exactly what its cuts have earned, each counted once. A cut earns the crop's worth in that week, less the share that pests ate. A crop is worth nothing until four weeks before it's ripe, and loses 2% of its price in each week after. A year's costs are set at sowing and don't change. What they come to, how much the pests eat, and the year's "To pests" figure, are only tested.
 - **Seasons.** Hunters are born only in summer and autumn, and come from outside only in winter and spring. In its own turn, no hunter dies of cold on a strip with cover of 50% or more. In theirs, pests are born or drift in only outside winter, and die of cold only in it. That any of these happens at all, and that lizards sleep, are only tested.
 - **The goal.** A year is good exactly when it made a profit and never had fewer than 40 lizards, 8 kestrels or 4 secretary birds, at sowing or at the end of any week. The winning year is the first to end five good ones in a row. A year in which every strip is wild is never good. Announcing the win is only tested.
@@ -46,6 +46,7 @@ Each of these holds for every seed and every plan, and says where its proof stop
 ## What's only tested
 - Every week of four-year games, with a generated seed and one year under a generated plan. Each catch, birth and death is worked out again from the strips and the counts, and has to match but for rounding. A lone hunter's move is checked in the same way. These tests take their rates from the program, so they don't judge those.
 - The balance, over games with fixed seeds. A well-staggered patchwork nearly always wins. The same wild strips with one harvest date seldom do, and the farms that are tried with a single crop, or with every strip cut, never do. A harvest brings a feast and then a famine, the pests come back before the birds (in about one game in a hundred, one kind of bird keeps up), and a ruined farm can be won back.
+- That planning in winter changes none of that year's animals, cover or money, against the same farm left alone.
 - The calendar's forecast and a strip's line, against what the farm then does, in games with generated changes of plan.
 - Growth, the pests' moves, the keys and all else that's drawn.
 

@@ -3,7 +3,7 @@ import random { Rng }
 import ./books { Year }
 import ./calendar { Week, weeks_in_year }
 import ./census { Census, Population }
-import ./crops { CutWeek, Percent, Plan }
+import ./crops { CutWeek, Percent, Plan, last_cut_week }
 import ./hunters { Hunter, Pack, keeps_its_seasons }
 import ./hunting
 import ./pests { Pest }
@@ -88,9 +88,9 @@ pub fn Farm.standing_plan(self, place: Place) -> Plan {
   Plan { crop: @strips[place].crop, cut: @cuts[place] }
 }
 
-// Whether the strip has been cut, or the year has ended without that.
+// Whether the strip has been cut, or autumn has ended without that.
 pub fn Farm.is_harvest_over(self, place: Place) -> Bool {
-  @strips[place].cut_in is not none or (@weeks_run > 0 and @is_between_years())
+  @strips[place].cut_in is not none or @last_week() >= last_cut_week
 }
 
 // The week in which this year's crop was cut, or will be. It needn't be the date that's planned,
@@ -112,8 +112,8 @@ pub fn Farm.forecast(self, place: Place) -> List<Strip> {
   ground.forecast(@plans[place].cut)
 }
 
-// A new date for the standing crop applies at once. A new crop waits for the next sowing, and so
-// does its date.
+// A new date for the standing crop applies at once, unless its harvest is over. A new crop waits
+// for the next sowing, and so does its date.
 pub fn Farm.set_plan(edit self, place: Place, plan: Plan) {
   // Planning another crop never spoils the one that's growing.
   claim if @weeks_run > 0 and plan.crop != old @strips[place].crop {
@@ -193,12 +193,12 @@ pub fn Farm.run_week(edit self) {
 }
 
 // In one week, a strip changes its crop only at sowing, and then to the one that was planned. It's
-// cut only if it's still standing and its date has come, and then it always is.
+// cut only if it's still standing, its date has come and winter hasn't, and then it always is.
 spec fn follows_its_plan(before: Farm, after: Farm, place: Place) -> Bool {
   week = before.weeks_run % 48
   plan = if week == 0 { before.plans[place] } else { before.standing_plan(place) }
   was_cut_in = if week == 0 { none } else { before.strips[place].cut_in }
-  is_due = was_cut_in is none and plan.cut is some(due) and due <= week
+  is_due = was_cut_in is none and plan.cut is some(due) and due <= week < 36
   after.standing_plan(place) == plan
     and if is_due {
       after.strips[place].cut_in == week
@@ -243,7 +243,7 @@ fn Farm.sow(edit self) {
 fn Farm.tend_strips(edit self) {
   claim every place: Place {
     before = (old @strips)[place]
-    is_due = before.cut_in is none and @cuts[place] is some(due) and due <= @next_week()
+    is_due = before.cut_in is none and @cuts[place] is some(due) and due <= @next_week() < 36
     @strips[place].crop == before.crop
       and if is_due {
         @strips[place].cut_in == @next_week()

@@ -29,7 +29,8 @@ test "whatever the player has done, what a strip's line says of its cut comes tr
 
     var land = copy current.farm
     now = land.weeks_run
-    is_harvest_over = land.strips[0].cut_in is not none or (now > 0 and now % weeks_in_year == 0)
+    is_autumn_over = now % weeks_in_year >= 36 or (now > 0 and now % weeks_in_year == 0)
+    is_harvest_over = land.strips[0].cut_in is not none or is_autumn_over
     while land.weeks_run == 0 or not land.is_between_years() { land.run_week() }
 
     if land.plans[0].crop != land.strips[0].crop {

@@ -1,6 +1,6 @@
 // The plants on one strip: how they grow, what they offer the animals, and what they sell for.
 import ./calendar { Week, season_of }
-import ./crops { Crop, CutWeek, Percent }
+import ./crops { Crop, CutWeek, Percent, last_cut_week }
 
 pub const strip_count = 10
 
@@ -67,9 +67,9 @@ pub fn Strip.grow(edit self, week: Week) {
   }
 }
 
-// Cuts the strip if its week has come and it's still standing.
+// Cuts the strip if its week has come and it's still standing, unless autumn is over.
 pub fn Strip.cut_if_due(edit self, planned: CutWeek?, week: Week) -> Harvest? {
-  claim (result is not none) == (old @cut_in is none and planned is some(due) and week >= due)
+  claim (result is not none) == (old @cut_in is none and planned is some(due) and due <= week < 36)
   claim if result is none { self == old self } else { @cut_in == week and @cover <= stubble_cover }
   claim @crop == old @crop
   claim if result is some(harvest) { harvest.sale + harvest.lost <= @crop.price }
@@ -78,7 +78,7 @@ pub fn Strip.cut_if_due(edit self, planned: CutWeek?, week: Week) -> Harvest? {
   }
 
   due = try planned
-  if @cut_in is not none or week < due { return none }
+  if @cut_in is not none or week < due or week > last_cut_week { return none }
 
   worth = @crop.worth_in(week)
   sale = worth * @uneaten / whole_crop

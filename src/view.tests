@@ -76,7 +76,7 @@ test "whatever keys are pressed, a strip grows what was chosen and is cut when t
         cut_in = none
       }
 
-      if cut_in is none and standing.cut is some(due) and due <= week { cut_in = week }
+      if cut_in is none and standing.cut is some(due) and due <= week < 36 { cut_in = week }
     }
 
     land = player.game.farm
