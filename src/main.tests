@@ -41,6 +41,15 @@ test "Ctrl-C isn't a success" {
   expect main() == 130
 }
 
+test "q and Ctrl-C quit from a small window, even if it hides a dialog" {
+  run_as_written()
+  (key, exit_code) = each(("q", 0), ("\x03", 130))
+  Stdin.after(1s, each("...", "...r", "?"))
+  Terminal.after(2s, 60, 20)
+  Stdin.after(3s, key)
+  expect main() == exit_code and Terminal.mode is :normal
+}
+
 test "the terminal is put back after SIGTERM" {
   run_as_written()  // If the signal were lost, the program would rightly keep running.
   Signals.after(1s, :term)

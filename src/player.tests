@@ -26,6 +26,12 @@ pub fn Player.press(edit self, keys: Str) -> Text {
   @frame().text()
 }
 
+// Returns the text on the screen at this size.
+pub fn Player.resize(edit self, size: (Int, Int)) -> Text {
+  @session.resize(size)
+  @frame().text()
+}
+
 pub fn Player.wait(edit self, time: Duration) {
   for _ in 0..time.ms() / 20 {
     @session.advance(20ms)

@@ -178,6 +178,45 @@ test "a small window says so, and q still quits" {
   expect player.session.has_quit()
 }
 
+test "keys that are pressed in a small window do nothing" {
+  var player = Player.new()
+  before = player.press("...")
+  _ = player.resize((79, 24))
+  _ = player.press("5{right}\t ...")
+
+  screen = player.resize((80, 24))
+  expect screen.contains("Spring week 3  paused") and row_of(screen, "Crop")[1] == "Wheat"
+  expect screen == before and player.game.page == :field and player.game.selected == 0
+}
+
+test "no week runs in a small window, and the lost time isn't made up" {
+  var player = Player.new()
+  _ = player.press(" ")
+  player.wait(1s)
+  _ = player.resize((80, 23))
+  player.wait(10s)
+  expect player.resize((80, 24)).contains("Spring week 3  ▶▶")
+
+  player.wait(280ms)
+  expect player.game.farm.weeks_run == 3
+  player.wait(620ms)
+  expect player.game.farm.weeks_run == 6
+}
+
+test "a small window hides a dialog, which can't be answered until it's back" {
+  var player = Player.new()
+  _ = player.press("...r")
+  small = player.resize((60, 20))
+  expect small.contains("needs 80 columns and 24 rows") and not small.contains("Start again?")
+  _ = player.press("y")
+
+  screen = player.resize((80, 24))
+  expect screen.contains("Spring week 3") and screen.contains("Start again?")
+  _ = player.resize((60, 20))
+  _ = player.press("q")
+  expect player.session.has_quit()
+}
+
 test "Tab turns the page, and Shift-Tab turns it back" {
   expect screen_after("\t").contains("Feasts") and screen_after("\t\t").contains("max ")
   expect screen_after("\t\x1b[Z") == screen_after("")
