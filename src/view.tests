@@ -1,3 +1,4 @@
+import ./calendar { Week }
 import ./farm
 import ./crops { Plan }
 import ./patchworks { after_weeks, patchwork }
@@ -215,6 +216,46 @@ test "a small window hides a dialog, which can't be answered until it's back" {
   _ = player.resize((60, 20))
   _ = player.press("q")
   expect player.session.has_quit()
+}
+
+// All that a key or a week can change. Games can't be compared, because of their random numbers.
+fn Game.state(self) -> Text {
+  "{(@farm.weeks_run, @farm.plans, @farm.cuts)} {(@page, @selected, @speed, @is_running)} {@dialog?.name else "no dialog"}"
+}
+
+// Every key but q and Ctrl-C.
+fn other_keys() -> List<Text> {
+  typed = List.filled_by(127, code => "{Char(u8(code + 1))}")
+  typed.filter(key => key != "q" and key != "\x03") + [up, down, left, right, "\x1b[Z"]
+}
+
+test "whatever was going on, nothing changes in a small window, then or later" (
+  weeks: Week,
+  page: Page,
+  is_running: Bool,
+  columns: u8,
+  rows: u8,
+) {
+  size: (Int, Int) = each((columns % 80, rows % 40), (columns % 120, rows % 24))
+  var player = Player.new()
+  _ = player.press("{right}{up}+{".".repeat(weeks)}")
+  player.game = Game { ..player.game, page, is_running, dialog: each(none, :help, :restart, :won) }
+  screen = player.press("")
+  before = player.game.state()
+
+  var new_player = Player.new(size)
+  message = new_player.press("")
+
+  // The first key and a week's timer arrive with the new size, before that has been drawn.
+  player.session.resize(size)
+  for key in ["."] + other_keys() {
+    player.session.advance(100ms)
+    expect player.press(key) == message and player.game.state() == before
+  }
+
+  player.session.advance(10s)
+  expect player.resize((80, 24)) == screen and not player.session.has_quit()
+  expect player.game.state() == before
 }
 
 test "Tab turns the page, and Shift-Tab turns it back" {
