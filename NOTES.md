@@ -1,8 +1,7 @@
 # Notes
 
 ## Open questions
-SPEC.md is a brief, so these were decided here, and the owner may want them otherwise.
-- It doesn't say what a window below 80 by 24 should do. The farm is hidden, but the keys still work, and a running game goes on to the end of the year. The alternative is to stand still, as behind a dialog.
+None.
 
 ## Rules that must always hold
 1. No animal appears or vanishes. Every change in a strip's numbers is a birth, a death or a move, and an animal that leaves for another strip arrives there.
@@ -13,6 +12,7 @@ SPEC.md is a brief, so these were decided here, and the owner may want them othe
 6. Harvest brings a brief feast and then a famine, and the pests recover before their hunters.
 7. A staggered patchwork with wild strips can win. Cutting everything at once seldom does, and leaving it all wild never does.
 8. No strip is ever cut in winter, and no date that I give in winter changes that year's animals, cover or money.
+9. While the window is too small, nothing about the game changes.
 
 ## Other rules
 - A year has 48 weeks and starts at sowing, when the rent and seed are paid. The game pauses at the end of each year. Debt doesn't end it.
@@ -33,4 +33,6 @@ SPEC.md is a brief, so these were decided here, and the owner may want them othe
 - A strip's line gives the worth of its real cut, even if the date is past, and next year's once that cut is made or autumn is over. From then on, an uncut crop with another planned after it is "cut never".
 - In the food web, a staple is a third of a hunter's food. A pest's arrow is heavy if it did a third of the week's damage.
 - The Graphs page shows from three to ten years, by the window's width. Each column shows its weeks' highest count, and each species has its own scale. A year's number is left out where a cut's mark or the edge leaves no room for it.
+- A window under 80 columns or under 24 rows shows only a message about its size, and no week runs. q and Ctrl-C still quit. Every other key does nothing, then or later, including Ctrl-Z and those that answer a dialog.
+- When the window is large enough again, all is as it was left, including any open dialog and whether the game is running. The lost time isn't made up, and a running game's next week takes its whole time.
 - There are no saved games.

@@ -5,7 +5,7 @@ A farming game for the terminal. Grasshoppers and mice eat your grain, and lizar
 A harvest lays the prey bare for a brief feast, and the pests recover first from the famine that follows. You start with ten strips of wheat that are all cut at once, which pays well until the birds are gone. To win, make a profit five years in a row without ever having fewer than 40 lizards, 8 kestrels or 4 secretary birds.
 
 ## Running it
-It needs a UTF-8 terminal of at least 80 by 24, and looks best in 256 colors.
+It needs a UTF-8 terminal of at least 80 by 24, and looks best in 256 colors. In a smaller window, the game waits until you enlarge it or quit.
 
     stet build
     tmp/main
@@ -42,6 +42,7 @@ Each of these holds for every seed and every plan, and says where its proof stop
 - **Pay.** A year's sales are always exactly what its cuts have earned, each counted once. A cut earns the crop's worth in that week, less the share that pests ate. A crop is worth nothing until four weeks before it's ripe, and loses 2% of its price in each week after. A year's costs are set at sowing and don't change. What they come to, how much the pests eat, and the year's "To pests" figure, are only tested.
 - **Seasons.** Hunters are born only in summer and autumn, and come from outside only in winter and spring. In its own turn, no hunter dies of cold on a strip with cover of 50% or more. In theirs, pests are born or drift in only outside winter, and die of cold only in it. That any of these happens at all, and that lizards sleep, are only tested.
 - **The goal.** A year is good exactly when it made a profit and never had fewer than 40 lizards, 8 kestrels or 4 secretary birds, at sowing or at the end of any week. The winning year is the first to end five good ones in a row. A year in which every strip is wild is never good. Announcing the win is only tested.
+- **A small window.** Given a size under 80 by 24, the view changes nothing about the game, whatever key or timer comes. That it's given the window's real size, that only the message shows, and that no key or lost time takes effect later, are only tested.
 
 ## What's only tested
 - Every week of four-year games, with a generated seed and one year under a generated plan. Each catch, birth and death is worked out again from the strips and the counts, and has to match but for rounding. A lone hunter's move is checked in the same way. These tests take their rates from the program, so they don't judge those.

@@ -24,7 +24,8 @@ const time_to_stop = 5s
 fn run_on_screen(edit game: Game) -> ui.Ending {
   (ending, received) = terminal.full_screen(time_to_stop, screen => with ScreenIo = screen.io() {
     ui.run(edit game, (edit draft, edit provider) => with ui.View = edit provider {
-      view.show(edit draft)
+      (columns, rows) = ScreenIo.size()
+      view.show(edit draft, columns, rows)
     })
   })
 

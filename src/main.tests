@@ -12,6 +12,19 @@ with Env = FakeEnv.new(),
   Stdout, Console = FakeStdout.new(),
   Terminal = FakeTerminal.new()
 
+// A real terminal tells the program with a signal, which comes a little after the change.
+fn resize_after(time: Duration, columns: Int, rows: Int) {
+  Terminal.after(time, columns, rows)
+  Signals.after(time + 500ms, :winch)
+}
+
+// The screen as it was before the terminal was put back.
+fn last_screen() -> Text {
+  var screen = tui.Pane.new(80, 24, 0)
+  _ = screen.push(Stdout.out.cut_bytes("\x1b[?1049l").0)
+  screen.frame(0).text()
+}
+
 test "q quits, and the terminal is put back" {
   // If the q were lost, the program would rightly keep running.
   run_as_written()
@@ -28,11 +41,8 @@ test "--seed gives that seed's farm" {
   Stdin.after(1s, "q")
   expect main() == 0
 
-  // Look at the screen as it was before the terminal was put back.
-  var screen = tui.Pane.new(80, 24, 0)
-  _ = screen.push(Stdout.out.cut_bytes("\x1b[?1049l").0)
   counts = Game.new(u32(seed)).farm.census.of(:grasshopper).tallies.map(tally => "{tally.count}")
-  expect row_of(screen.frame(0).text(), "Hoppers")[1..] == counts
+  expect row_of(last_screen(), "Hoppers")[1..] == counts
 }
 
 test "Ctrl-C isn't a success" {
@@ -45,9 +55,29 @@ test "q and Ctrl-C quit from a small window, even if it hides a dialog" {
   run_as_written()
   (key, exit_code) = each(("q", 0), ("\x03", 130))
   Stdin.after(1s, each("...", "...r", "?"))
-  Terminal.after(2s, 60, 20)
+  resize_after(2s, 60, 20)
   Stdin.after(3s, key)
   expect main() == exit_code and Terminal.mode is :normal
+}
+
+test "the game stands still as soon as the window is small, before the signal says so" {
+  run_as_written()
+  Stdin.after(1s, " ")
+  resize_after(2s, 80, 23)
+  Stdin.after(2100ms, "5.")
+  resize_after(12s, 80, 24)
+  Stdin.after(12_600ms, "q")
+  expect main() == 0
+  expect last_screen().contains("Spring week 3  ▶▶") and row_of(last_screen(), "Crop")[1] == "Wheat"
+}
+
+test "Ctrl-Z leaves the screen, unless the window is too small" {
+  run_as_written()
+  (columns, rows, times_left) = each((80, 24, 2), (79, 24, 1), (80, 23, 1))
+  resize_after(1s, columns, rows)
+  Stdin.after(2s, "\x1a")
+  Stdin.after(3s, "q")
+  expect main() == 0 and Stdout.out.utf8_lossy().count("\x1b[?1049l") == times_left
 }
 
 test "the terminal is put back after SIGTERM" {

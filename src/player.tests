@@ -9,15 +9,18 @@ pub const down = "\x1b[B"
 pub const right = "\x1b[C"
 pub const left = "\x1b[D"
 
-pub data Player { game: Game, session: ui.Session }
+pub data Player { game: Game, session: ui.Session, size: (Int, Int) }
 
 pub fn Player.new(size: (Int, Int) = (80, 24)) -> Player {
-  Player { game: Game.new(1), session: ui.Session.new(size) }
+  Player { game: Game.new(1), session: ui.Session.new(size), size }
 }
 
 pub fn Player.frame(edit self) -> Frame {
   edit current = @game
-  @session.render((edit provider) => with ui.View = edit provider { view.show(edit current) })
+  (columns, rows) = @size
+  @session.render((edit provider) => with ui.View = edit provider {
+    view.show(edit current, columns, rows)
+  })
 }
 
 // Returns the text on the screen after these keys.
@@ -26,9 +29,15 @@ pub fn Player.press(edit self, keys: Str) -> Text {
   @frame().text()
 }
 
+// Changes the window's size, and draws nothing yet.
+pub fn Player.set_size(edit self, size: (Int, Int)) {
+  @size = size
+  @session.resize(size)
+}
+
 // Returns the text on the screen at this size.
 pub fn Player.resize(edit self, size: (Int, Int)) -> Text {
-  @session.resize(size)
+  @set_size(size)
   @frame().text()
 }
 

@@ -19,21 +19,30 @@ const min_rows = 24
 
 // This runs again after every key or timer, so change the state only inside a handler, such as
 // `if ui.is_pressed(…)` or `if ui.every(…)`.
-pub fn show(edit game: Game) {
-  ui.with_size((columns, rows) => {
-    if columns < min_columns or rows < min_rows {
-      ui.text(
-        "The farm needs {min_columns} columns and {min_rows} rows. Enlarge the window, or press q."
-      )
-    } else {
-      screen(game, rows)
-    }
-  })
+//
+// The caller gives the window's size as it is now. `ui.with_size` has that of the last frame, so a
+// key or a timer that came with a resize would get past it.
+pub fn show(edit game: Game, columns: Int, rows: Int) {
+  // Nothing about the game changes while the player can't see it.
+  claim if columns < 80 or rows < 24 { identical(game, old game) }
 
+  if columns < min_columns or rows < min_rows { return ask_for_room() }
+
+  screen(game, rows)
   if game.dialog is some(dialog) { return dialogs.show(edit game, dialog) }
 
   handle_keys(edit game)
   if game.is_running and ui.every("week", game.speed.week_lasts) { game.run_week() }
+}
+
+fn ask_for_room() {
+  ui.text(
+    "The farm needs {min_columns} columns and {min_rows} rows. Enlarge the window, or press q."
+  )
+  if ui.is_pressed(:char('q')) { ui.quit() }
+
+  // This takes the library's own keys too, such as Ctrl-Z.
+  ui.intercept_keys(event => event is not (:key(:char('q'), :plain) | :key(:char('c'), :ctrl)))
 }
 
 fn screen(game: Game, rows: Size) {

@@ -247,7 +247,7 @@ test "whatever was going on, nothing changes in a small window, then or later" (
   message = new_player.press("")
 
   // The first key and a week's timer arrive with the new size, before that has been drawn.
-  player.session.resize(size)
+  player.set_size(size)
   for key in ["."] + other_keys() {
     player.session.advance(100ms)
     expect player.press(key) == message and player.game.state() == before
