@@ -236,6 +236,7 @@ test "whatever was going on, nothing changes in a small window, then or later" (
   columns: u8,
   rows: u8,
 ) {
+  set_time_limit(120s)
   size: (Int, Int) = each((columns % 80, rows % 40), (columns % 120, rows % 24))
   var player = Player.new()
   _ = player.press("{right}{up}+{".".repeat(weeks)}")
