@@ -248,3 +248,25 @@ test "populations stay in bounds for a century" {
     )
   }
 }
+
+// Every strip's animals and cover in every week of four years, folded into one number.
+fn fingerprint(seed: u32, words: Str) -> Int {
+  var folded = 0
+  for_each_week(seed, patchwork(words), week => {
+    for place, ground in week.after.strips {
+      folded = (folded * 31 + ground.cover) % 1_000_000_007
+      for kind in Species.all {
+        folded = (folded * 31 + week.after.census.of(kind).count(place)) % 1_000_000_007
+      }
+    }
+  })
+
+  folded
+}
+
+// These numbers come from the game as it was before it had soil.
+test fingerprint {
+  1, "wheat" => 453599218
+  2, "barley wheat wild millet hay barley wheat wild millet hay" => 204075142
+  3, "barley:8 hay:35 wild:20 wheat:99 hay:99 millet:35 wild millet" => 746380401
+}
