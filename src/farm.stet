@@ -7,6 +7,7 @@ import ./crops { CutWeek, Percent, Plan, last_cut_week }
 import ./hunters { Hunter, Pack, keeps_its_seasons }
 import ./hunting
 import ./pests { Pest }
+import ./soil { Soil }
 import ./species { Species }
 import ./strip { Place, Strip, strip_count }
 
@@ -100,6 +101,13 @@ pub fn Farm.cut_week(self, place: Place) -> Week? {
   max(try @cuts[place], @next_week())
 }
 
+// The soil that the planned crop will be sown in, if nothing more is changed.
+pub fn Farm.next_soil(self, place: Place) -> Soil {
+  if @weeks_run == 0 { return soil.best }
+  ground = @strips[place]
+  soil.after_year(ground.soil, ground.crop, @cut_week(place) is not none, @plans[place].crop)
+}
+
 // The strip in each week from the next sowing. Grass starts from wherever this year leaves it.
 pub fn Farm.forecast(self, place: Place) -> List<Strip> {
   var ground = @strips[place]
@@ -108,7 +116,7 @@ pub fn Farm.forecast(self, place: Place) -> List<Strip> {
     ground = copy rest_of_year[rest_of_year.size - 1]
   }
 
-  ground.sow(@plans[place].crop)
+  ground.sow(@plans[place].crop, @next_soil(place))
   ground.forecast(@plans[place].cut)
 }
 
@@ -232,8 +240,9 @@ fn Farm.covers(self) -> [Percent; strip_count] {
 }
 
 fn Farm.sow(edit self) {
+  soils = List.filled_by(strip_count, place => @next_soil(place))
   for place, plan in @plans {
-    @strips[place].sow(plan.crop)
+    @strips[place].sow(plan.crop, soils[place])
     @cuts[place] = plan.cut
   }
 

@@ -249,6 +249,61 @@ test "populations stay in bounds for a century" {
   }
 }
 
+test "soil starts at 100%, whatever was chosen before sowing" (first: Plans, plans: Plans) {
+  var land = Farm.new(1, first)
+  for place, plan in plans { land.set_plan(place, plan) }
+  land.run_week()
+  expect land.strips.all(ground => ground.soil == 100)
+}
+
+test "whatever is planned and when, soil changes only at sowing, by the year just ended" (
+  plans: Plans,
+  changes: List<(Place, Plan)>,
+) {
+  var land = Farm.new(1, plans), soils = List.filled(strip_count, 100)
+  for week in 0..5 * weeks_in_year {
+    if week % 6 == 0 and changes.size > 0 {
+      (place, plan) = changes[week / 6 % changes.size]
+      land.set_plan(place, plan)
+    }
+
+    if week > 0 and week % weeks_in_year == 0 {
+      for place, ground in land.strips {
+        if ground.crop is :hay | :wild {
+          soils[place] += 30
+        } else {
+          if ground.cut_in is not none { soils[place] -= 10 }
+          if land.plans[place].crop == ground.crop { soils[place] -= 10 }
+        }
+
+        soils[place] = soils[place].clamp(40, 100)
+      }
+    }
+
+    land.run_week()
+    for place, ground in land.strips { expect ground.soil == soils[place] }
+  }
+}
+
+test "a farm has the same animals and cover on any soil" (
+  seed: u32,
+  plans: Plans,
+  soils: [Soil; strip_count],
+) {
+  var fresh = after_weeks(seed, plans, 1)
+  var tired = copy fresh
+  for place, plan in plans {
+    fresh.strips[place].sow(plan.crop, 100)
+    tired.strips[place].sow(plan.crop, soils[place])
+  }
+
+  for _ in 0..2 * weeks_in_year {
+    fresh.run_week()
+    tired.run_week()
+    expect tired.census == fresh.census and tired.covers() == fresh.covers()
+  }
+}
+
 // Every strip's animals and cover in every week of four years, folded into one number.
 fn fingerprint(seed: u32, words: Str) -> Int {
   var folded = 0

@@ -1,6 +1,7 @@
 // The plants on one strip: how they grow, what they offer the animals, and what they sell for.
 import ./calendar { Week, season_of }
 import ./crops { Crop, CutWeek, Percent, last_cut_week }
+import ./soil { Soil }
 
 pub const strip_count = 10
 
@@ -19,6 +20,7 @@ pub type Strip {
   // What's in the ground, which stays until the next sowing whatever the plan says.
   pub readonly crop: Crop,
   pub readonly cover: Percent,
+  pub readonly soil: Soil = soil.best,
   // The week in which this year's crop was cut.
   pub readonly cut_in: Week? = none,
   pub readonly uneaten: CropShare = whole_crop,
@@ -43,11 +45,11 @@ pub fn Strip.new(crop: Crop) -> Strip {
 }
 
 // Starts a year. The strip is ploughed unless it stays under the same grass.
-pub fn Strip.sow(edit self, crop: Crop) {
-  claim @crop == crop and @cut_in is none
+pub fn Strip.sow(edit self, crop: Crop, sown_in: Soil) {
+  claim @crop == crop and @cut_in is none and @soil == sown_in
 
   cover = if crop == @crop and not crop.is_grain() { @cover } else { 0 }
-  self = Strip { crop, cover }
+  self = Strip { crop, cover, soil: sown_in }
 }
 
 fn winter_cover(crop: Crop) -> Percent { crop.height * 2 / 3 }

@@ -47,7 +47,7 @@ test "a crop that the pests have finished sells for nothing" {
 
 test "sowing ploughs a strip, unless it stays under the same grass" {
   var kept = Strip.new(:wild), ploughed = Strip.new(:wild)
-  kept.sow(:wild)
-  ploughed.sow(:hay)
+  kept.sow(:wild, 100)
+  ploughed.sow(:hay, 100)
   expect kept == Strip.new(:wild) and ploughed.cover == 0
 }
