@@ -27,7 +27,7 @@ It needs a UTF-8 terminal of at least 80 by 24, and looks best in 256 colors. In
 - **Ledger** has the births, deaths and moves behind each count.
 - **Years** has each year's profit and its fewest hunters.
 
-If you're stuck, try barley, wild, wheat, millet, wild, barley, wheat, millet, wild and wheat, from left to right. Leave each crop's date as it comes, which is the week that it's ripe.
+If you're stuck, try barley, wheat, wild, millet, hay, barley, wheat, wild, millet and hay, from left to right. At each year's end, leave the two wild strips, and give every other the next crop in the order barley, wheat, millet, hay, barley. Leave each crop's date as it comes, which is the week that it's ripe.
 
 ## What's proved
 Each of these holds for every seed and every plan, and says where its proof stops.

@@ -1,40 +1,85 @@
 // Whole games, which show that the numbers in the other modules add up to the game in SPEC.md.
 import ./books { Year, good_years_to_win, year_of_win }
 import ./calendar { weeks_in_year }
+import ./crops { CutWeek, Plan }
 import ./farm { Farm, Plans, monoculture }
-import ./patchworks { after_weeks, patchwork, staggered }
+import ./patchworks { after_weeks, hint, patchwork, rotated, run_year, staggered }
 import ./species { Species }
 
 fn years_of(seed: Int, plans: Plans, years: Size) -> List<Year> {
   after_weeks(u32(seed), plans, years * weeks_in_year).finished_years
 }
 
-fn wins(plans: Plans, games: Size = 10) -> Size {
+// Runs these years, and gives every strip but the wild ones its next crop after each.
+// With a `date`, they're all cut on that one.
+fn rotate(edit land: Farm, first: Plans, years: Size, date: CutWeek? = none) {
+  var plans = first
+  for _ in 0..years {
+    for edit plan in plans {
+      if date is not none and plan.crop is not :wild { plan.cut = date }
+    }
+
+    run_year(edit land, plans)
+    plans = rotated(plans)
+  }
+}
+
+fn rotating_farms(first: Plans, games: Size = 10, date: CutWeek? = none) -> List<Farm> {
+  List.filled_by(games, seed => {
+    var land = Farm.new(u32(seed), first)
+    rotate(edit land, first, good_years_to_win + 2, date)
+    land
+  })
+}
+
+fn has_won(land: Farm) -> Bool { year_of_win(land.finished_years) is not none }
+
+// Whether the farm would have won if money didn't count.
+fn has_kept_its_hunters(land: Farm) -> Bool {
+  year_of_win(land.finished_years.map(year => Year { ..year, sales: 1, costs: 0 })) is not none
+}
+
+// Of ten games in which the plan is never changed.
+fn wins(plans: Plans) -> Size {
   var won = 0
-  for seed in 0..games {
+  for seed in 0..10 {
     if year_of_win(years_of(seed, plans, good_years_to_win + 2)) is not none { won += 1 }
   }
 
   won
 }
 
-test "a staggered patchwork with wild strips nearly always wins" { expect wins(staggered) >= 9 }
+const old_hint = patchwork("barley wild wheat millet wild barley wheat millet wild wheat")
 
-test "the plan that README.md suggests nearly always wins" {
-  hint = patchwork("barley wild wheat millet wild barley wheat millet wild wheat")
-  expect wins(hint, games: 100) >= 90
+test "the rotation that README.md suggests nearly always wins" {
+  expect rotating_farms(hint, games: 100).count(land => has_won(land)) >= 90
 }
 
-test "the same wild strips seldom win if all the grain is cut at once" {
-  crop = each("barley", "wheat", "millet")
-  words = "X wild X X wild X X X wild X".replace("X", crop)
-  expect wins(patchwork(words)) <= 2
+test "a staggered patchwork with wild strips never wins if its crops don't rotate" {
+  expect wins(each(hint, old_hint, staggered)) == 0
 }
 
-test "staggering doesn't win with no wild strips" {
-  expect wins(
-    patchwork("barley wheat millet barley:17 wheat:23 millet:30 barley wheat millet wheat")
-  ) == 0
+test "a plan that used to win now loses money from its third year" {
+  expect years_of(1, old_hint, 5).map(year => year.profit()) == [721, 54, -1114, -2279, -2171]
+}
+
+test "the same rotation seldom wins with one harvest date, though its soil is as good" {
+  date = Plan.usual(each(:barley, :wheat, :millet)).cut
+  farms = rotating_farms(hint, date: date)
+  expect farms.count(land => has_won(land)) <= 2
+  expect farms[0].strips.map(ground => ground.soil)
+    == rotating_farms(hint, games: 1)[0].strips.map(ground => ground.soil)
+}
+
+// One date in autumn can keep them, and loses by the grain that's shed and eaten while it waits.
+test "one harvest date in summer loses a rotating farm its hunters" {
+  farms = rotating_farms(hint, date: Plan.usual(each(:barley, :wheat)).cut)
+  expect farms.count(land => has_kept_its_hunters(land)) <= 2
+}
+
+test "with no wild strips, a rotating farm loses its hunters and doesn't win" {
+  farms = rotating_farms(patchwork("barley wheat millet hay barley wheat millet hay barley wheat"))
+  expect not farms.any(land => has_won(land) or has_kept_its_hunters(land))
 }
 
 test "no single crop wins, and nor does leaving it all wild" {
@@ -93,9 +138,9 @@ test "birds gather on a strip in the week that it's cut" {
   expect land.census.of(:kestrel).count(4) > land.census.of(:kestrel).total() / 2
 }
 
-test "a ruined farm can be won back" {
+test "a ruined farm can be won back, after two years all wild" {
   var land = after_weeks(u32(each(0..5)), monoculture, 4 * weeks_in_year)
-  for place, plan in staggered { land.set_plan(place, plan) }
-  for _ in 0..15 * weeks_in_year { land.run_week() }
-  expect year_of_win(land.finished_years) is not none
+  for _ in 0..2 { run_year(edit land, patchwork("wild ".repeat(10))) }
+  rotate(edit land, hint, 13)
+  expect has_won(land)
 }

@@ -31,6 +31,7 @@ pub fn Crop.ripeness(self, week: Week) -> Percent {
   100 - weeks_late * percent_shed_each_week
 }
 
+// What a cut would fetch on the best soil, with no pests.
 pub fn Crop.worth_in(self, week: Week) -> Size { @price * @ripeness(week) / 100 }
 
 // The cutters work from late spring until the end of autumn.

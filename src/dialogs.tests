@@ -1,6 +1,6 @@
 import ./calendar
 import ./game { Page }
-import ./patchworks { staggered }
+import ./patchworks { hint, rotated }
 import ./player { Player, down, left, right, screen_after, up }
 
 test "the help fits on the smallest screen, and Enter closes it" {
@@ -29,9 +29,13 @@ test "starting again asks first, and replays the same plan the same way" {
 
 test "a win is announced once, and play goes on" {
   var player = Player.new(), announced = List<Size>()
-  player.game = Game.new(2, staggered)
+  player.game = Game.new(1, hint)
   for _ in 0..8 * calendar.weeks_in_year {
     player.game.run_week()
+    if player.game.farm.is_between_years() {
+      for place, plan in rotated(player.game.farm.plans) { player.game.farm.set_plan(place, plan) }
+    }
+
     if player.game.dialog is none { continue }
 
     expect player.press("").contains("You've won!")

@@ -30,8 +30,9 @@ test "each cut is paid for once, at its worth less what the pests ate" (seed: u3
     var sales = 0, worth = 0
     for ground in land.strips {
       week = ground.cut_in else continue
-      worth += ground.crop.worth_in(week)
-      sales += ground.crop.worth_in(week) * ground.uneaten / 10_000
+      on_this_soil = ground.crop.worth_in(week) * ground.soil / 100
+      worth += on_this_soil
+      sales += on_this_soil * ground.uneaten / 10_000
     }
 
     expect land.year.sales == sales and land.year.lost_to_pests == worth - sales
@@ -247,6 +248,16 @@ test "populations stay in bounds for a century" {
       hunter => land.census.of(hunter.species).total() <= hunter.territories + 10
     )
   }
+}
+
+test "wheat after wheat wears out the soil, and the sales with it" {
+  soils = List.filled_by(5, year => after_weeks(1, monoculture, 48 * year + 1).strips[0].soil)
+  expect soils == [100, 80, 60, 40, 40]
+
+  years = after_weeks(1, monoculture, 5 * weeks_in_year).finished_years
+  expect years.map(year => year.sales) == [7603, 4467, 2392, 1561, 1526]
+  expect years.map(year => year.lost_to_pests) == [2397, 3533, 3608, 2439, 2474]
+  expect years[1].fewest == [14, 0, 0]
 }
 
 test "soil starts at 100%, whatever was chosen before sowing" (first: Plans, plans: Plans) {

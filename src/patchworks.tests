@@ -1,4 +1,6 @@
 // Plans for the tests, written as a word for each strip.
+import arrays
+import ./calendar
 import ./crops { Crop, CutWeek, Plan }
 import ./farm { Farm, Plans }
 import ./strip { Strip }
@@ -19,6 +21,28 @@ pub fn patchwork(words: Str) -> Plans {
 // Three wild strips, and cuts on six different dates.
 pub const staggered =
   patchwork("barley wild millet wheat wild barley:17 millet:30 wheat:23 wild millet")
+
+// The plan that README.md suggests starting from.
+pub const hint = patchwork("barley wheat wild millet hay barley wheat wild millet hay")
+
+pub table next_in_rotation(crop: Crop) -> Crop {
+  :barley => :wheat
+  :wheat  => :millet
+  :millet => :hay
+  :hay    => :barley
+  :wild   => :wild
+}
+
+// Each strip's next crop, with its date as it comes.
+pub fn rotated(plans: Plans) -> Plans {
+  arrays.map(plans, plan => Plan.usual(next_in_rotation(plan.crop)))
+}
+
+// Runs a whole year under these plans.
+pub fn run_year(edit land: Farm, plans: Plans) {
+  for place, plan in plans { land.set_plan(place, plan) }
+  for _ in 0..calendar.weeks_in_year { land.run_week() }
+}
 
 // A strip in each week of its first year, with no pests.
 pub fn forecast(plan: Plan) -> List<Strip> { Strip.new(plan.crop).forecast(plan.cut) }

@@ -1,5 +1,5 @@
 import ./farm { monoculture }
-import ./patchworks { after_weeks, patchwork, staggered }
+import ./patchworks { after_weeks, hint, patchwork, staggered }
 import ./player { row_of }
 
 const good = Year { sales: 6000, costs: 4500, lost_to_pests: 900, fewest: [50, 9, 5] }
@@ -22,7 +22,7 @@ test "the news says why a year wasn't good, and fits on a line" {
     and ruined.size <= 80
   expect news(after_weeks(1, patchwork("wild ".repeat(10)), 48)).0
     .starts_with("Year 1 lost $3,800.")
-  expect news(after_weeks(1, staggered, 96)).0.contains("kept its hunters")
+  expect news(after_weeks(1, hint, 48)).0.contains("kept its hunters")
   expect news(after_weeks(1, staggered, 2)).0 == "Sales $0, costs $4,500."
 }
 

@@ -31,6 +31,13 @@ pub fn after_year(before: Soil, grown: Crop, was_cut: Bool, next: Crop) -> Soil 
   points.clamp(poorest, best)
 }
 
+// What's left of an amount on this soil, rounded down to a dollar.
+pub fn scale(dollars: Size, percent: Soil) -> Size {
+  claim 100 * result <= dollars * percent < 100 * (result + 1)
+
+  dollars * percent / 100
+}
+
 test after_year {
   50, :hay, true, :hay        => 80
   50, :wild, false, :wheat    => 80

@@ -31,13 +31,17 @@ pub type Strip {
 // What a cut sold for, and how much more it would have fetched with no pests.
 pub data Harvest { sale: Size, lost: Size }
 
-// What this year's cut has earned: the crop's worth in that week, less the share that pests ate.
+// What this year's cut has earned: the crop's worth in that week and on this soil, less the share
+// that pests ate.
 pub spec fn Strip.earned(self) -> Int {
   claim 0 <= result <= @crop.price
 
   week = @cut_in else return 0
-  @crop.price * @crop.ripeness(week) / 100 * @uneaten / 10_000
+  @crop.price * @crop.ripeness(week) / 100 * @soil / 100 * @uneaten / 10_000
 }
+
+// What a cut in this week would fetch with no pests.
+pub fn Strip.worth_in(self, week: Week) -> Size { soil.scale(@crop.worth_in(week), @soil) }
 
 // A strip on the eve of its first spring. Grass is already established.
 pub fn Strip.new(crop: Crop) -> Strip {
@@ -76,13 +80,13 @@ pub fn Strip.cut_if_due(edit self, planned: CutWeek?, week: Week) -> Harvest? {
   claim @crop == old @crop
   claim if result is some(harvest) { harvest.sale + harvest.lost <= @crop.price }
   claim if result is some(harvest) {
-    harvest.sale == @earned() and harvest.sale + harvest.lost == @crop.worth_in(week)
+    harvest.sale == @earned() and harvest.sale + harvest.lost == @crop.worth_in(week) * @soil / 100
   }
 
   due = try planned
   if @cut_in is not none or week < due or week > last_cut_week { return none }
 
-  worth = @crop.worth_in(week)
+  worth = @worth_in(week)
   sale = worth * @uneaten / whole_crop
   @cut_in = week
   @cover = min(@cover, stubble_cover)
@@ -100,7 +104,7 @@ pub fn Strip.be_eaten(edit self, bites: Size) -> Size {
   if not @is_at_risk() { return 0 }
   eaten = @uneaten * min(bites, whole_crop) / whole_crop
   @uneaten -= eaten
-  @crop.price * eaten / whole_crop
+  soil.scale(@crop.price, @soil) * eaten / whole_crop
 }
 
 pub fn Strip.percent_eaten(self) -> Percent { (whole_crop - @uneaten) / 100 }

@@ -39,6 +39,16 @@ test "what the pests eat comes off the sale" {
   expect strip.be_eaten(2500) == 0
 }
 
+test "tired soil comes off the worth first, and the pests take their share of what's left" {
+  var strip = Strip.new(:barley)
+  strip.sow(:barley, 90)
+  strip.grow(13)
+
+  // Nine tenths of $925 is $832.50.
+  expect strip.be_eaten(2500) == 208
+  expect strip.cut_if_due(14, 14) == Harvest { sale: 624, lost: 208 }
+}
+
 test "a crop that the pests have finished sells for nothing" {
   var strip = forecast(Plan.usual(:wheat))[19]
   expect strip.be_eaten(each(10_000, 50_000)) == 1000

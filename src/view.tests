@@ -130,7 +130,7 @@ test "a crop that's still standing when autumn ends earns nothing that year" {
   _ = player.press(".".repeat(12))
   expect player.game.farm.strips[0].cut_in is none and player.game.farm.year.sales == 6836
   _ = player.press(".".repeat(48))
-  expect player.game.farm.strips[0].cut_in == 35 and player.game.farm.year.sales == 7271
+  expect player.game.farm.strips[0].cut_in == 35 and player.game.farm.year.sales == 5839
 }
 
 test "the table shows each strip's real counts" {
