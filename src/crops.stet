@@ -52,7 +52,7 @@ pub fn Plan.cut_name(self) -> Text {
   if @cut is some(week) { calendar.short_name(week) } else { "never" }
 }
 
-// What the cut would fetch with no pests.
+// What the cut would fetch on the best soil, with no pests.
 pub fn Plan.worth(self) -> Size {
   if @cut is some(week) { @crop.worth_in(week) } else { 0 }
 }

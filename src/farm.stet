@@ -108,6 +108,11 @@ pub fn Farm.next_soil(self, place: Place) -> Soil {
   soil.after_year(ground.soil, ground.crop, @cut_week(place) is not none, @plans[place].crop)
 }
 
+// What the planned cut would fetch on that soil, with no pests.
+pub fn Farm.next_worth(self, place: Place) -> Size {
+  soil.scale(@plans[place].worth(), @next_soil(place))
+}
+
 // The strip in each week from the next sowing. Grass starts from wherever this year leaves it.
 pub fn Farm.forecast(self, place: Place) -> List<Strip> {
   var ground = @strips[place]

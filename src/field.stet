@@ -57,12 +57,13 @@ pub fn describe_selected(game: Game) -> Text {
 }
 
 fn describe_next_cut(land: Farm, place: Place) -> Text {
-  plan = land.plans[place]
-  if land.is_harvest_over(place) { return "Next year it {describe_worth(plan.worth())}" }
+  if land.is_harvest_over(place) {
+    return "Next year it {describe_worth(land.next_worth(place))}"
+  }
 
   week = land.cut_week(place) else return "It will earn nothing"
   cut = if week == land.next_week() { "Its cut next week" } else { "Its cut" }
-  "{cut} {describe_worth(plan.crop.worth_in(week))}"
+  "{cut} {describe_worth(land.strips[place].worth_in(week))}"
 }
 
 fn describe_worth(worth: Size) -> Text {

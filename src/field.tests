@@ -44,7 +44,7 @@ test "whatever the player has done, what a strip's line says of its cut comes tr
     }
 
     ground = land.strips[0]
-    worth = ground.cut_in.map(week => ground.crop.worth_in(week)) else 0
+    worth = ground.cut_in.map(week => ground.crop.worth_in(week) * ground.soil / 100) else 0
     expect line.ends_with(if worth == 0 { "earn nothing." } else { "up to {paint.money(worth)}." })
     expect line.contains("Next year") == is_harvest_over
     expect line.contains("next week")

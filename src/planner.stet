@@ -19,8 +19,8 @@ table advice(crop: Crop) -> Str {
   :barley => "an early feast, and then the longest famine"
   :wheat  => "a feast in high summer"
   :millet => "bare in spring, but feeds birds into autumn"
-  :hay    => "grows back, and gives a little cover"
-  :wild   => "food and cover all year, but hides its prey"
+  :hay    => "rests the land, regrows, gives a little cover"
+  :wild   => "rests the land; food and cover, but hides prey"
 }
 
 pub fn draw(edit frame: Frame, game: Game) {
@@ -34,7 +34,7 @@ pub fn draw(edit frame: Frame, game: Game) {
     frame.put(first_column + game.farm.last_week(), 0, "▼", ink(plain))
   }
 
-  frame.put(notes_column, 1, "Cut     Worth", ink(faint))
+  frame.put(notes_column, 1, "Cut    Soil  Worth", ink(faint))
 
   years = List.filled_by(strip_count, place => game.farm.forecast(place))
   for place in 0..strip_count { draw_strip(edit frame, 2 + place, game, place, years[place]) }
@@ -55,12 +55,9 @@ fn draw_strip(edit frame: Frame, row: Size, game: Game, place: Place, year: [Str
   }
 
   if plan.cut is some(week) { frame.put(first_column + week, row, "▲", ink(plain)) }
-  frame.put(
-    notes_column,
-    row,
-    "{plan.cut_name().pad_end(7)}{money(plan.worth()).pad_start(6)}",
-    ink(plain),
-  )
+  soil = "{game.farm.next_soil(place)}%".pad_start(4)
+  worth = money(game.farm.next_worth(place)).pad_start(7)
+  frame.put(notes_column, row, "{plan.cut_name().pad_end(7)}{soil}{worth}", ink(plain))
 }
 
 fn draw_totals(edit frame: Frame, row: Size, game: Game, years: [List<Strip>]) {
@@ -84,17 +81,12 @@ fn draw_totals(edit frame: Frame, row: Size, game: Game, years: [List<Strip>]) {
     )
   }
 
-  plans = game.farm.plans
-  frame.put(
-    notes_column,
-    row,
-    "Total {money(plans.sum(plan => plan.worth())).pad_start(7)}",
-    ink(plain, bold: true),
-  )
+  total = List.filled_by(strip_count, place => game.farm.next_worth(place)).sum()
+  frame.put(notes_column, row, "Total {money(total).pad_start(12)}", ink(plain, bold: true))
   frame.put(
     notes_column,
     row + 1,
-    "Costs {money(books.costs_of(plans)).pad_start(7)}",
+    "Costs {money(books.costs_of(game.farm.plans)).pad_start(12)}",
     ink(plain, bold: true),
   )
 }

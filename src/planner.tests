@@ -1,7 +1,7 @@
 import ./crops { Plan }
 import ./farm { Plans, monoculture }
 import ./patchworks { forecast, staggered }
-import ./player { down, left, row_of, screen_after }
+import ./player { Player, down, left, row_of, screen_after, up }
 import ./steps { Steps, for_each_step }
 
 fn drawn(plans: Plans) -> List<Text> { page_of(Game.new(1, plans)) }
@@ -15,7 +15,7 @@ fn page_of(current: Game) -> List<Text> {
 test "a monoculture has one feast, and no cover for most of the year" {
   lines = drawn(monoculture)
   expect lines[12].count("■") == 2 and lines[13].count("×") > 36
-  expect lines[12].ends_with("Total $10,000") and lines[13].ends_with("Costs  $4,800")
+  expect lines[12].ends_with("Total      $10,000") and lines[13].ends_with("Costs       $4,800")
 }
 
 test "a staggered patchwork has many feasts, and cover all year" {
@@ -77,6 +77,74 @@ test "whatever the player has done, the calendar has the cover of the year that'
       var replanned = copy current
       replanned.choose_crop(crop)
       check_against_next_year(replanned)
+    }
+  })
+}
+
+// The last two columns of a strip's row.
+fn soil_and_worth(screen: Str, place: Place) -> Text {
+  row_of(screen, "{place + 1} ").last_items(2).join(" ")
+}
+
+fn total_on(screen: Str) -> Text { row_of(screen, "Feasts").last() else panic("an empty row") }
+
+test "the soil and the worth are the next sowing's, and follow each key" {
+  var player = Player.new()
+  unsown = player.press("\t")
+  sown = player.press(".")
+  for place in 0..strip_count {
+    expect soil_and_worth(unsown, place) == "100% $1,000"
+    expect soil_and_worth(sown, place) == "80% $800"
+  }
+
+  expect total_on(unsown) == "$10,000" and total_on(sown) == "$8,000"
+
+  barley = player.press("1")
+  expect soil_and_worth(barley, 0) == "90% $832" and total_on(barley) == "$8,032"
+  expect soil_and_worth(player.press("4"), 0) == "90% $315"
+  expect player.game.farm.strips[0].soil == 100
+}
+
+test "a cut that's still going to be made counts against next year's soil" {
+  uncut = up.repeat(16) + ".".repeat(35)
+  expect soil_and_worth(screen_after("{uncut}\t"), 0) == "90% $0"
+
+  screen = screen_after("{uncut}{down}\t")
+  expect soil_and_worth(screen, 0) == "80% $560"
+  expect screen.contains("Its cut next week is worth up to $700.")
+}
+
+test "a date that comes too late for this year doesn't count against the soil" {
+  screen = screen_after("{up.repeat(16)}{".".repeat(36)}{down}\t")
+  expect soil_and_worth(screen, 0) == "90% $630"
+  expect screen.contains("Next year it is worth up to $630.")
+}
+
+test "the notes say that hay and wild rest the land, and that no grain does" {
+  notes = drawn(monoculture)[16..]
+  expect notes.map(line => line.contains("rests the land")) == [false, false, false, true, true]
+  expect notes[3].ends_with(advice(:hay)) and notes[4].ends_with(advice(:wild))
+}
+
+test "whatever the player has done, the soil, the worth and the total come true" (
+  first: Plan,
+  steps: Steps,
+) {
+  for_each_step(first, steps, current => {
+    for crop in Crop.all {
+      var replanned = copy current
+      replanned.choose_crop(crop)
+      page = page_of(replanned).join("\n")
+
+      var land = copy replanned.farm
+      while not land.is_between_years() { land.run_week() }
+      for _ in 0..weeks_in_year { land.run_week() }
+      for place, ground in land.strips {
+        worth = ground.cut_in.map(week => ground.crop.worth_in(week) * ground.soil / 100) else 0
+        expect soil_and_worth(page, place) == "{ground.soil}% {money(worth)}"
+      }
+
+      expect total_on(page) == money(land.year.sales + land.year.lost_to_pests)
     }
   })
 }

@@ -125,7 +125,7 @@ test "a forgotten crop can still be cut in the last week of autumn" {
 test "a crop that's still standing when autumn ends earns nothing that year" {
   var player = Player.new()
   screen = player.press("{up.repeat(16)}{".".repeat(36)}{down}")
-  expect screen.contains("Next year it is worth up to $700.")
+  expect screen.contains("Next year it is worth up to $630.")
 
   _ = player.press(".".repeat(12))
   expect player.game.farm.strips[0].cut_in is none and player.game.farm.year.sales == 6836
