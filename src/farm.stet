@@ -113,6 +113,11 @@ pub fn Farm.next_worth(self, place: Place) -> Size {
   soil.scale(@plans[place].worth(), @next_soil(place))
 }
 
+// Whether this year's harvest is over, and the same grain is planned again.
+pub fn Farm.repeats_grain(self, place: Place) -> Bool {
+  @is_harvest_over(place) and soil.is_same_grain(@strips[place].crop, @plans[place].crop)
+}
+
 // The strip in each week from the next sowing. Grass starts from wherever this year leaves it.
 pub fn Farm.forecast(self, place: Place) -> List<Strip> {
   var ground = @strips[place]

@@ -9,6 +9,7 @@ import ./strip { Place, strip_count }
 
 pub const label_width = 10
 pub const table_height = 2 + species_count
+pub const repeat_mark = "!"
 
 pub fn strip_width(frame: Frame) -> Size { max(frame.columns - label_width, 0) / strip_count }
 
@@ -33,6 +34,11 @@ fn draw_column(edit frame: Frame, game: Game, place: Place) {
   plan = game.farm.plans[place]
   crop_style = ink(paint.crop_color(plan.crop), on, bold: true)
   frame.put(left, 0, centered(plan.crop.title, width), Style { ..crop_style, reverse: is_selected })
+  if game.farm.repeats_grain(place) {
+    after_title = left + (width + plan.crop.title.size) / 2
+    frame.put(after_title, 0, repeat_mark, ink(paint.bad, on, bold: true))
+  }
+
   frame.put(left, 1, centered(plan.cut_name(), width), ink(plain, on))
 
   for row, kind in Species.all {

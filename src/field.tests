@@ -1,6 +1,6 @@
 import ./calendar { weeks_in_year }
 import ./crops { Plan }
-import ./player { down, screen_after, up }
+import ./player { Player, down, screen_after, up }
 import ./steps { Steps, for_each_step }
 
 test "ripe wheat whose date is moved into the past is still worth its price" {
@@ -49,5 +49,54 @@ test "whatever the player has done, what a strip's line says of its cut comes tr
     expect line.contains("Next year") == is_harvest_over
     expect line.contains("next week")
       == (not is_harvest_over and ground.cut_in == now % weeks_in_year)
+  })
+}
+
+// The strips that have a mark in their own columns, counting from 1. Color plays no part.
+fn marked(screen: Str) -> List<Int> {
+  row = screen.lines().first_where(line => line.starts_with("Crop")) else panic("no row of crops")
+  var strips = List<Int>()
+  for column, char in row.char_list() {
+    if char == '!' { strips.push((column - 10) / 7 + 1) }
+  }
+
+  strips
+}
+
+test "the same grain again is marked from the strip's harvest until sowing" {
+  var player = Player.new()
+  expect marked(player.press(down.repeat(12))).is_empty()
+  expect marked(player.press(".".repeat(8))).is_empty()
+  expect marked(player.press(".")) == [1]
+  expect marked(player.press(".".repeat(39))) == [1, 2, 3, 4, 5, 6, 7, 8, 9, 10]
+  expect marked(player.press("3")) == [2, 3, 4, 5, 6, 7, 8, 9, 10]
+
+  sown = player.press(".")
+  expect marked(sown).is_empty() and sown.contains("Its cut is worth up to $967.")
+}
+
+test "the mark fits beside the longest name" {
+  expect screen_after("1" + ".".repeat(21)).contains("Barley! Wheat!")
+}
+
+test "grain that's never cut is marked once autumn is over" {
+  expect not marked(screen_after(up.repeat(16) + ".".repeat(35))).has(1)
+  expect marked(screen_after(up.repeat(16) + ".".repeat(36))).has(1)
+}
+
+test "whatever the player has done, only the same grain after a harvest is marked" (
+  first: Plan,
+  steps: Steps,
+) {
+  for_each_step(first, steps, current => {
+    var frame = Frame.new((80, table_height))
+    draw_table(edit frame, current)
+
+    now = current.farm.weeks_run
+    ground = current.farm.strips[0]
+    is_autumn_over = now % weeks_in_year >= 36 or (now > 0 and now % weeks_in_year == 0)
+    is_repeat = ground.crop is not (:hay | :wild) and current.farm.plans[0].crop == ground.crop
+    expect marked(frame.text()).has(1)
+      == (is_repeat and (ground.cut_in is not none or is_autumn_over))
   })
 }
