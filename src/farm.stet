@@ -27,6 +27,8 @@ pub type Farm {
   // The year that's under way, or the one just finished until the next is sown.
   pub readonly year: Year,
   pub readonly finished_years: List<Year> = [],
+  // The strips as each of those years left them.
+  finished_strips: List<[Strip; strip_count]> = [],
   // The worth of what each pest ate in the last week.
   pub readonly crops_eaten: [Size; 2] = [0, 0],
   rng: Rng,
@@ -43,6 +45,11 @@ pub type Farm {
   }
   // The player has been paid once for each of this year's cuts, and for nothing else.
   claim @year.sales == @strips.sum(ground => ground.earned())
+  // Every finished year has its strips on record, and their cuts add up to its sales.
+  claim @finished_strips.size == @finished_years.size == @weeks_run / 48
+  claim every at in 0..@finished_years.size {
+    @finished_years[at].sales == @finished_strips[at].sum(ground => ground.earned())
+  }
 
 table first_on_farm(kind: Species) -> Size {
   :grasshopper => 900
@@ -83,6 +90,17 @@ pub fn Farm.next_week(self) -> Week { @weeks_run % weeks_in_year }
 pub fn Farm.last_week(self) -> Week { max(@weeks_run - 1, 0) % weeks_in_year }
 
 pub fn Farm.is_between_years(self) -> Bool { @next_week() == 0 }
+
+pub fn Farm.years_sown(self) -> Size { @weeks_run.ceil_div(weeks_in_year) }
+
+// The strips as a year left them, or as they stand if it's under way. The first year is 0.
+pub fn Farm.strips_in(self, year: Size) -> [Strip; strip_count] {
+  require year < @years_sown()
+  claim result.sum(ground => ground.earned())
+    == if year < @finished_years.size { @finished_years[year].sales } else { @year.sales }
+
+  if year < @finished_strips.size { @finished_strips[year] } else { @strips }
+}
 
 // The crop that's in the ground, and its date.
 pub fn Farm.standing_plan(self, place: Place) -> Plan {
@@ -207,7 +225,10 @@ pub fn Farm.run_week(edit self) {
 
   for at, count in hunter_counts(@census) { @year.fewest[at] = min(@year.fewest[at], count) }
   @weeks_run += 1
-  if @is_between_years() { @finished_years.push(@year) }
+  if @weeks_run % weeks_in_year == 0 {
+    @finished_years.push(@year)
+    @finished_strips.push(@strips)
+  }
 }
 
 // In one week, a strip changes its crop only at sowing, and then to the one that was planned. It's

@@ -296,6 +296,27 @@ test "whatever is planned and when, soil changes only at sowing, by the year jus
   }
 }
 
+test "each year's strips stay on record as it left them, and add up to its sales" (
+  years: [Plans; 3],
+) {
+  var land = Farm.new(1, years[0]), left = List<[Strip; strip_count]>()
+  expect land.years_sown() == 0
+  for at, plans in years {
+    for place, plan in plans { land.set_plan(place, plan) }
+    for _ in 0..weeks_in_year {
+      land.run_week()
+      expect land.years_sown() == at + 1 and land.strips_in(at) == land.strips
+    }
+
+    left.push(land.strips)
+  }
+
+  for at, year in land.finished_years {
+    expect land.strips_in(at) == left[at]
+    expect land.strips_in(at).filter_map(ground => ground.sale()).sum() == year.sales
+  }
+}
+
 test "a farm has the same animals and cover on any soil" (
   seed: u32,
   plans: Plans,

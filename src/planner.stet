@@ -25,7 +25,7 @@ table advice(crop: Crop) -> Str {
 
 pub fn draw(edit frame: Frame, game: Game) {
   paint.clear(edit frame)
-  frame.put(0, 1, "Year {game.farm.weeks_run.ceil_div(weeks_in_year) + 1}", ink(plain, bold: true))
+  frame.put(0, 1, "Year {game.farm.years_sown() + 1}", ink(plain, bold: true))
   for at, season in Season.all {
     frame.put(first_column + at * weeks_in_season, 1, "│{season.title}", ink(faint))
   }

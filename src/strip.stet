@@ -40,6 +40,14 @@ pub spec fn Strip.earned(self) -> Int {
   @crop.price * @crop.ripeness(week) / 100 * @soil / 100 * @uneaten / 10_000
 }
 
+// What this year's cut sold for, or none if there hasn't been one.
+pub fn Strip.sale(self) -> Size? {
+  claim (result is none) == (@cut_in is none)
+  claim if result is some(dollars) { dollars == @earned() }
+
+  @worth_in(try @cut_in) * @uneaten / whole_crop
+}
+
 // What a cut in this week would fetch with no pests.
 pub fn Strip.worth_in(self, week: Week) -> Size { soil.scale(@crop.worth_in(week), @soil) }
 
