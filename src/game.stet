@@ -19,6 +19,7 @@ pub table Page | title: Str {
   graphs       | "Graphs"
   ledger       | "Ledger"
   years        | "Years"
+  soil         | "Soil"
 }
 
 pub type Dialog = help | restart | won

@@ -13,6 +13,7 @@ import ./paint { faint, ink, plain }
 import ./picture
 import ./planner
 import ./report
+import ./soil_page
 
 const min_columns = 80
 const min_rows = 24
@@ -54,6 +55,7 @@ fn screen(game: Game, rows: Size) {
       :graphs => ui.canvas((edit frame) => graphs.draw(edit frame, game, 6 * weeks_in_year))
       :ledger => ui.canvas((edit frame) => ledger_page.draw(edit frame, game))
       :years => ui.canvas((edit frame) => report.draw(edit frame, game.farm.finished_years))
+      :soil => ui.canvas((edit frame) => soil_page.draw(edit frame, game))
     }
 
     (news, color) = report.news(game.farm)

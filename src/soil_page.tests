@@ -1,0 +1,137 @@
+import extra/term_ui as ui
+import ./crops { Plan }
+import ./patchworks { next_in_rotation }
+import ./player { Player, down, right, row_of, screen_after, up }
+import ./steps { Steps, for_each_step }
+
+// Shift-Tab, from the Field page.
+const to_soil = "\x1b[Z"
+
+fn years(count: Size) -> Text { ".".repeat(48 * count) }
+
+// The three cells of a strip under a label such as "Year 2" or "Next".
+fn cells(screen: Str, label: Str, place: Place = 0) -> List<Text> {
+  lines = screen.lines()
+  top = lines.find_where(line => line.starts_with("{label}  "))
+    else panic("no {label} in\n{screen}")
+  lines[top..top + 3].map(line => {
+    cell = line.pad_end(80).char_list()[10 + 7 * place..17 + 7 * place].map(char => "{char}")
+    "{cell.join("").trim()}"
+  })
+}
+
+// The heading and the news begin with a year too, but have no gap after it.
+fn years_shown(screen: Str) -> List<Int> {
+  screen.lines().filter_map(line => (try line.strip_prefix("Year ")).cut_text("  ").0.to_int())
+}
+
+test "the Soil page comes after Years, and has only the next sowing before year 1" {
+  screen = screen_after("\t".repeat(5))
+  expect screen.lines()[0].ends_with("Years Soil") and years_shown(screen).is_empty()
+  expect cells(screen, "Next", each(0..strip_count)) == ["Wheat", "100%", "Sum 9"]
+}
+
+test "the Field page's keys choose and plan the strips" {
+  var player = Player.new()
+  screen = player.press(".{to_soil}{right}1{up}")
+  expect ui.highlighted_text(player.frame()).trim() == "2"
+  expect cells(screen, "Year 1", 1) == ["Wheat", "100%", "–"]
+  expect cells(screen, "Next", 1) == ["Barley", "90%", "Sum 4"]
+  expect cells(screen, "Next", 0) == ["Wheat", "80%", "Sum 9"]
+}
+
+test "starting again clears the record and mends the soil" {
+  var player = Player.new((80, 50))
+  tired = player.press(years(5) + to_soil)
+  restarted = player.press("ry")
+  expect years_shown(restarted).is_empty()
+  for place in 0..strip_count {
+    expect years_shown(tired).map(year => cells(tired, "Year {year}", place)[1])
+      == ["100%", "80%", "60%", "40%", "40%"]
+    expect cells(restarted, "Next", place)[..2] == ["Wheat", "100%"]
+  }
+}
+
+test "a cut in the last week of autumn is on record, and tires the soil" {
+  screen = screen_after("{up.repeat(16)}{".".repeat(35)}{down}{".".repeat(13 + 48)}{to_soil}")
+  expect cells(screen, "Year 1") == ["Wheat", "100%", "$211"]
+  expect cells(screen, "Year 2") == ["Wheat", "80%", "$93"]
+}
+
+test "a crop that was never cut has a dash" {
+  screen = screen_after("{up.repeat(16)}{".".repeat(36)}{down}{".".repeat(12 + 48)}{to_soil}")
+  expect cells(screen, "Year 1") == ["Wheat", "100%", "–"]
+  expect cells(screen, "Year 2") == ["Wheat", "90%", "$199"]
+}
+
+test "a cut that sold for nothing has $0, and still tires the soil" {
+  var player = Player.new()
+  expect cells(player.press("{down.repeat(12)}{".".repeat(8)}{to_soil}"), "Year 1")[2] == "–"
+  expect cells(player.press("."), "Year 1")[2] == "$0"
+  expect row_of(player.press("{".".repeat(39)}3\t\t"), "1 ").last_items(2) == ["90%", "$967"]
+  expect cells(player.press("{years(1)}{to_soil}{to_soil}"), "Year 2") == ["Millet", "90%", "$439"]
+}
+
+test "a wild strip has $0 if it was mown, and otherwise a dash" {
+  screen = screen_after("5{right}5{down}{years(1)}{to_soil}")
+  expect cells(screen, "Year 1", 0)[2] == "–" and cells(screen, "Year 1", 1)[2] == "$0"
+}
+
+test "the rotation that README.md suggests wins in year 5" {
+  var player = Player.new((80, 50))
+  for digit in "1253412534".char_list() { _ = player.press("{digit}{right}") }
+  _ = player.press(to_soil + years(1))
+  for _ in 0..4 {
+    for plan in copy player.game.farm.plans {
+      _ = player.press("{Int(next_in_rotation(plan.crop)) + 1}{right}")
+    }
+
+    _ = player.press(years(1))
+  }
+
+  screen = player.press("\r")
+  expect screen.contains("★ Won in 5")
+  expect player.game.farm.finished_years.map(year => year.profit()) == [681, 855, 637, 629, 646]
+  expect years_shown(screen).map(year => cells(screen, "Year {year}").join(" ")) == [
+    "Barley 100% $802",
+    "Wheat 90% $749",
+    "Millet 80% $658",
+    "Hay 70% $237",
+    "Barley 100% $884",
+  ]
+}
+
+test "two years of rest mend the poorest soil, and a larger window shows earlier years" {
+  var player = Player.new()
+  screen = player.press("{years(4)}4{years(1)}5{years(1)}2{years(1)}{to_soil}")
+  expect cells(screen, "Year 5") == ["Hay", "40%", "$113"]
+  expect cells(screen, "Year 6") == ["Wild", "70%", "–"]
+  expect cells(screen, "Year 7") == ["Wheat", "100%", "$649"]
+  expect years_shown(screen) == [4, 5, 6, 7] and screen.contains("Strip 1: cover")
+  expect years_shown(player.resize((80, 50))) == [1, 2, 3, 4, 5, 6, 7]
+
+  _ = player.resize((80, 24))
+  expect years_shown(player.press(".")) == [5, 6, 7, 8]
+}
+
+test "whatever the player has done, each year's sales add up to those on the Years page" (
+  first: Plan,
+  steps: Steps,
+) {
+  for_each_step(first, steps, current => {
+    var player = Player.new((80, 50))
+    player.game = copy current
+    screen = player.press(to_soil)
+    years_page = player.press(to_soil)
+    expect years_shown(screen).size == current.farm.weeks_run.ceil_div(48)
+    for year in years_shown(screen) {
+      sold = List.filled_by(strip_count, place => cells(screen, "Year {year}", place)[2])
+      total = sold.filter_map(cell => cell.replace("$", "").replace(",", "").to_int()).sum()
+      if 48 * year <= current.farm.weeks_run {
+        expect row_of(years_page, "{year} ")[1] == money(total)
+      } else {
+        expect years_page.contains("Sales {money(total)}, costs")
+      }
+    }
+  })
+}
