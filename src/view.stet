@@ -29,7 +29,7 @@ pub fn show(edit game: Game, columns: Int, rows: Int) {
 
   if columns < min_columns or rows < min_rows { return ask_for_room() }
 
-  screen(game, rows)
+  screen(game, columns, rows)
   if game.dialog is some(dialog) { return dialogs.show(edit game, dialog) }
 
   handle_keys(edit game)
@@ -46,9 +46,9 @@ fn ask_for_room() {
   ui.intercept_keys(event => event is not (:key(:char('q'), :plain) | :key(:char('c'), :ctrl)))
 }
 
-fn screen(game: Game, rows: Size) {
+fn screen(game: Game, columns: Size, rows: Size) {
   ui.column(height: :fill, style: ink(plain), () => {
-    header(game)
+    header(game, columns)
     match game.page {
       :field => field_page(game, rows - min_rows)
       :plan => ui.canvas((edit frame) => planner.draw(edit frame, game))
@@ -76,12 +76,14 @@ fn field_page(game: Game, spare_rows: Size) {
   })
 }
 
-fn header(game: Game) {
+fn header(game: Game, columns: Size) {
   clock = if game.is_running { game.speed.symbol } else { "paused" }
+  goal = " {report.goal(game.farm.finished_years)} "
+  room = columns - Page.all.sum(page => 1 + page.title.size) - goal.char_count() - "  paused".size
   ui.row(() => {
-    ui.label("{date(game.farm.weeks_run)}  {clock}", style: ink(plain, bold: true))
+    ui.label("{date(game.farm.weeks_run, room)}  {clock}", style: ink(plain, bold: true))
     ui.spacer()
-    ui.label("{report.goal(game.farm.finished_years)}  ", style: ink(paint.good))
+    ui.label(goal, style: ink(paint.good))
     for page in Page.all {
       style = if page == game.page {
         Style { ..ink(plain, bold: true), underline: true }
@@ -95,11 +97,14 @@ fn header(game: Game) {
   })
 }
 
-// The screen shows the farm as the last week left it.
-fn date(weeks_run: Size) -> Text {
+// The screen shows the farm as the last week left it. After a century, the week's whole name may
+// not fit in `room` columns.
+fn date(weeks_run: Size, room: Int) -> Text {
   if weeks_run == 0 { return "Year 1, before sowing" }
   last = weeks_run - 1
-  "Year {last / weeks_in_year + 1}, {calendar.long_name(last % weeks_in_year)}"
+  (year, week) = (last / weeks_in_year + 1, last % weeks_in_year)
+  in_full = "Year {year}, {calendar.long_name(week)}"
+  if in_full.size <= room { in_full } else { "Year {year}, {calendar.short_name(week)}" }
 }
 
 fn key_line(game: Game) {

@@ -1,7 +1,7 @@
 import ./calendar { Week }
 import ./farm
 import ./crops { Plan }
-import ./patchworks { after_weeks, patchwork }
+import ./patchworks { after_weeks, hint, patchwork, rotated, run_year }
 import ./species { Species }
 import ./player { Player, down, left, right, row_of, screen_after, up }
 
@@ -304,4 +304,23 @@ test "any keys can be pressed in a window of any size" (choices: List<u8>, colum
 test "no page is cut short on the smallest screen" {
   screen = screen_after(".".repeat(each(0, 70, 10 * 48)) + "\t".repeat(each(0..Page.all.size)))
   expect not screen.contains("…") and screen.contains("q quit")
+}
+
+test "the heading fits the smallest screen after a late win, and after a century" {
+  var player = Player.new(), plans = hint
+  for _ in 0..10 {
+    run_year(edit player.game.farm, patchwork("hay wild ".repeat(5)))
+  }
+
+  for _ in 10..99 {
+    run_year(edit player.game.farm, plans)
+    plans = rotated(plans)
+  }
+
+  pages = "Field Plan Graphs Ledger Years Soil"
+  expect player.press("").lines()[0] == "Year 99, Winter week 12  paused ★ Won in 16  {pages}"
+
+  run_year(edit player.game.farm, plans)
+  expect player.press("").lines()[0] == "Year 100, Win 12  paused        ★ Won in 16  {pages}"
+  expect player.resize((81, 24)).starts_with("Year 100, Winter week 12  paused ★")
 }
