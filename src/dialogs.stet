@@ -2,8 +2,10 @@
 import extra/term_ui as ui
 import extra/tui { Style }
 import ./books { good_years_to_win }
+import ./field { repeat_mark }
 import ./game { Dialog, Game, Page }
 import ./hunters { Hunter }
+import ./soil
 
 pub fn show(edit game: Game, dialog: Dialog) {
   match dialog {
@@ -50,6 +52,9 @@ fn help(page: Page) {
   )
   ui.text(
     "A cut lays the prey bare. The feast is brief, and the pests recover first from the famine that follows. Stagger the cuts to keep the birds fed, and leave wild strips for food and cover in winter."
+  )
+  ui.text(
+    "A cut pays by its strip's soil, {soil.poorest}% to {soil.best}%. At sowing, a year of hay or wild adds {soil.gained_by_rest} points. Cut grain takes {soil.lost_to_cut}, and the same grain again takes {soil.lost_to_repeat}. After harvest, a {repeat_mark} on the Field page marks such a repeat."
   )
   ui.text(
     "To win, make a profit {good_years_to_win} years in a row, and never have fewer than {Hunter.lizard.safe} lizards, {Hunter.kestrel.safe} kestrels or {Hunter.secretary.safe} secretary birds.",

@@ -9,6 +9,13 @@ test "the help fits on the smallest screen, and Enter closes it" {
   expect screen_after("?\r") == screen_after("")
 }
 
+test "the help explains the soil and the mark, and all of its box shows" {
+  screen = screen_after("?")
+  expect screen.contains("A cut pays by its strip's soil")
+    and screen.contains("a ! on the Field page")
+  expect screen.contains("╭ Hunters in the Stubble") and screen.contains("╰{"─".repeat(76)}╯")
+}
+
 test "the weeks and the plan stand still behind a dialog" {
   var player = Player.new()
   _ = player.press(" ?5.")
