@@ -43,6 +43,10 @@ pub type Farm {
       @plans[place].crop == @strips[place].crop and @strips[place].cut_in is none
     }
   }
+  // The first year's soil is the best, whatever was chosen before sowing.
+  claim if @weeks_run < 48 {
+    every place in 0..strip_count { @strips[place].soil == 100 }
+  }
   // The player has been paid once for each of this year's cuts, and for nothing else.
   claim @year.sales == @strips.sum(ground => ground.earned())
   // Every finished year has its strips on record, and their cuts add up to its sales.
@@ -121,6 +125,12 @@ pub fn Farm.cut_week(self, place: Place) -> Week? {
 
 // The soil that the planned crop will be sown in, if nothing more is changed.
 pub fn Farm.next_soil(self, place: Place) -> Soil {
+  // At sowing, it goes by what really grew and whether that was really cut.
+  claim if @weeks_run > 0 and @weeks_run % 48 == 0 {
+    grown = @strips[place]
+    result == soil.after_year(grown.soil, grown.crop, grown.cut_in is not none, @plans[place].crop)
+  }
+
   if @weeks_run == 0 { return soil.best }
   ground = @strips[place]
   soil.after_year(ground.soil, ground.crop, @cut_week(place) is not none, @plans[place].crop)
@@ -168,6 +178,7 @@ pub fn Farm.set_plan(edit self, place: Place, plan: Plan) {
   // Planning alone never uproots a crop, makes it ready to cut again or touches the books.
   claim if @weeks_run > 0 { @strips == old @strips }
   claim @year == old @year and @census == old @census
+  claim @finished_strips == old @finished_strips
 
   @plans[place] = plan
 
@@ -183,6 +194,25 @@ pub fn Farm.run_week(edit self) {
     == if (old self).is_between_years() { books.costs_of(@plans) } else { old @year.costs }
   claim @finished_years
     == if @is_between_years() { old @finished_years + [@year] } else { old @finished_years }
+
+  // The record gains each year's strips as it ends, and is never rewritten.
+  claim @finished_strips
+    == if @is_between_years() { old @finished_strips + [@strips] } else { old @finished_strips }
+
+  // Soil changes only at sowing, and then to what was forecast just before.
+  claim every place: Place {
+    @strips[place].soil
+      == if (old self).is_between_years() {
+        (old self).next_soil(place)
+      } else {
+        old @strips[place].soil
+      }
+  }
+
+  // Until then, the forecast changes only if the player changes the plan.
+  claim every place: Place {
+    if not (old self).is_between_years() { @next_soil(place) == (old self).next_soil(place) }
+  }
 
   // A year's fewest of a hunter is the least that it has had, from sowing to the end of this week.
   claim every hunter: Hunter {
@@ -271,6 +301,8 @@ fn Farm.covers(self) -> [Percent; strip_count] {
 }
 
 fn Farm.sow(edit self) {
+  require @is_between_years()
+
   soils = List.filled_by(strip_count, place => @next_soil(place))
   for place, plan in @plans {
     @strips[place].sow(plan.crop, soils[place])
@@ -285,6 +317,7 @@ fn Farm.tend_strips(edit self) {
     before = (old @strips)[place]
     is_due = before.cut_in is none and @cuts[place] is some(due) and due <= @next_week() < 36
     @strips[place].crop == before.crop
+      and @strips[place].soil == before.soil
       and if is_due {
         @strips[place].cut_in == @next_week()
       } else {
@@ -305,6 +338,7 @@ fn Farm.tend_strips(edit self) {
 fn Farm.lose_crops_to(edit self, pest: Pest) {
   claim every place: Place {
     @strips[place].crop == old @strips[place].crop
+      and @strips[place].soil == old @strips[place].soil
       and @strips[place].cut_in == old @strips[place].cut_in
   }
 

@@ -51,6 +51,8 @@ pub fn Game.new(seed: u32, plans: Plans = farm.monoculture) -> Game {
 
 // The seed and the plan are kept, so that the player can see what one change does.
 pub fn Game.restart(edit self) {
+  claim @farm.years_sown() == 0 and every place: Place { @farm.strips[place].soil == 100 }
+
   self = Game { ..Game.new(@seed, @farm.plans), page: @page, selected: @selected, speed: @speed }
 }
 
