@@ -2,7 +2,9 @@
 
 A farming game for the terminal. Grasshoppers and mice eat your grain, and lizards, kestrels and secretary birds eat them. You choose what each of ten strips grows and when it's cut, and then watch the seasons run.
 
-A harvest lays the prey bare for a brief feast, and the pests recover first from the famine that follows. You start with ten strips of wheat that are all cut at once, which pays well until the birds are gone. To win, make a profit five years in a row without ever having fewer than 40 lizards, 8 kestrels or 4 secretary birds.
+A harvest lays the prey bare for a brief feast, and the pests recover first from the famine that follows. You start with ten strips of wheat that are all cut at once, which pays well until the birds are gone and the soil is tired. To win, make a profit five years in a row without ever having fewer than 40 lizards, 8 kestrels or 4 secretary birds.
+
+A cut pays by its strip's soil, which starts at 100% and never falls below 40%. At each sowing, a year of hay or wild adds 30 points, grain that was cut takes 10, and the same grain again takes 10 more. So your crops have to rotate.
 
 ## Running it
 It needs a UTF-8 terminal of at least 80 by 24, and looks best in 256 colors. In a smaller window, the game waits until you enlarge it or quit.
@@ -21,11 +23,12 @@ It needs a UTF-8 terminal of at least 80 by 24, and looks best in 256 colors. In
 | Tab, Shift-Tab | Turn the page |
 | `r`, `?`, `q` | Start again with the same plan, help, and quit |
 
-- **Field** has the strips and their animals, small graphs, and the food web. The web's arrows point to the eater, with the last week's meals, and a staple's arrow is heavy.
-- **Plan** is a calendar of each strip's cover and cut in the year that's sown next, which shows the gaps between feasts. Its strips run down the page, so the arrow keys are swapped there.
+- **Field** has the strips and their animals, small graphs, and the food web. The web's arrows point to the eater, with the last week's meals, and a staple's arrow is heavy. From a strip's harvest until sowing, a `!` marks it if the same grain is planned again.
+- **Plan** is a calendar of each strip's cover and cut in the year that's sown next, which shows the gaps between feasts. It also has the soil that each will be sown in, and its worth on that soil. Its strips run down the page, so the arrow keys are swapped there.
 - **Graphs** has each population over the last years, in red where a hunter was too scarce.
 - **Ledger** has the births, deaths and moves behind each count.
 - **Years** has each year's profit and its fewest hunters.
+- **Soil** has each strip's crop, soil and sale in the latest years, and then the next sowing's plan and soil. A strip that hasn't been cut shows "–". A taller window shows earlier years.
 
 If you're stuck, try barley, wheat, wild, millet, hay, barley, wheat, wild, millet and hay, from left to right. At each year's end, leave the two wild strips, and give every other the next crop in the order barley, wheat, millet, hay, barley. Leave each crop's date as it comes, which is the week that it's ripe.
 
@@ -39,17 +42,20 @@ Each of these holds for every seed and every plan, and says where its proof stop
   The proof stops at one kind's turn, and a week has three. Cover hides a share of what's left, so the lizards, kestrels and secretary birds together can eat more than was in view when the week began. A strip with 1,670 grasshoppers under 82% cover has 370 in view, and can lose 433. That the picture draws only the prey in view is only tested.
 - **Moves.** Lizards detect one strip on each side, kestrels four and secretary birds three. A hunter that looks for better hunting ends up on the strip within its sight where its share of the food in view would be largest, going by the strips' real cover and the others of its kind. It moves only if that beats its own strip, and never to one with nothing that it eats. The proof covers one look. Which hunters look each week, and that none looks twice, are only tested.
 - **Crops and dates.** A strip changes its crop only at sowing, and then to the one that was planned. It's never cut in winter. Before that, it's cut in the first week that's run on or after its date, and only once between sowings. Planning one strip never changes another's plan. Once the first week has run, no choice of crop changes the standing one or its date, even if you choose another and then go back. Moving a date changes a standing crop's only on the selected strip, and only if that's the crop planned there. Which key does what, and how far it moves a date, are only tested.
-- **Pay.** A year's sales are always exactly what its cuts have earned, each counted once. A cut earns the crop's worth in that week, less the share that pests ate. A crop is worth nothing until four weeks before it's ripe, and loses 2% of its price in each week after. A year's costs are set at sowing and don't change. What they come to, how much the pests eat, and the year's "To pests" figure, are only tested.
+- **Pay.** A year's sales are always exactly what its cuts have earned, each counted once. A cut earns the crop's worth in that week, times the strip's soil and rounded down, less the share that pests ate. A crop is worth nothing until four weeks before it's ripe, and loses 2% of its price in each week after. A year's costs are set at sowing and don't change. What they come to, how much the pests eat, and the year's "To pests" figure, are only tested.
+- **Soil.** It's 100% in year 1, and after starting again. It changes only at sowing, by the rules above, and to exactly what was forecast just before. Between sowings, running a week never moves that forecast. That the Plan and Soil pages show it, and the worths that come from it, are only tested.
+- **The record.** Each finished year keeps its strips as it left them, and their cuts add up to its sales. That the Soil page shows them under the right years and strips is only tested.
 - **Seasons.** Hunters are born only in summer and autumn, and come from outside only in winter and spring. In its own turn, no hunter dies of cold on a strip with cover of 50% or more. In theirs, pests are born or drift in only outside winter, and die of cold only in it. That any of these happens at all, and that lizards sleep, are only tested.
 - **The goal.** A year is good exactly when it made a profit and never had fewer than 40 lizards, 8 kestrels or 4 secretary birds, at sowing or at the end of any week. The winning year is the first to end five good ones in a row. A year in which every strip is wild is never good. Announcing the win is only tested.
 - **A small window.** Given a size under 80 by 24, the view changes nothing about the game, whatever key or timer comes. That it's given the window's real size, that only the message shows, and that no key or lost time takes effect later, are only tested.
 
 ## What's only tested
 - Every week of four-year games, with a generated seed and one year under a generated plan. Each catch, birth and death is worked out again from the strips and the counts, and has to match but for rounding. A lone hunter's move is checked in the same way. These tests take their rates from the program, so they don't judge those.
-- The balance, over games with fixed seeds. A well-staggered patchwork nearly always wins. The same wild strips with one harvest date seldom do, and the farms that are tried with a single crop, or with every strip cut, never do. A harvest brings a feast and then a famine, the pests come back before the birds (in about one game in a hundred, one kind of bird keeps up), and a ruined farm can be won back.
+- The balance, over games with fixed seeds. The rotation above wins at least 90 games in 100 within seven years, and the patchworks that are tried without rotating never do. The same rotation with one harvest date seldom wins, and the farms that are tried with a single crop, or rotating with no wild strip, never do. A harvest brings a feast and then a famine, the pests come back before the birds (in about one game in a hundred, one kind of bird keeps up), and a ruined farm can be won back after two years all wild.
+- That soil changes no animals and no cover, against the same farm on other soil, and against three games from before there was soil.
 - That planning in winter changes none of that year's animals, cover or money, against the same farm left alone.
-- The calendar's forecast and a strip's line, against what the farm then does, in games with generated changes of plan.
-- Growth, the pests' moves, the keys and all else that's drawn.
+- The calendar's forecast, its soil and worths, and a strip's line, against what the farm then does, in games with generated changes of plan.
+- Growth, the pests' moves, the mark for the same grain, the keys and all else that's drawn.
 
 ## What's checked at run time
 Overflow, indexes, and the rule that no more animals die or leave than are there. The proofs say nothing about a week that fails one of those checks.
