@@ -1,5 +1,4 @@
 // Plans for the tests, written as a word for each strip.
-import arrays
 import ./calendar
 import ./crops { Crop, CutWeek, Plan }
 import ./farm { Farm, Plans }
@@ -35,7 +34,9 @@ pub table next_in_rotation(crop: Crop) -> Crop {
 
 // Each strip's next crop, with its date as it comes.
 pub fn rotated(plans: Plans) -> Plans {
-  arrays.map(plans, plan => Plan.usual(next_in_rotation(plan.crop)))
+  var next = plans
+  for edit plan in next { plan = Plan.usual(next_in_rotation(plan.crop)) }
+  next
 }
 
 // Runs a whole year under these plans.
