@@ -1,14 +1,14 @@
 # Notes
 
 ## Open questions
-- Should the dollars on the food web's arrows from Crops go by the soil? The ticket names only "To pests". For now they do, or the web would show pests eating more than a tired crop is worth.
+None.
 
 ## Rules that must always hold
 1. No animal appears or vanishes. Every change in a strip's numbers is a birth, a death or a move, and an animal that leaves for another strip arrives there.
 2. Each meal removes a real animal from the strip where the hunter is.
 3. A hunter moves only to the best hunting that it can detect, and never to worse than it has.
 4. Cover hides a share of the prey from each kind of hunter, and none catches what's hidden from it.
-5. A strip grows what I chose and is cut when I chose, and I'm paid for it once.
+5. A strip grows what I chose and is cut when I chose, by hand or by turning rotation on, and I'm paid for it once.
 6. Harvest brings a brief feast and then a famine, and the pests recover before their hunters.
 7. A staggered patchwork with wild strips can win, but only if its crops rotate. Even then, one harvest date seldom wins, and a farm with no wild strip doesn't. Leaving it all wild never does.
 8. No strip is ever cut in winter, and no date that I give in winter changes that year's animals, cover or money.
@@ -16,6 +16,8 @@
 10. A strip's soil changes only at sowing, by the rules below, and to exactly what the Plan page showed just before.
 11. Soil changes only money. The same seed and choices give the same animals and cover as they would without it.
 12. A year's sales on the Soil page add up to its sales on the Years page.
+13. A game with rotation on has the same animals, cover and money as one in which I choose those crops and dates by hand, just before each sowing.
+14. Rotation never replaces a different crop that I've planned, and never sows a wild strip.
 
 ## Other rules
 - A year has 48 weeks and starts at sowing, when the rent and seed are paid. The game pauses at the end of each year. Debt doesn't end it.
@@ -23,11 +25,15 @@
 - A new crop and its date wait for the next sowing. Up to the last week of autumn, a new date for the standing crop applies at once, and if it's already past, the strip is cut in the next week.
 - Once autumn week 12 has been run, the year's harvest is over on every strip, cut or not, and any date that's given is next year's. Grain or hay that's still standing earns nothing that year, and the calendar starts from the cover that it leaves.
 - Choosing another crop sets the date to the week it's ripe, but going back to the standing crop brings back that crop's own date. A strip is cut at most once a year, and its date is from spring week 9 to autumn week 12.
+- Rotation is off in a new game, and starting again leaves it as it was. If it's on at a sowing other than the first, a strip that would grow the same crop again gets the next of barley, wheat, millet, hay and barley, to be cut in the week that it's ripe. That's then the strip's plan. A wild strip stays wild, and keeps any date for mowing.
+- Only the setting at the sowing counts. Until then rotation changes no plan, and every other key does what it does with rotation off. So the arrows move the standing crop's date unless another crop has been chosen by its key, and starting again keeps the plan without the rotation that was to come.
 - A crop is worth nothing until four weeks before it's ripe, and loses 2% of its price in each week after. One that's never cut earns nothing.
 - Soil is 100% in year 1, and after starting again. At each later sowing, a year of hay or wild adds 30 points, mown or not. Grain that was cut takes 10, even if it sold for nothing, and sowing the same grain again takes 10 more, cut or not. The result is then kept from 40% to 100%.
-- A cut, of hay too, is worth the crop's figure for that week times the strip's soil, rounded down to a dollar. The pests take their share of that, and "To pests" counts only what they took.
-- The Plan page's Soil, Worth and Total are for the next sowing. They go by the planned crop, and by whether the standing one has been cut or is still going to be.
-- From the end of a strip's harvest until sowing, the Field page puts a ! after its crop if that's the same grain again.
+- A cut, of hay too, is worth the crop's figure for that week times the strip's soil, rounded down to a dollar. The pests take their share of that, and "To pests" counts only what they took. The dollars on the food web go by the soil too.
+- The Plan page's Soil, Worth and Total are for the next sowing. They go by the crop that will be sown, and by whether the standing one has been cut or is still going to be.
+- A crop that rotation is going to sow is shown as if it had been chosen: all year on the Plan and Soil pages, and on the Field page once the strip's harvest is over. Until then, the Field page keeps the standing crop, whose date can still be moved.
+- From the end of a strip's harvest until sowing, the Field page puts a ! after its crop if the same grain will be sown again, so never with rotation on.
+- While rotation is on, the line of keys ends with "Rotation on".
 - The Soil page has each strip's real crop, soil and sale in the latest years that fit, with the present one, and four at 80 by 24. A strip that hasn't been cut shows "–", and a cut that earned nothing, such as a mown wild strip's, shows "$0". Then come the next sowing's crop, soil and date, and the chosen strip's line. Starting again clears the record.
 - Uncut grain can shelter hunters through winter, as a wild strip does. It costs seed and earns nothing, which is price enough.
 - Hay and wild strips that are chosen before the first year start grown. Later they start from bare ground. A wild strip can be mown, and earns nothing.
