@@ -17,6 +17,15 @@ pub table Crop | title: Str | sprouts: Week | ripens: Week | height: Percent | p
 // Grain is sown in bare ground each spring and dies when it's cut. Grass grows back.
 pub fn Crop.is_grain(self) -> Bool { self is :barley | :wheat | :millet }
 
+// A wild strip has no place in the rotation.
+pub table next_in_rotation(crop: Crop) -> Crop? {
+  :barley => :wheat
+  :wheat  => :millet
+  :millet => :hay
+  :hay    => :barley
+  :wild   => none
+}
+
 const weeks_to_ripen = 5
 const percent_shed_each_week = 2
 

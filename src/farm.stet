@@ -17,7 +17,9 @@ pub type Plans = [Plan; strip_count]
 pub const monoculture: Plans = [Plan.usual(:wheat); strip_count]
 
 pub type Farm {
+  // What the player has chosen. `next_plan` has what will be sown, which rotation may change.
   pub readonly plans: Plans,
+  pub readonly is_rotating: Bool = false,
   pub readonly strips: [Strip; strip_count],
   // When the crops that are in the ground will be cut. A plan for another crop has its own date.
   pub readonly cuts: [CutWeek?; strip_count],
@@ -123,17 +125,31 @@ pub fn Farm.cut_week(self, place: Place) -> Week? {
   max(try @cuts[place], @next_week())
 }
 
-// The soil that the planned crop will be sown in, if nothing more is changed.
+// What the strip will be sown with, if nothing more is changed.
+pub fn Farm.next_plan(self, place: Place) -> Plan {
+  plan = @plans[place]
+  if not @is_rotating or @weeks_run == 0 or plan.crop != @strips[place].crop { return plan }
+  Plan.usual(crops.next_in_rotation(plan.crop) else return plan)
+}
+
+pub fn Farm.next_plans(self) -> Plans {
+  var plans = @plans
+  for place in 0..strip_count { plans[place] = @next_plan(place) }
+  plans
+}
+
+// The soil that the next crop will be sown in, if nothing more is changed.
 pub fn Farm.next_soil(self, place: Place) -> Soil {
   // At sowing, it goes by what really grew and whether that was really cut.
   claim if @weeks_run > 0 and @weeks_run % 48 == 0 {
     grown = @strips[place]
-    result == soil.after_year(grown.soil, grown.crop, grown.cut_in is not none, @plans[place].crop)
+    next = @next_plan(place).crop
+    result == soil.after_year(grown.soil, grown.crop, grown.cut_in is not none, next)
   }
 
   if @weeks_run == 0 { return soil.best }
   ground = @strips[place]
-  soil.after_year(ground.soil, ground.crop, @cut_week(place) is not none, @plans[place].crop)
+  soil.after_year(ground.soil, ground.crop, @cut_week(place) is not none, @next_plan(place).crop)
 }
 
 // What the planned cut would fetch on that soil, with no pests.
@@ -187,8 +203,16 @@ pub fn Farm.set_plan(edit self, place: Place, plan: Plan) {
   if plan.crop == @strips[place].crop { @cuts[place] = plan.cut }
 }
 
+// Nothing comes of this until the next sowing.
+pub fn Farm.set_rotation(edit self, is_on: Bool) { @is_rotating = is_on }
+
 pub fn Farm.run_week(edit self) {
-  claim @weeks_run == old @weeks_run + 1 and @plans == old @plans
+  claim @weeks_run == old @weeks_run + 1 and @is_rotating == old @is_rotating
+  claim every place: Place {
+    @plans[place]
+      == if (old self).is_between_years() { (old self).next_plan(place) } else { old @plans[place] }
+  }
+
   claim every place in 0..strip_count { follows_its_plan(old self, self, place) }
   claim @year.costs
     == if (old self).is_between_years() { books.costs_of(@plans) } else { old @year.costs }
@@ -265,7 +289,7 @@ pub fn Farm.run_week(edit self) {
 // cut only if it's still standing, its date has come and winter hasn't, and then it always is.
 spec fn follows_its_plan(before: Farm, after: Farm, place: Place) -> Bool {
   week = before.weeks_run % 48
-  plan = if week == 0 { before.plans[place] } else { before.standing_plan(place) }
+  plan = if week == 0 { before.next_plan(place) } else { before.standing_plan(place) }
   was_cut_in = if week == 0 { none } else { before.strips[place].cut_in }
   is_due = was_cut_in is none and plan.cut is some(due) and due <= week < 36
   after.standing_plan(place) == plan
@@ -304,6 +328,7 @@ fn Farm.sow(edit self) {
   require @is_between_years()
 
   soils = List.filled_by(strip_count, place => @next_soil(place))
+  @plans = @next_plans()
   for place, plan in @plans {
     @strips[place].sow(plan.crop, soils[place])
     @cuts[place] = plan.cut

@@ -49,11 +49,13 @@ pub fn Game.new(seed: u32, plans: Plans = farm.monoculture) -> Game {
   }
 }
 
-// The seed and the plan are kept, so that the player can see what one change does.
+// The seed, the plan and the rotation are kept, so that the player can see what one change does.
 pub fn Game.restart(edit self) {
   claim @farm.years_sown() == 0 and every place: Place { @farm.strips[place].soil == 100 }
 
+  is_rotating = @farm.is_rotating
   self = Game { ..Game.new(@seed, @farm.plans), page: @page, selected: @selected, speed: @speed }
+  @farm.set_rotation(is_rotating)
 }
 
 pub fn Game.turn_page(edit self, step: Int) {
@@ -103,6 +105,8 @@ spec fn moves_only_the_planned_cut(before: Farm, after: Farm, selected: Place) -
       }
   }
 }
+
+pub fn Game.toggle_rotation(edit self) { @farm.set_rotation(not @farm.is_rotating) }
 
 pub fn Game.change_speed(edit self, step: Int) {
   @speed = Speed.all.get(Int(@speed) + step) else @speed

@@ -144,6 +144,7 @@ fn handle_keys(edit game: Game) {
     if ui.is_pressed(:char(digit)) { game.choose_crop(Crop.all[at]) }
   }
 
+  if ui.is_pressed(:char('o')) { game.toggle_rotation() }
   if ui.is_pressed(:char(' ')) { game.is_running = not game.is_running }
   if ui.is_pressed(:char('.')) {
     game.is_running = false

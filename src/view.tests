@@ -220,7 +220,7 @@ test "a small window hides a dialog, which can't be answered until it's back" {
 
 // All that a key or a week can change. Games can't be compared, because of their random numbers.
 fn Game.state(self) -> Text {
-  "{(@farm.weeks_run, @farm.plans, @farm.cuts)} {(@page, @selected, @speed, @is_running)} {@dialog?.name else "no dialog"}"
+  "{(@farm.weeks_run, @farm.plans, @farm.cuts, @farm.is_rotating)} {(@page, @selected, @speed, @is_running)} {@dialog?.name else "no dialog"}"
 }
 
 // Every key but q and Ctrl-C.

@@ -1,0 +1,121 @@
+// Games with the key that rotates the crops.
+import ./calendar
+import ./crops { Plan }
+import ./farm { Farm }
+import ./game { Game, Page }
+import ./player { Player, down, right, screen_after, up }
+import ./strip { Place, strip_count }
+
+fn weeks(count: Size) -> Text { ".".repeat(count) }
+
+fn years(count: Size) -> Text { weeks(48 * count) }
+
+fn farm_after(keys: Str) -> Farm {
+  var player = Player.new()
+  _ = player.press(keys)
+  player.game.farm
+}
+
+// A strip's crop in each year.
+fn grown(land: Farm, place: Place) -> Text {
+  List.filled_by(land.years_sown(), year => land.strips_in(year)[place].crop.name).join(" ")
+}
+
+// A strip's cut in each year.
+fn cuts(land: Farm, place: Place) -> List<Text> {
+  List.filled_by(land.years_sown(), year => {
+    ground = land.strips_in(year)[place]
+    week = ground.cut_in else return "never"
+    "{calendar.short_name(week)} for {ground.sale() else panic("a cut has a sale")}"
+  })
+}
+
+fn sales(land: Farm) -> List<Size> { land.finished_years.map(year => year.sales) }
+
+test "the plan that README.md suggests wins in year 5 with one key" {
+  var player = Player.new()
+  for digit in "1253412534".char_list() { _ = player.press("{digit}{right}") }
+  expect player.press("o{years(5)}").contains("You've won!")
+  expect player.press("\r").contains("★ Won in 5")
+
+  land = player.game.farm
+  expect land.finished_years.map(year => year.profit()) == [681, 855, 637, 629, 646]
+  expect grown(land, 2) == "wild wild wild wild wild" and grown(land, 7) == grown(land, 2)
+}
+
+test "every sowing but the first takes the next crop" {
+  land = farm_after("o{years(5)}")
+  for place in 0..strip_count { expect grown(land, place) == "wheat millet hay barley wheat" }
+  expect sales(land) == [7603, 3890, 2241, 4549, 3996]
+}
+
+test "the standing crop's date can be moved, and the next crop is cut when it's ripe" {
+  land = farm_after("o{weeks(4)}{up.repeat(3)}{weeks(92)}")
+  expect grown(land, 0) == "wheat millet" and cuts(land, 0) == ["Sum 12 for 606", "Aut 4 for 588"]
+}
+
+test "a different crop is sown as it was planned, and the rotation goes on from there" {
+  land = farm_after("o.1{up}{up}{right}5{weeks(143)}")
+  expect grown(land, 0) == "wheat barley wheat"
+  expect cuts(land, 0) == ["Sum 9 for 767", "Sum 5 for 533", "Sum 9 for 328"]
+  expect grown(land, 1) == "wheat wild wild" and grown(land, 2) == "wheat millet hay"
+}
+
+test "with rotation off for one sowing, the same crop is sown again" {
+  land = farm_after("o{years(1)}".repeat(3))
+  for place in 0..strip_count { expect grown(land, place) == "wheat wheat millet" }
+  expect sales(land)[1..] == [4467, 2601]
+}
+
+test "starting again keeps rotation on, and the crops that it has sown" {
+  land = farm_after("o{weeks(49)}ry{years(2)}")
+  for place in 0..strip_count { expect grown(land, place) == "millet hay" }
+  expect land.is_rotating and sales(land) == [7965, 2934]
+}
+
+test "starting again leaves rotation off, and takes no crop that it hadn't sown yet" {
+  expect not farm_after("o{weeks(49)}ory").is_rotating
+  expect grown(farm_after("o{weeks(each(1, 30, 48))}ry."), 0) == "wheat"
+}
+
+test "choosing the standing crop again, or a date for it, doesn't stop the rotation" {
+  land = farm_after("o{years(1)}{each("2", "12", "32", up, down)}.")
+  expect land.plans[0] == Plan { crop: :millet, cut: 27 } and grown(land, 0) == "wheat millet"
+}
+
+test "the crop that would come next anyway can be chosen, and given a date" {
+  land = farm_after("o{years(1)}3{up}.")
+  expect land.standing_plan(0) == Plan { crop: :millet, cut: 28 }
+}
+
+test "a wild strip keeps its date for mowing" {
+  land = farm_after("o5{down}{years(2)}")
+  expect grown(land, 0) == "wild wild" and cuts(land, 0) == ["Aut 12 for 0", "Aut 12 for 0"]
+}
+
+test "a crop that's never cut rotates too, and the next one is cut" {
+  land = farm_after("o{up.repeat(16)}{years(2)}")
+  expect cuts(land, 0)[0] == "never" and cuts(land, 0)[1].starts_with("Aut 4")
+}
+
+test "o works on every page, but not behind a dialog" {
+  page = "\t".repeat(each(0..Page.all.size))
+  expect farm_after("{page}o").is_rotating and not farm_after(page).is_rotating
+  expect not farm_after("{page}{each("?", "r")}o").is_rotating
+}
+
+test "pressing o twice changes nothing, whatever comes between" {
+  before = "{up}{weeks(each(0, 4, 48, 50))}"
+  between = each("", "{up}{up}", "3{down}", "32")
+  expect screen_after("{before}o{between}o{years(2)}")
+    == screen_after("{before}{between}{years(2)}")
+}
+
+test "the game still pauses at each year's end" {
+  var player = Player.new()
+  _ = player.press("o++ ")
+  player.wait(4s)
+  expect player.press(" ").contains("Year 1, Winter week 12")
+  player.wait(4s)
+  expect player.press("").contains("Year 2, Winter week 12  paused")
+}
