@@ -55,6 +55,15 @@ test "the rotation that README.md suggests nearly always wins" {
   expect rotating_farms(hint, games: 100).count(land => has_won(land)) >= 90
 }
 
+test "the key's rotation wins the same games as that one" {
+  for seed, by_hand in rotating_farms(hint) {
+    var land = Farm.new(u32(seed), hint)
+    land.set_rotation(true)
+    for _ in 0..by_hand.weeks_run { land.run_week() }
+    expect land.finished_years == by_hand.finished_years
+  }
+}
+
 test "a staggered patchwork with wild strips never wins if its crops don't rotate" {
   expect wins(each(hint, old_hint, staggered)) == 0
 }

@@ -1,8 +1,9 @@
 // Games with the key that rotates the crops.
 import ./calendar
 import ./crops { Plan }
-import ./farm { Farm }
+import ./farm { Farm, Plans }
 import ./game { Game, Page }
+import ./patchworks { next_in_rotation }
 import ./player { Player, down, right, screen_after, up }
 import ./strip { Place, strip_count }
 
@@ -118,4 +119,50 @@ test "the game still pauses at each year's end" {
   expect player.press(" ").contains("Year 1, Winter week 12")
   player.wait(4s)
   expect player.press("").contains("Year 2, Winter week 12  paused")
+}
+
+// What a player with no rotation would do just before a sowing, by the ordinary keys.
+fn rotate_by_hand(edit current: Game) {
+  for place, ground in copy current.farm.strips {
+    current.selected = place
+    if current.selected_plan().crop == ground.crop {
+      current.choose_crop(next_in_rotation(ground.crop))
+    }
+  }
+}
+
+type Change = replan(Place, Plan) | move_date(Place) | toggle
+
+fn Change.apply(self, edit land: Farm) {
+  match self {
+    :replan(place, plan) => land.set_plan(place, plan)
+    :move_date(place) => land.set_plan(place, land.plans[place].earlier())
+    :toggle => {}
+  }
+}
+
+test "whatever is planned and when, rotation gives the game that choosing by hand does" (
+  seed: u32,
+  plans: Plans,
+  changes: List<Change>,
+) {
+  var by_key = Game.new(seed, plans), by_hand = Game.new(seed, plans), is_on = true
+  by_key.toggle_rotation()
+  for week in 0..5 * 48 {
+    if week % 6 == 0 and changes.size > 0 {
+      change = changes[week / 6 % changes.size]
+      change.apply(edit by_key.farm)
+      change.apply(edit by_hand.farm)
+      if change is :toggle {
+        by_key.toggle_rotation()
+        is_on = not is_on
+      }
+    }
+
+    if is_on and week > 0 and week % 48 == 0 { rotate_by_hand(edit by_hand) }
+    by_key.run_week()
+    by_hand.run_week()
+    expect by_key.farm.census == by_hand.farm.census and by_key.farm.strips == by_hand.farm.strips
+    expect by_key.farm.year == by_hand.farm.year and by_key.farm.plans == by_hand.farm.plans
+  }
 }

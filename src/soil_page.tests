@@ -77,7 +77,7 @@ test "a wild strip has $0 if it was mown, and otherwise a dash" {
   expect cells(screen, "Year 1", 0)[2] == "–" and cells(screen, "Year 1", 1)[2] == "$0"
 }
 
-test "the rotation that README.md suggests wins in year 5" {
+test "the rotation that README.md suggests wins in year 5 by hand too" {
   var player = Player.new((80, 50))
   for digit in "1253412534".char_list() { _ = player.press("{digit}{right}") }
   _ = player.press(to_soil + years(1))
