@@ -152,14 +152,14 @@ pub fn Farm.next_soil(self, place: Place) -> Soil {
   soil.after_year(ground.soil, ground.crop, @cut_week(place) is not none, @next_plan(place).crop)
 }
 
-// What the planned cut would fetch on that soil, with no pests.
+// What the next crop's cut would fetch on that soil, with no pests.
 pub fn Farm.next_worth(self, place: Place) -> Size {
-  soil.scale(@plans[place].worth(), @next_soil(place))
+  soil.scale(@next_plan(place).worth(), @next_soil(place))
 }
 
-// Whether this year's harvest is over, and the same grain is planned again.
+// Whether this year's harvest is over, and the same grain will be sown again.
 pub fn Farm.repeats_grain(self, place: Place) -> Bool {
-  @is_harvest_over(place) and soil.is_same_grain(@strips[place].crop, @plans[place].crop)
+  @is_harvest_over(place) and soil.is_same_grain(@strips[place].crop, @next_plan(place).crop)
 }
 
 // The strip in each week from the next sowing. Grass starts from wherever this year leaves it.
@@ -170,8 +170,9 @@ pub fn Farm.forecast(self, place: Place) -> List<Strip> {
     ground = copy rest_of_year[rest_of_year.size - 1]
   }
 
-  ground.sow(@plans[place].crop, @next_soil(place))
-  ground.forecast(@plans[place].cut)
+  plan = @next_plan(place)
+  ground.sow(plan.crop, @next_soil(place))
+  ground.forecast(plan.cut)
 }
 
 // A new date for the standing crop applies at once, unless its harvest is over. A new crop waits

@@ -1,6 +1,6 @@
 import ./calendar { weeks_in_year }
 import ./crops { Plan }
-import ./player { Player, down, screen_after, up }
+import ./player { Player, down, row_of, screen_after, up }
 import ./steps { Steps, for_each_step }
 
 test "ripe wheat whose date is moved into the past is still worth its price" {
@@ -23,8 +23,9 @@ test "whatever the player has done, what a strip's line says of its cut comes tr
   first: Plan,
   steps: Steps,
 ) {
+  is_field_page = each(true, false)
   for_each_step(first, steps, current => {
-    line = describe_selected(current)
+    line = if is_field_page { describe_selected(current) } else { describe_with_next(current) }
     expect line.size < 80
 
     var land = copy current.farm
@@ -33,8 +34,18 @@ test "whatever the player has done, what a strip's line says of its cut comes tr
     is_harvest_over = land.strips[0].cut_in is not none or is_autumn_over
     while land.weeks_run == 0 or not land.is_between_years() { land.run_week() }
 
-    if land.plans[0].crop != land.strips[0].crop {
+    // The Field page names a crop that rotation will sow only once the harvest is over.
+    var sown = copy land
+    sown.run_week()
+    next = if now == 0 or (is_field_page and not is_harvest_over) {
+      land.plans[0]
+    } else {
+      sown.plans[0]
+    }
+
+    if next.crop != land.strips[0].crop {
       date = land.strips[0].cut_in.map(week => calendar.short_name(week)) else "never"
+      expect line.contains("{next.crop.name} from the next sowing.")
       expect line.ends_with("Until then {land.strips[0].crop.name}, cut {date}.")
       return
     }
@@ -97,6 +108,26 @@ test "whatever the player has done, only the same grain after a harvest is marke
     is_autumn_over = now % weeks_in_year >= 36 or (now > 0 and now % weeks_in_year == 0)
     is_repeat = ground.crop is not (:hay | :wild) and current.farm.plans[0].crop == ground.crop
     expect marked(frame.text()).has(1)
-      == (is_repeat and (ground.cut_in is not none or is_autumn_over))
+      == (is_repeat
+        and not current.farm.is_rotating
+        and (ground.cut_in is not none or is_autumn_over))
   })
+}
+
+test "with rotation on, a strip shows its standing crop until the harvest, and then the next" {
+  var player = Player.new()
+  standing = player.press("o....{up}")
+  expect row_of(standing, "Crop")[1] == "Wheat" and row_of(standing, "Cut")[1..3] == ["Sum", "10"]
+  expect standing.contains("Its cut is worth up to $980.")
+
+  // The other strips are cut a week sooner.
+  expect row_of(player.press(".".repeat(17)), "Crop")[1..3] == ["Wheat", "Millet"]
+
+  cut = player.press(".")
+  expect row_of(cut, "Crop")[1] == "Millet" and row_of(cut, "Cut")[1..3] == ["Aut", "4"]
+  expect cut.contains("Strip 1: millet from the next sowing. Until then wheat, cut Sum 10.")
+  expect marked(cut).is_empty()
+
+  off = player.press("o")
+  expect row_of(off, "Crop")[1] == "Wheat!" and row_of(off, "Cut")[1..3] == ["Sum", "10"]
 }

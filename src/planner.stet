@@ -41,12 +41,12 @@ pub fn draw(edit frame: Frame, game: Game) {
   draw_totals(edit frame, 2 + strip_count, game, years)
 
   // A date can move this year's cut too, which the calendar doesn't show.
-  frame.put(0, 4 + strip_count, field.describe_selected(game), ink(plain))
+  frame.put(0, 4 + strip_count, field.describe_with_next(game), ink(plain))
   draw_crops(edit frame, 5 + strip_count)
 }
 
 fn draw_strip(edit frame: Frame, row: Size, game: Game, place: Place, year: [Strip]) {
-  plan = game.farm.plans[place]
+  plan = game.farm.next_plan(place)
   style = ink(crop_color(plan.crop))
   name = "{"{place + 1}".pad_start(2)} {plan.crop.title.pad_end(7)}"
   frame.put(0, row, name, Style { ..style, bold: true, reverse: place == game.selected })
@@ -86,7 +86,7 @@ fn draw_totals(edit frame: Frame, row: Size, game: Game, years: [List<Strip>]) {
   frame.put(
     notes_column,
     row + 1,
-    "Costs {money(books.costs_of(game.farm.plans)).pad_start(12)}",
+    "Costs {money(books.costs_of(game.farm.next_plans())).pad_start(12)}",
     ink(plain, bold: true),
   )
 }

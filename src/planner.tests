@@ -1,7 +1,7 @@
 import ./crops { Plan }
 import ./farm { Plans, monoculture }
 import ./patchworks { forecast, staggered }
-import ./player { Player, down, left, row_of, screen_after, up }
+import ./player { Player, down, left, right, row_of, screen_after, up }
 import ./steps { Steps, for_each_step }
 
 fn drawn(plans: Plans) -> List<Text> { page_of(Game.new(1, plans)) }
@@ -142,9 +142,25 @@ test "whatever the player has done, the soil, the worth and the total come true"
       for place, ground in land.strips {
         worth = ground.cut_in.map(week => ground.crop.worth_in(week) * ground.soil / 100) else 0
         expect soil_and_worth(page, place) == "{ground.soil}% {money(worth)}"
+        expect row_of(page, "{place + 1} ")[1] == ground.crop.title
       }
 
       expect total_on(page) == money(land.year.sales + land.year.lost_to_pests)
+      expect row_of(page, "Cover").last() == money(land.year.costs)
     }
   })
+}
+
+test "with rotation on, the calendar has the next crop, and the line has the standing one's date" {
+  var player = Player.new()
+  expect row_of(player.press("o\t"), "1 ")[1] == "Wheat"
+
+  screen = player.press(".{right}")
+  expect row_of(screen, "1 ")[1] == "Millet"
+  expect row_of(screen, "1 ").last_items(4) == ["Aut", "4", "90%", "$967"]
+  expect screen.contains("Strip 1: millet from the next sowing. Until then wheat, cut Sum 10.")
+
+  // Hay needs no seed.
+  expect row_of(player.press(".".repeat(48)), "Cover").last() == "$3,800"
+  expect row_of(player.press("o"), "Cover").last() == "$4,800"
 }

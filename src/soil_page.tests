@@ -40,6 +40,14 @@ test "the Field page's keys choose and plan the strips" {
   expect cells(screen, "Next", 0) == ["Wheat", "80%", "Sum 9"]
 }
 
+test "with rotation on, the next sowing has the crop, soil and date that come true" {
+  var player = Player.new()
+  screen = player.press("o.{up}{to_soil}")
+  expect cells(screen, "Next") == ["Millet", "90%", "Aut 4"]
+  expect screen.contains("Until then wheat, cut Sum 10.")
+  expect cells(player.press(years(1)), "Year 2")[..2] == ["Millet", "90%"]
+}
+
 test "starting again clears the record and mends the soil" {
   var player = Player.new((80, 50))
   tired = player.press(years(5) + to_soil)
