@@ -119,10 +119,17 @@ fn key_line(game: Game) {
     ("?", "help"),
     ("q", "quit"),
   ]
+
+  // The keys close up, to leave room for the sign in 80 columns.
+  gap = if game.farm.is_rotating { " " } else { "  " }
   var runs = List<Run>()
   for (key, action) in keys {
     runs.push(Run { text: key, style: ink(plain, bold: true) })
-    runs.push(Run { text: " {action}  ", style: ink(faint) })
+    runs.push(Run { text: " {action}{gap}", style: ink(faint) })
+  }
+
+  if game.farm.is_rotating {
+    runs.push(Run { text: "Rotation on", style: ink(paint.good, bold: true) })
   }
 
   ui.styled_text(runs, wraps: false)

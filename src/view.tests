@@ -324,3 +324,13 @@ test "the heading fits the smallest screen after a late win, and after a century
   expect player.press("").lines()[0] == "Year 100, Win 12  paused        ★ Won in 16  {pages}"
   expect player.resize((81, 24)).starts_with("Year 100, Winter week 12  paused ★")
 }
+
+test "every page says that rotation is on, and keeps all of its keys on the smallest screen" {
+  (space, action) = each(("", "run"), (" ", "pause"))
+  var player = Player.new()
+  off = player.press(".".repeat(each(0, 70, 10 * 48)) + "\t".repeat(each(0..Page.all.size)) + space)
+  on = player.press("o")
+  expect not off.contains("Rotation") and not on.contains("…")
+  expect on.lines()[23].ends_with("cut Space {action} +- speed Tab page ? help q quit Rotation on")
+  expect player.press("o") == off
+}
