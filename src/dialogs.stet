@@ -21,6 +21,10 @@ pub fn show(edit game: Game, dialog: Dialog) {
     })
     :restart => ui.dialog("restart", "Start again?", () => {
       ui.text("The farm goes back to year 1, with this plan.")
+      if game.farm.next_plans() != game.farm.plans {
+        ui.text("Rotation's next crops aren't part of it.")
+      }
+
       if ui.is_pressed(:char('y'), help: "start again") { game.restart() }
       if ui.is_pressed(:char('n'), help: "play on") or ui.is_pressed(:escape) { game.dialog = none }
       quit_key()
@@ -60,8 +64,12 @@ fn help(page: Page) {
     "To win, make a profit {good_years_to_win} years in a row, and never have fewer than {Hunter.lizard.safe} lizards, {Hunter.kestrel.safe} kestrels or {Hunter.secretary.safe} secretary birds.",
     style: Style { bold: true },
   )
-  ui.text(keys(page))
-  ui.label("Enter closes this.", style: ui.theme().muted)
+
+  // The smallest screen has no row to spare between these.
+  ui.column(() => {
+    ui.text(keys(page))
+    ui.label("Enter closes this.", style: ui.theme().muted)
+  })
 }
 
 fn keys(page: Page) -> Text {
@@ -72,5 +80,6 @@ fn keys(page: Page) -> Text {
     1-5  sow it next with barley, wheat,        + -    faster or slower
          millet or hay, or leave it wild        Tab    next page
     r    start again with the same plan         q      quit
+    o    turn rotation on or off: barley, wheat, millet, hay, barley
     """
 }

@@ -16,6 +16,17 @@ test "the help explains the soil and the mark, and all of its box shows" {
   expect screen.contains("╭ Hunters in the Stubble") and screen.contains("╰{"─".repeat(76)}╯")
 }
 
+test "the help gives the key for rotation, and its order" {
+  expect screen_after("{each("", "o")}?")
+    .contains("o    turn rotation on or off: barley, wheat, millet, hay, barley")
+}
+
+test "starting again warns if the pages show crops that it won't keep" {
+  warning = "Rotation's next crops aren't part of it."
+  expect screen_after("o.r").contains(warning)
+  expect not screen_after(each("or", ".r")).contains(warning)
+}
+
 test "the weeks and the plan stand still behind a dialog" {
   var player = Player.new()
   _ = player.press(" ?5.")
