@@ -127,12 +127,28 @@ pub fn Farm.cut_week(self, place: Place) -> Week? {
 
 // What the strip will be sown with, if nothing more is changed.
 pub fn Farm.next_plan(self, place: Place) -> Plan {
+  // The next crop in the order, cut in the week that it's ripe.
+  claim result
+    == if @is_rotating and @weeks_run > 0 and @plans[place].crop == @strips[place].crop {
+      match @strips[place].crop {
+        :barley => Plan { crop: :wheat, cut: 20 }
+        :wheat => Plan { crop: :millet, cut: 27 }
+        :millet => Plan { crop: :hay, cut: 12 }
+        :hay => Plan { crop: :barley, cut: 14 }
+        :wild => @plans[place]
+      }
+    } else {
+      @plans[place]
+    }
+
   plan = @plans[place]
   if not @is_rotating or @weeks_run == 0 or plan.crop != @strips[place].crop { return plan }
   Plan.usual(crops.next_in_rotation(plan.crop) else return plan)
 }
 
 pub fn Farm.next_plans(self) -> Plans {
+  claim every place: Place { result[place] == @next_plan(place) }
+
   var plans = @plans
   for place in 0..strip_count { plans[place] = @next_plan(place) }
   plans
@@ -195,7 +211,7 @@ pub fn Farm.set_plan(edit self, place: Place, plan: Plan) {
   // Planning alone never uproots a crop, makes it ready to cut again or touches the books.
   claim if @weeks_run > 0 { @strips == old @strips }
   claim @year == old @year and @census == old @census
-  claim @finished_strips == old @finished_strips
+  claim @finished_strips == old @finished_strips and @is_rotating == old @is_rotating
 
   @plans[place] = plan
 
@@ -205,13 +221,33 @@ pub fn Farm.set_plan(edit self, place: Place, plan: Plan) {
 }
 
 // Nothing comes of this until the next sowing.
-pub fn Farm.set_rotation(edit self, is_on: Bool) { @is_rotating = is_on }
+pub fn Farm.set_rotation(edit self, is_on: Bool) {
+  claim identical(self, Farm { ..old self, is_rotating: is_on })
+
+  @is_rotating = is_on
+}
 
 pub fn Farm.run_week(edit self) {
   claim @weeks_run == old @weeks_run + 1 and @is_rotating == old @is_rotating
   claim every place: Place {
     @plans[place]
       == if (old self).is_between_years() { (old self).next_plan(place) } else { old @plans[place] }
+  }
+
+  // A different crop that the player has planned is sown, with its date, and so is a wild strip.
+  claim every place: Place {
+    chosen = old @plans[place]
+    if (old self).is_between_years()
+        and (chosen.crop != old @strips[place].crop or chosen.crop is :wild) {
+      @standing_plan(place) == chosen
+    }
+  }
+
+  // With rotation on, no strip but a wild one has the same crop two years running.
+  claim every place: Place {
+    if @is_rotating and old @weeks_run > 0 and (old self).is_between_years() {
+      @strips[place].crop != old @strips[place].crop or @strips[place].crop is :wild
+    }
   }
 
   claim every place in 0..strip_count { follows_its_plan(old self, self, place) }
@@ -327,6 +363,21 @@ fn Farm.covers(self) -> [Percent; strip_count] {
 
 fn Farm.sow(edit self) {
   require @is_between_years()
+  claim identical(self, Farm {
+    ..old self,
+    plans: @plans,
+    strips: @strips,
+    cuts: @cuts,
+    year: @year,
+  })
+
+  claim @year == Year { costs: books.costs_of(@plans), fewest: hunter_counts(@census) }
+  claim every place: Place {
+    plan = (old self).next_plan(place)
+    @plans[place] == plan
+      and @cuts[place] == plan.cut
+      and @strips[place] == (old @strips[place]).sown(plan.crop, (old self).next_soil(place))
+  }
 
   soils = List.filled_by(strip_count, place => @next_soil(place))
   @plans = @next_plans()
@@ -374,6 +425,37 @@ fn Farm.lose_crops_to(edit self, pest: Pest) {
   }
 
   @crops_eaten[Int(pest)] = worth
+}
+
+// A sowing with rotation on leaves the whole farm just as one does with it off, if the player has
+// chosen the same crops and dates.
+pub fn rotation_sows_as_by_hand(land: Farm) -> ProofOnly<Bool> {
+  require land.is_between_years() and land.weeks_run > 0
+  claim result
+
+  var by_key = copy land, by_hand = copy land
+  by_key.set_rotation(true)
+  by_hand.set_rotation(false)
+  plans = by_key.next_plans()
+  for place, plan in plans {
+    invariant identical(by_hand, Farm {
+      ..land,
+      is_rotating: false,
+      plans: by_hand.plans,
+      cuts: by_hand.cuts,
+    })
+
+    invariant every done in 0..place { by_hand.plans[done] == plans[done] }
+
+    by_hand.set_plan(place, plan)
+  }
+
+  prove every place: Place { by_hand.next_plan(place) == by_key.next_plan(place) }
+  prove every place: Place { by_hand.next_soil(place) == by_key.next_soil(place) }
+  by_key.sow()
+  by_hand.sow()
+  by_hand.set_rotation(true)
+  proof_only(identical(by_key, by_hand))
 }
 
 pub proof fn an_all_wild_year_is_never_good(land: Farm) {

@@ -52,6 +52,7 @@ pub fn Game.new(seed: u32, plans: Plans = farm.monoculture) -> Game {
 // The seed, the plan and the rotation are kept, so that the player can see what one change does.
 pub fn Game.restart(edit self) {
   claim @farm.years_sown() == 0 and every place: Place { @farm.strips[place].soil == 100 }
+  claim @farm.is_rotating == old @farm.is_rotating
 
   is_rotating = @farm.is_rotating
   self = Game { ..Game.new(@seed, @farm.plans), page: @page, selected: @selected, speed: @speed }
@@ -106,7 +107,11 @@ spec fn moves_only_the_planned_cut(before: Farm, after: Farm, selected: Place) -
   }
 }
 
-pub fn Game.toggle_rotation(edit self) { @farm.set_rotation(not @farm.is_rotating) }
+pub fn Game.toggle_rotation(edit self) {
+  claim @farm.is_rotating != old @farm.is_rotating
+
+  @farm.set_rotation(not @farm.is_rotating)
+}
 
 pub fn Game.change_speed(edit self, step: Int) {
   @speed = Speed.all.get(Int(@speed) + step) else @speed

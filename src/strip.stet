@@ -64,6 +64,13 @@ pub fn Strip.sow(edit self, crop: Crop, sown_in: Soil) {
   self = Strip { crop, cover, soil: sown_in }
 }
 
+// The strip as `sow` leaves it. This is for claims, which can't call a method that edits.
+pub fn Strip.sown(self, crop: Crop, sown_in: Soil) -> Strip {
+  var ground = self
+  ground.sow(crop, sown_in)
+  ground
+}
+
 fn winter_cover(crop: Crop) -> Percent { crop.height * 2 / 3 }
 
 pub fn Strip.grow(edit self, week: Week) {
