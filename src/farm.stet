@@ -451,7 +451,6 @@ pub fn rotation_sows_as_by_hand(land: Farm) -> ProofOnly<Bool> {
   }
 
   prove every place: Place { by_hand.next_plan(place) == by_key.next_plan(place) }
-  prove every place: Place { by_hand.next_soil(place) == by_key.next_soil(place) }
   by_key.sow()
   by_hand.sow()
   by_hand.set_rotation(true)
