@@ -6,6 +6,8 @@ A harvest lays the prey bare for a brief feast, and the pests recover first from
 
 A cut pays by its strip's soil, which starts at 100% and never falls below 40%. At each sowing, a year of hay or wild adds 30 points, grain that was cut takes 10, and the same grain again takes 10 more. So your crops have to rotate.
 
+Press `o`, and the farm rotates them for you. At each sowing but the first, a strip that would grow the same crop again gets the next in the order barley, wheat, millet, hay, barley, to be cut in the week that it's ripe. Wild strips stay wild, and a different crop that you've planned is sown with your date. The arrows still move the standing crop's date, so to give the next crop a date, first choose it by its key. To sow a crop again, turn rotation off for that sowing.
+
 ## Running it
 It needs a UTF-8 terminal of at least 80 by 24, and looks best in 256 colors. In a smaller window, the game waits until you enlarge it or quit.
 
@@ -17,20 +19,21 @@ It needs a UTF-8 terminal of at least 80 by 24, and looks best in 256 colors. In
 |-|-|
 | ← → | Choose a strip |
 | 1 to 5 | Sow it next with barley, wheat, millet or hay, or leave it wild |
-| ↑ ↓ | Cut it later or earlier. After the last week of autumn comes "never". A date that's given in winter is next year's |
+| ↑ ↓ | Cut it later or earlier. After the last week of autumn comes "never". A date that's given in winter is next year's, unless rotation replaces that crop |
+| `o` | Turn rotation on or off. While it's on, the bottom line says so |
 | Space, `.` | Run or pause, and run one week |
 | `+` `-` | Go faster or slower |
 | Tab, Shift-Tab | Turn the page |
 | `r`, `?`, `q` | Start again with the same plan, help, and quit |
 
-- **Field** has the strips and their animals, small graphs, and the food web. The web's arrows point to the eater, with the last week's meals, and a staple's arrow is heavy. From a strip's harvest until sowing, a `!` marks it if the same grain is planned again.
+- **Field** has the strips and their animals, small graphs, and the food web. The web's arrows point to the eater, with the last week's meals, and a staple's arrow is heavy. From a strip's harvest until sowing, a `!` marks it if the same grain will be sown again. With rotation on, it shows its next crop instead.
 - **Plan** is a calendar of each strip's cover and cut in the year that's sown next, which shows the gaps between feasts. It also has the soil that each will be sown in, and its worth on that soil. Its strips run down the page, so the arrow keys are swapped there.
 - **Graphs** has each population over the last years, in red where a hunter was too scarce.
 - **Ledger** has the births, deaths and moves behind each count.
 - **Years** has each year's profit and its fewest hunters.
 - **Soil** has each strip's crop, soil and sale in the latest years, and then the next sowing's plan and soil. A strip that hasn't been cut shows "–". A taller window shows earlier years.
 
-If you're stuck, try barley, wheat, wild, millet, hay, barley, wheat, wild, millet and hay, from left to right. At each year's end, leave the two wild strips, and give every other the next crop in the order barley, wheat, millet, hay, barley. Leave each crop's date as it comes, which is the week that it's ripe.
+If you're stuck, try barley, wheat, wild, millet, hay, barley, wheat, wild, millet and hay, from left to right. Then press `o` to turn rotation on, and leave the crops and their dates as they come.
 
 ## What's proved
 Each of these holds for every seed and every plan, and says where its proof stops.
@@ -41,7 +44,8 @@ Each of these holds for every seed and every plan, and says where its proof stop
 
   The proof stops at one kind's turn, and a week has three. Cover hides a share of what's left, so the lizards, kestrels and secretary birds together can eat more than was in view when the week began. A strip with 1,670 grasshoppers under 82% cover has 370 in view, and can lose 433. That the picture draws only the prey in view is only tested.
 - **Moves.** Lizards detect one strip on each side, kestrels four and secretary birds three. A hunter that looks for better hunting ends up on the strip within its sight where its share of the food in view would be largest, going by the strips' real cover and the others of its kind. It moves only if that beats its own strip, and never to one with nothing that it eats. The proof covers one look. Which hunters look each week, and that none looks twice, are only tested.
-- **Crops and dates.** A strip changes its crop only at sowing, and then to the one that was planned. It's never cut in winter. Before that, it's cut in the first week that's run on or after its date, and only once between sowings. Planning one strip never changes another's plan. Once the first week has run, no choice of crop changes the standing one or its date, even if you choose another and then go back. Moving a date changes a standing crop's only on the selected strip, and only if that's the crop planned there. Which key does what, and how far it moves a date, are only tested.
+- **Crops and dates.** A strip changes its crop only at sowing, and then to the one that was planned, or that rotation gives it. It's never cut in winter. Before that, it's cut in the first week that's run on or after its date, and only once between sowings. Planning one strip never changes another's plan. Once the first week has run, no choice of crop changes the standing one or its date, even if you choose another and then go back. Moving a date changes a standing crop's only on the selected strip, and only if that's the crop planned there. Which key does what, and how far it moves a date, are only tested.
+- **Rotation.** It sows the crops and dates that are given above, and they become the strips' plans. It never replaces a different crop that you've planned or its date, and never sows a wild strip. Turning it on or off changes nothing else about the farm, and starting again leaves it as it was. A sowing with it on leaves the farm exactly as one does with it off, if you've just planned the same crops and dates. That the weeks after it then give the same animals, cover and money, and what the pages show of it, are only tested.
 - **Pay.** A year's sales are always exactly what its cuts have earned, each counted once. A cut earns the crop's worth in that week, times the strip's soil and rounded down, less the share that pests ate. A crop is worth nothing until four weeks before it's ripe, and loses 2% of its price in each week after. A year's costs are set at sowing and don't change. What they come to, how much the pests eat, and the year's "To pests" figure, are only tested.
 - **Soil.** It's 100% in year 1, and after starting again. It changes only at sowing, by the rules above, and to exactly what was forecast just before. Between sowings, running a week never moves that forecast. That the Plan and Soil pages show it, and the worths that come from it, are only tested.
 - **The record.** Each finished year keeps its strips as it left them, and their cuts add up to its sales. That the Soil page shows them under the right years and strips is only tested.
@@ -51,10 +55,11 @@ Each of these holds for every seed and every plan, and says where its proof stop
 
 ## What's only tested
 - Every week of four-year games, with a generated seed and one year under a generated plan. Each catch, birth and death is worked out again from the strips and the counts, and has to match but for rounding. A lone hunter's move is checked in the same way. These tests take their rates from the program, so they don't judge those.
-- The balance, over games with fixed seeds. The rotation above wins at least 90 games in 100 within seven years, and the patchworks that are tried without rotating never do. The same rotation with one harvest date seldom wins, and the farms that are tried with a single crop, or rotating with no wild strip, never do. A harvest brings a feast and then a famine, the pests come back before the birds (in about one game in a hundred, one kind of bird keeps up), and a ruined farm can be won back after two years all wild.
+- The balance, over games with fixed seeds. The hint above wins at least 90 games in 100 within seven years, and the patchworks that are tried without rotating never do. The same rotation with one harvest date seldom wins, and the farms that are tried with a single crop, or rotating with no wild strip, never do. A harvest brings a feast and then a famine, the pests come back before the birds (in about one game in a hundred, one kind of bird keeps up), and a ruined farm can be won back after two years all wild.
 - That soil changes no animals and no cover, against the same farm on other soil, and against three games from before there was soil.
+- That a game with rotation has the same animals, cover and money as one that's rotated by hand, in every week of five-year games with generated changes of plan.
 - That planning in winter changes none of that year's animals, cover or money, against the same farm left alone.
-- The calendar's forecast, its soil and worths, and a strip's line, against what the farm then does, in games with generated changes of plan.
+- The calendar's forecast, its soil and worths, and a strip's line, against what the farm then does, in games with generated changes of plan, and rotation on and off.
 - Growth, the pests' moves, the mark for the same grain, the keys and all else that's drawn.
 
 ## What's checked at run time

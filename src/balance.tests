@@ -56,7 +56,7 @@ test "the rotation that README.md suggests nearly always wins" {
 }
 
 test "the key's rotation wins the same games as that one" {
-  for seed, by_hand in rotating_farms(hint) {
+  for seed, by_hand in rotating_farms(hint, games: 100) {
     var land = Farm.new(u32(seed), hint)
     land.set_rotation(true)
     for _ in 0..by_hand.weeks_run { land.run_week() }
