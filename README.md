@@ -36,22 +36,23 @@ It needs a UTF-8 terminal of at least 80 by 24, and looks best in 256 colors. In
 If you're stuck, try barley, wheat, wild, millet, hay, barley, wheat, wild, millet and hay, from left to right. Then press `o` to turn rotation on, and leave the crops and their dates as they come.
 
 ## What's proved
-Each of these holds for every seed and every plan, and says where its proof stops.
+These hold for every seed and every plan. The proofs cover the farm and its figures. What the pages show of them, and which key does what, are only tested.
 
-- **The ledger.** Every count on every strip equals its births, less its deaths, plus its moves in and less its moves out. As many animals arrive from other strips as leave for them. The ledger's figures add up, for a strip and for the farm. That the totals behind it never go down, that each birth and death is given the right cause, and that the page shows the right weeks under the right headings, are only tested.
-- **Meals.** The food from a hunt is exactly the animals that it removes from that strip, and it changes no other strip. It takes nothing that the hunter doesn't eat, and nothing if no hunter is there. In a week of the farm, only a hunt records an animal as eaten. That hunters catch anything, how much, and how well it feeds them, are only tested.
-- **Cover.** Bare ground hides nothing, and taller cover never hides less. Cover of 60% or more hides at least half of the prey, rounded down, and no cover hides all of it. Every hunt on the farm is given its strip's cover as it stands after that week's cuts, and each kind of hunter leaves the prey that was hidden when its turn came.
+- **The ledger.** Every count on every strip equals its births, less its deaths, plus its moves in and less its moves out. As many animals arrive from other strips as leave for them. The ledger's figures add up, for a strip and for the farm. It's only tested that no figure is negative, and that each birth and death is given the right cause.
+- **Meals.** A hunt's food is exactly the animals that it removes from that strip, and nothing else counts an animal as eaten. A hunt changes no other strip, takes only what the hunter eats, and takes nothing if no hunter is there. How much hunters catch, if anything, and how well it feeds them, are only tested.
+- **Cover.** Bare ground hides nothing, and taller cover never hides less. Cover of 60% or more hides at least half of the prey, rounded down, but even the tallest leaves some in view. Hunters face the strip's real cover, after that week's cuts.
 
-  The proof stops at one kind's turn, and a week has three. Cover hides a share of what's left, so the lizards, kestrels and secretary birds together can eat more than was in view when the week began. A strip with 1,670 grasshoppers under 82% cover has 370 in view, and can lose 433. That the picture draws only the prey in view is only tested.
-- **Moves.** Lizards detect one strip on each side, kestrels four and secretary birds three. A hunter that looks for better hunting ends up on the strip within its sight where its share of the food in view would be largest, going by the strips' real cover and the others of its kind. It moves only if that beats its own strip, and never to one with nothing that it eats. The proof covers one look. Which hunters look each week, and that none looks twice, are only tested.
-- **Crops and dates.** A strip changes its crop only at sowing, and then to the one that was planned, or that rotation gives it. It's never cut in winter. Before that, it's cut in the first week that's run on or after its date, and only once between sowings. Planning one strip never changes another's plan. Once the first week has run, no choice of crop changes the standing one or its date, even if you choose another and then go back. Moving a date changes a standing crop's only on the selected strip, and only if that's the crop planned there. Which key does what, and how far it moves a date, are only tested.
-- **Rotation.** It sows the crops and dates that are given above, and they become the strips' plans. It never replaces a different crop that you've planned or its date, and never sows a wild strip. Turning it on or off changes nothing else about the farm, and starting again leaves it as it was. A sowing with it on leaves the farm exactly as one does with it off, if you've just planned the same crops and dates. That the weeks after it then give the same animals, cover and money, and what the pages show of it, are only tested.
-- **Pay.** A year's sales are always exactly what its cuts have earned, each counted once. A cut earns the crop's worth in that week, times the strip's soil and rounded down, less the share that pests ate. A crop is worth nothing until four weeks before it's ripe, and loses 2% of its price in each week after. A year's costs are set at sowing and don't change. What they come to, how much the pests eat, and the year's "To pests" figure, are only tested.
-- **Soil.** It's 100% in year 1, and after starting again. It changes only at sowing, by the rules above, and to exactly what was forecast just before. Between sowings, running a week never moves that forecast. That the Plan and Soil pages show it, and the worths that come from it, are only tested.
-- **The record.** Each finished year keeps its strips as it left them, and their cuts add up to its sales. That the Soil page shows them under the right years and strips is only tested.
-- **Seasons.** Hunters are born only in summer and autumn, and come from outside only in winter and spring. In its own turn, no hunter dies of cold on a strip with cover of 50% or more. In theirs, pests are born or drift in only outside winter, and die of cold only in it. That any of these happens at all, and that lizards sleep, are only tested.
-- **The goal.** A year is good exactly when it made a profit and never had fewer than 40 lizards, 8 kestrels or 4 secretary birds, at sowing or at the end of any week. The winning year is the first to end five good ones in a row. A year in which every strip is wild is never good. Announcing the win is only tested.
-- **A small window.** Given a size under 80 by 24, the view changes nothing about the game, whatever key or timer comes. That it's given the window's real size, that only the message shows, and that no key or lost time takes effect later, are only tested.
+  Lizards, kestrels and secretary birds hunt in turn, and each kind leaves the prey that was hidden when its turn came. But cover hides a share of what's left, so together they can eat more than was in view when the week began. A strip with 1,670 grasshoppers under 82% cover has 370 in view, and can lose 433.
+- **Moves.** Lizards detect one strip on each side, kestrels four and secretary birds three. A hunter that looks for better hunting picks the strip in sight where it would get the most food, given the cover and the others of its kind. It moves only if that beats its own strip, and never to one with nothing that it eats. Which hunters look each week, and that none looks twice, are only tested.
+- **Crops.** A strip changes its crop only at sowing, to the one that you planned or that rotation gives it. Planning one strip never changes another's plan. Once the first week has run, choosing a crop never changes the standing one or its date, even if you choose another and then go back.
+- **Dates.** A strip is cut in the first week that's run on or after its date, but never in winter, and only once between sowings. Moving a date leaves every other strip's standing crop alone. It leaves this strip's alone too, if you've chosen a different crop for it. A crop that rotation is going to sow doesn't count as chosen, though the pages show it.
+- **Rotation.** It sows the crops and dates that are given above, and they become the strips' plans. It never replaces a different crop that you've planned or its date, and never sows a wild strip. Turning it on or off changes nothing else about the farm, and starting again keeps the setting. A sowing by rotation leaves the farm exactly as if you had just planned the same crops and dates by hand. That the weeks after it match too is only tested.
+- **Pay.** A year's sales are exactly what its cuts have earned, each counted once. A cut earns the crop's worth in that week, times the strip's soil and rounded down, less the share that pests ate. A crop is worth nothing until four weeks before it's ripe. Once ripe, it loses 2% of its price a week. A year's costs are set at sowing and don't change. What they come to, how much the pests eat, and the year's "To pests" figure, are only tested.
+- **Soil.** It's 100% in year 1, and after starting again. It changes only at sowing, by the rules above, and to exactly what was forecast just before. Between sowings, running a week never moves that forecast. The worths that are forecast from it are only tested.
+- **The record.** Each finished year's crops, soil and cuts stay on record unchanged, and its cuts add up to its sales.
+- **Seasons.** Hunters are born only in summer and autumn, and come from outside only in winter and spring. They don't die of cold on a strip with cover of 50% or more. Pests are born or drift in only outside winter, and die of cold only in winter. The rules on cold and on pests are proved for each kind's own turn, and only tested for a whole week. That any of these happens at all, and that lizards sleep, are only tested.
+- **The goal.** A year is good exactly when it made a profit and never had fewer than 40 lizards, 8 kestrels or 4 secretary birds, at sowing or at the end of any week. The winning year is the first to end five good ones in a row. A year in which every strip is wild is never good.
+- **A small window.** While the game sees a window under 80 by 24, no key and no passing time changes it. It's only tested that it sees the window's real size, and that no key or lost time takes effect later.
 
 ## What's only tested
 - Every week of four-year games, with a generated seed and one year under a generated plan. Each catch, birth and death is worked out again from the strips and the counts, and has to match but for rounding. A lone hunter's move is checked in the same way. These tests take their rates from the program, so they don't judge those.
