@@ -29,3 +29,30 @@ NOTES.md allows each of these, but each can hurt a player.
 2. **After a harvest, they change a date that no page shows.** Press o, run 48 weeks and press ↓ five times. Nothing on the screen changes. Press o to sow wheat again: strip 1's date is now Summer week 4, and its wheat sells for $0. Starting again keeps that date too.
 3. **q ends the game without asking, and there are no saved games.** It's next to 1, 2 and Tab, so one slip loses a run of good years. Starting again does ask.
 4. **A `.` too many sows the next year.** Run 47 weeks and press `.` twice: it's year 2, with whatever was planned. So holding the key runs through the pause at the year's end.
+
+## 2027-01-07, at 75e8864
+A second look, where the review above didn't go. Two more bugs: one in the balance, and a small one in the graphs. I found no panic and no wrong count. The code hasn't changed, so all that's above is still open.
+
+### What I tried
+- The Field page's counts, the food web's meals and dollars, the Ledger and the graphs' peaks, on the built program. Over ten 14-year games with set plans, they agreed at all 310 stops with a caller of the farm's own code that isn't committed. Every ledger row added up, and no figure was negative.
+- Terminals with 16 colors or none, one with no size, signals, closing the terminal, and redirected input and output. Held keys, the mouse and a stopped process neither stalled a running game nor made it catch up. After 1,000 years, a week took under a millisecond and the game under 8 MB.
+- The balance, through that caller: about 4,800 rotating plans with one harvest date, feast and famine under each single crop, and all-wild farms, which do lose their birds. After one to ten years of wheat and two all wild, the hint won at least 98 games in 100 within 13 years. Its crops also win over 90% of games from any point in their rotation, as after starting again.
+
+Each case below is at 80 by 24 with seed 1, and was seen on the built program. The counts of wins are from that caller, and are within seven years.
+
+### Bugs
+**1. A farm with one harvest date wins three games in four, where rule 7 in NOTES.md says that it seldom does.**
+- Input: plan barley, hay, barley, wild, hay, barley, hay, wild, barley and hay. Move each hay's cut two weeks later, so that all eight cuts are in Summer week 3. At each year's end, swap barley and hay by hand, and give the hay that date again. Run five years.
+- Right: such a farm seldom wins, by rule 7 and the soil ticket. SPEC.md's game is to stagger the harvests so that the birds never run out of food.
+- Seen: "Won in 5", the earliest that a game can be won, with one ▲ a year on the graphs. The profits are $43, $387, $234, $359 and $230, and there are never fewer than 55 lizards, 11 kestrels or 5 secretary birds.
+- It isn't a lucky seed. With seeds 1,000 to 2,999, it wins 1,512 games in 2,000, and the hint wins 1,864. Several other places for the two wild strips win 60 to 75 games in 100. Only barley and hay did this, of the rotations that I tried. README.md's narrower sentence, on the hint's rotation with one date, still holds.
+
+**2. In 16 colors, the kestrels' graph is always red, which means too scarce.**
+- Input: start the game with `TERM=screen`, `linux` or `xterm`, and no `COLORTERM`. Run 20 weeks, and open the Graphs page.
+- Right: no red, as in 256 colors, since there have never been fewer than 8 kestrels. README.md says that a graph is "in red where a hunter was too scarce", and only that the game "looks best" in 256 colors.
+- Seen: every column for the kestrels is in the same bright red as a shortage, and so is every column for the mice. So the graph can't show when the kestrels fell short, though the Years page still gives their fewest.
+
+### For the owner to decide
+1. **A Space that's meant to pause can sow the next year.** Press + and Space, and press Space again just after Winter week 12, about three seconds later. The game has paused itself, so the key sows whatever was planned and runs on. Here that's wheat again, which costs every strip 10 more points of soil. It's the same harm as the `.` too many above, but needs only one late key.
+2. **A game never shows its seed.** Without `--seed`, there's no way to play the same farm again after quitting, or to report what happened in it.
+3. **The food web's dollars come to less than "To pests".** In the first year of the hint, the weeks' figures add up to $1,494, and the Years page gives $1,619. Nothing says that they must agree.
