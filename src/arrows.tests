@@ -1,5 +1,9 @@
 // Which date the arrows move, on each page.
-import ./player { Player, left, right, row_of, up }
+import ./calendar
+import ./crops { Crop, CutWeek, Plan }
+import ./game { Game, Page }
+import ./player { Player, down, left, right, row_of, up }
+import ./steps { Steps, for_each_step }
 
 fn weeks(count: Size) -> Text { ".".repeat(count) }
 
@@ -46,4 +50,61 @@ test "until the harvest, the Field page's arrows move the standing crop's date" 
   expect on_field(player.press("o{weeks(4)}{up.repeat(3)}")) == "Wheat Sum 12"
   _ = player.press(weeks(92))
   expect cuts(player) == [(23, 606), (27, 588)] and player.game.farm.strips[0].crop == :millet
+}
+
+// The first strip's crop and date, as they're read from the Field, Plan or Soil page.
+fn plan_on(screen: Str, page: Page) -> Plan {
+  (title, words) = match page {
+    :plan => (row_of(screen, "1 ")[1], row_of(screen, "1 ").last_items(4).join(" "))
+    :soil => (row_of(screen, "Next")[1], row_of(screen, "Cut")[1..3].join(" "))
+    else => (row_of(screen, "Crop")[1], row_of(screen, "Cut")[1..3].join(" "))
+  }
+
+  crop = Crop.all.first_where(crop => title.starts_with(crop.title)) else panic("no crop {title}")
+  cut = List
+    .filled_by(48, week => calendar.short_name(week))
+    .find_where(name => "{words} ".starts_with("{name} "))
+  Plan { crop, cut: cut.map(week => CutWeek.of(week) else panic("a cut in week {week}")) }
+}
+
+fn player_on(page: Page, current: Game) -> Player {
+  Player { ..Player.new(), game: Game { ..current, page, dialog: none } }
+}
+
+test "whatever the player has done, an arrow moves the date that's shown, and no other" (
+  first: Plan,
+  steps: Steps,
+) {
+  (page, later, earlier) =
+    each((Page.field, up, down), (Page.plan, right, left), (Page.soil, up, down))
+  for_each_step(first, steps, current => {
+    for arrow in [later, earlier] {
+      var player = player_on(page, current)
+      shown = plan_on(player.press(""), page)
+      moved = if arrow == later { shown.later() } else { shown.earlier() }
+      expect plan_on(player.press(arrow), page) == moved
+
+      var plans = current.farm.plans, dates = current.farm.cuts
+      plans[0] = moved
+      if shown.crop == current.farm.strips[0].crop { dates[0] = moved.cut }
+      expect player.game.farm.plans == plans and player.game.farm.cuts == dates
+    }
+  })
+}
+
+test "whatever the player has done, Graphs, Ledger and Years take an arrow as Field does" (
+  first: Plan,
+  steps: Steps,
+  is_later: Bool,
+) {
+  arrow = if is_later { up } else { down }
+  for_each_step(first, steps, current => {
+    outcomes = [Page.field, :graphs, :ledger, :years].map(page => {
+      var player = player_on(page, current)
+      _ = player.press(arrow)
+      (player.game.farm.plans, player.game.farm.cuts)
+    })
+
+    expect outcomes.all(outcome => outcome == outcomes[0])
+  })
 }

@@ -1,7 +1,6 @@
 // The strips side by side, each with its plan and its animals.
 import extra/tui { Frame, Style }
 import ./calendar
-import ./crops { Plan }
 import ./farm { Farm }
 import ./game { Game }
 import ./paint { backdrop, centered, faint, highlight, ink, plain }
@@ -25,12 +24,6 @@ pub fn draw_table(edit frame: Frame, game: Game) {
   for place in 0..strip_count { draw_column(edit frame, game, place) }
 }
 
-// Rotation's crop waits until the harvest is over, since the arrows still move the standing one's
-// date, and the player needs to see that.
-fn shown_plan(land: Farm, place: Place) -> Plan {
-  if land.is_harvest_over(place) { land.next_plan(place) } else { land.plans[place] }
-}
-
 fn draw_column(edit frame: Frame, game: Game, place: Place) {
   width = strip_width(frame)
   left = label_width + place * width
@@ -38,7 +31,7 @@ fn draw_column(edit frame: Frame, game: Game, place: Place) {
   on = if is_selected { highlight } else { backdrop }
 
   // The selection is reversed as well as shaded, so that it shows with no colors.
-  plan = shown_plan(game.farm, place)
+  plan = game.shown_plan(place)
   crop_style = ink(paint.crop_color(plan.crop), on, bold: true)
   frame.put(left, 0, centered(plan.crop.title, width), Style { ..crop_style, reverse: is_selected })
   if game.farm.repeats_grain(place) {
@@ -57,13 +50,7 @@ fn draw_column(edit frame: Frame, game: Game, place: Place) {
 
 // A line about the selected strip as it stands now, to go with the table.
 pub fn describe_selected(game: Game) -> Text {
-  describe(game, shown_plan(game.farm, game.selected))
-}
-
-// The same line, for a page that shows the next sowing all year.
-pub fn describe_with_next(game: Game) -> Text { describe(game, game.farm.next_plan(game.selected)) }
-
-fn describe(game: Game, plan: Plan) -> Text {
+  plan = game.shown_plan(game.selected)
   ground = game.farm.strips[game.selected]
   name = "Strip {game.selected + 1}"
   if plan.crop != ground.crop {

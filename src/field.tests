@@ -25,7 +25,7 @@ test "whatever the player has done, what a strip's line says of its cut comes tr
 ) {
   is_field_page = each(true, false)
   for_each_step(first, steps, current => {
-    line = if is_field_page { describe_selected(current) } else { describe_with_next(current) }
+    line = describe_selected(Game { ..current, page: if is_field_page { :field } else { :plan } })
     expect line.size < 80
 
     var land = copy current.farm

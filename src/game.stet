@@ -70,6 +70,14 @@ pub fn Game.select_next(edit self, step: Int) {
 
 pub fn Game.selected_plan(self) -> Plan { @farm.plans[@selected] }
 
+// The crop and date that this page has for a strip. Plan and Soil show the next sowing all year.
+// Elsewhere rotation's crop waits until the harvest is over, so that the standing one's date can
+// still be moved.
+pub fn Game.shown_plan(self, place: Place) -> Plan {
+  if @page is :plan | :soil or @farm.is_harvest_over(place) { return @farm.next_plan(place) }
+  @farm.plans[place]
+}
+
 // Choosing the crop that's already planned keeps its date, and so does going back to the one that's
 // in the ground.
 pub fn Game.choose_crop(edit self, crop: Crop) {
@@ -86,23 +94,28 @@ pub fn Game.choose_crop(edit self, crop: Crop) {
 }
 
 pub fn Game.cut_later(edit self) {
-  claim moves_only_the_planned_cut(old @farm, @farm, @selected)
+  claim @shown_plan(@selected) == (old self).shown_plan(@selected).later()
+  claim moves_no_unseen_date(old self, self)
 
   @farm.set_plan(@selected, @selected_plan().later())
 }
 
 pub fn Game.cut_earlier(edit self) {
-  claim moves_only_the_planned_cut(old @farm, @farm, @selected)
+  claim @shown_plan(@selected) == (old self).shown_plan(@selected).earlier()
+  claim moves_no_unseen_date(old self, self)
 
   @farm.set_plan(@selected, @selected_plan().earlier())
 }
 
-// A standing crop's date can change only on this strip, and only if that's the crop planned there.
-spec fn moves_only_the_planned_cut(before: Farm, after: Farm, selected: Place) -> Bool {
-  every place in 0..strip_count {
-    after.plans[place].crop == before.plans[place].crop
-      and if place != selected or before.plans[place].crop != before.strips[place].crop {
-        after.cuts[place] == before.cuts[place]
+// The selected strip's plan is what the page now shows, and no other strip's has changed. A
+// standing crop's date can change only on that strip, and only if it's the crop that was shown.
+spec fn moves_no_unseen_date(before: Game, after: Game) -> Bool {
+  every place: Place {
+    is_selected = place == before.selected
+    after.farm.plans[place]
+        == (if is_selected { after.shown_plan(place) } else { before.farm.plans[place] })
+      and if not is_selected or before.shown_plan(place).crop != before.farm.strips[place].crop {
+        after.farm.cuts[place] == before.farm.cuts[place]
       }
   }
 }

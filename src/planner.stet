@@ -41,7 +41,7 @@ pub fn draw(edit frame: Frame, game: Game) {
   draw_totals(edit frame, 2 + strip_count, game, years)
 
   // A date can move this year's cut too, which the calendar doesn't show.
-  frame.put(0, 4 + strip_count, field.describe_with_next(game), ink(plain))
+  frame.put(0, 4 + strip_count, field.describe_selected(game), ink(plain))
   draw_crops(edit frame, 5 + strip_count)
 }
 

@@ -47,7 +47,7 @@ fn draw_next_sowing(edit frame: Frame, top: Size, game: Game) {
   draw_row(edit frame, top + 2, " Cut", game.selected, place => (plans[place].cut_name(), plain))
 
   // A date can move this year's cut too, which the row above doesn't show.
-  frame.put(0, top + 3, field.describe_with_next(game), ink(plain))
+  frame.put(0, top + 3, field.describe_selected(game), ink(plain))
 }
 
 // `cell` gives a strip's text and its color.
