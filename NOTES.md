@@ -18,6 +18,7 @@ None.
 12. A year's sales on the Soil page add up to its sales on the Years page.
 13. A game with rotation on has the same animals, cover and money as one in which I choose those crops and dates by hand, just before each sowing.
 14. Rotation never replaces a different crop that I've planned, and never sows a wild strip.
+15. On the Field, Plan and Soil pages, an arrow moves only the date that's shown for the chosen strip: on Soil, the next sowing's.
 
 ## Other rules
 - A year has 48 weeks and starts at sowing, when the rent and seed are paid. The game pauses at the end of each year. Debt doesn't end it.
@@ -26,7 +27,8 @@ None.
 - Once autumn week 12 has been run, the year's harvest is over on every strip, cut or not, and any date that's given is next year's, unless rotation replaces that crop. Grain or hay that's still standing earns nothing that year, and the calendar starts from the cover that it leaves.
 - Choosing another crop sets the date to the week it's ripe, but going back to the standing crop brings back that crop's own date. A strip is cut at most once a year, and its date is from spring week 9 to autumn week 12.
 - Rotation is off in a new game, and starting again leaves it as it was. If it's on at a sowing other than the first, a strip that would grow the same crop again gets the next of barley, wheat, millet, hay and barley, to be cut in the week that it's ripe. That's then the strip's plan. A wild strip stays wild, and keeps any date for mowing.
-- Only the setting at the sowing counts. Until then rotation changes no plan, and every other key does what it does with rotation off. So the arrows move the standing crop's date unless another crop has been chosen by its key, and starting again keeps the plan without the rotation that was to come, as its dialog warns.
+- Only the setting at the sowing counts. Until then rotation changes no plan, so starting again keeps the plan without the rotation that was to come, as its dialog warns.
+- Where a page shows the crop that rotation will sow, an arrow for the date first chooses that crop, just as its key would, so it stays chosen if rotation is turned off. The arrows on Graphs, Ledger and Years do as Field's do.
 - A crop is worth nothing until four weeks before it's ripe, and loses 2% of its price in each week after. One that's never cut earns nothing.
 - Soil is 100% in year 1, and after starting again. At each later sowing, a year of hay or wild adds 30 points, mown or not. Grain that was cut takes 10, even if it sold for nothing, and sowing the same grain again takes 10 more, cut or not. The result is then kept from 40% to 100%.
 - A cut, of hay too, is worth the crop's figure for that week times the strip's soil, rounded down to a dollar. The pests take their share of that, and "To pests" counts only what they took. The dollars on the food web go by the soil too.

@@ -6,7 +6,7 @@ A harvest lays the prey bare for a brief feast, and the pests recover first from
 
 A cut pays by its strip's soil, which starts at 100% and never falls below 40%. At each sowing, a year of hay or wild adds 30 points, grain that was cut takes 10, and the same grain again takes 10 more. So your crops have to rotate.
 
-Press `o`, and the farm rotates them for you. At each sowing but the first, a strip that would grow the same crop again gets the next in the order barley, wheat, millet, hay, barley, to be cut in the week that it's ripe. Wild strips stay wild, and a different crop that you've planned is sown with your date. The arrows still move the standing crop's date, so to give the next crop a date, first choose it by its key. To sow a crop again, turn rotation off for that sowing.
+Press `o`, and the farm rotates them for you. At each sowing but the first, a strip that would grow the same crop again gets the next in the order barley, wheat, millet, hay, barley, to be cut in the week that it's ripe. Wild strips stay wild, and a different crop that you've planned is sown with your date. The Plan and Soil pages show the next crop all year, and the Field page once the strip's harvest is over. Where it's shown, an arrow for the date chooses it and moves its date. Until the harvest, the Field page's arrows move the standing crop's date. To sow a crop again, turn rotation off for that sowing.
 
 ## Running it
 It needs a UTF-8 terminal of at least 80 by 24, and looks best in 256 colors. In a smaller window, the game waits until you enlarge it or quit.
@@ -19,7 +19,7 @@ It needs a UTF-8 terminal of at least 80 by 24, and looks best in 256 colors. In
 |-|-|
 | ← → | Choose a strip |
 | 1 to 5 | Sow it next with barley, wheat, millet or hay, or leave it wild |
-| ↑ ↓ | Cut it later or earlier. After the last week of autumn comes "never". A date that's given in winter is next year's, unless rotation replaces that crop |
+| ↑ ↓ | Cut it later or earlier. After the last week of autumn comes "never". A date that's given in winter is next year's |
 | `o` | Turn rotation on or off. While it's on, the bottom line says so |
 | Space, `.` | Run or pause, and run one week |
 | `+` `-` | Go faster or slower |
@@ -45,7 +45,7 @@ These hold for every seed and every plan. The proofs cover the farm and its figu
   Lizards, kestrels and secretary birds hunt in turn, and each kind leaves the prey that was hidden when its turn came. But cover hides a share of what's left, so together they can eat more than was in view when the week began. A strip with 1,670 grasshoppers under 82% cover has 370 in view, and can lose 433.
 - **Moves.** Lizards detect one strip on each side, kestrels four and secretary birds three. A hunter that looks for better hunting picks the strip in sight where it would get the most food, given the cover and the others of its kind. It moves only if that beats its own strip, and never to one with nothing that it eats. Which hunters look each week, and that none looks twice, are only tested.
 - **Crops.** A strip changes its crop only at sowing, to the one that you planned or that rotation gives it. Planning one strip never changes another's plan. Once the first week has run, choosing a crop never changes the standing one or its date, even if you choose another and then go back.
-- **Dates.** A strip is cut in the first week that's run on or after its date, but never in winter, and only once between sowings. Moving a date leaves every other strip's standing crop alone. It leaves this strip's alone too, if you've chosen a different crop for it. A crop that rotation is going to sow doesn't count as chosen, though the pages show it.
+- **Dates.** A strip is cut in the first week that's run on or after its date, but never in winter, and only once between sowings. Moving a date changes the one that the open page is given to show for that strip, and makes that crop and date the strip's plan. It leaves every other strip's plan and standing crop alone. It leaves this strip's standing crop alone too, if the page has a different one, whether you chose that or rotation did.
 - **Rotation.** It sows the crops and dates that are given above, and they become the strips' plans. It never replaces a different crop that you've planned or its date, and never sows a wild strip. Turning it on or off changes nothing else about the farm, and starting again keeps the setting. A sowing by rotation leaves the farm exactly as if you had just planned the same crops and dates by hand. That the weeks after it match too is only tested.
 - **Pay.** A year's sales are exactly what its cuts have earned, each counted once. A cut earns the crop's worth in that week, times the strip's soil and rounded down, less the share that pests ate. A crop is worth nothing until four weeks before it's ripe. Once ripe, it loses 2% of its price a week. A year's costs are set at sowing and don't change. What they come to, how much the pests eat, and the year's "To pests" figure, are only tested.
 - **Soil.** It's 100% in year 1, and after starting again. It changes only at sowing, by the rules above, and to exactly what was forecast just before. Between sowings, running a week never moves that forecast. The worths that are forecast from it are only tested.

@@ -93,18 +93,19 @@ pub fn Game.choose_crop(edit self, crop: Crop) {
   @farm.set_plan(@selected, if crop == standing.crop { standing } else { Plan.usual(crop) })
 }
 
+// If the crop that's shown is the one that rotation will sow, moving its date also chooses it.
 pub fn Game.cut_later(edit self) {
   claim @shown_plan(@selected) == (old self).shown_plan(@selected).later()
   claim moves_no_unseen_date(old self, self)
 
-  @farm.set_plan(@selected, @selected_plan().later())
+  @farm.set_plan(@selected, @shown_plan(@selected).later())
 }
 
 pub fn Game.cut_earlier(edit self) {
   claim @shown_plan(@selected) == (old self).shown_plan(@selected).earlier()
   claim moves_no_unseen_date(old self, self)
 
-  @farm.set_plan(@selected, @selected_plan().earlier())
+  @farm.set_plan(@selected, @shown_plan(@selected).earlier())
 }
 
 // The selected strip's plan is what the page now shows, and no other strip's has changed. A

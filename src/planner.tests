@@ -1,7 +1,7 @@
 import ./crops { Plan }
 import ./farm { Plans, monoculture }
 import ./patchworks { forecast, staggered }
-import ./player { Player, down, left, right, row_of, screen_after, up }
+import ./player { Player, down, left, row_of, screen_after, up }
 import ./steps { Steps, for_each_step }
 
 fn drawn(plans: Plans) -> List<Text> { page_of(Game.new(1, plans)) }
@@ -155,7 +155,8 @@ test "with rotation on, the calendar has the next crop, and the line has the sta
   var player = Player.new()
   expect row_of(player.press("o\t"), "1 ")[1] == "Wheat"
 
-  screen = player.press(".{right}")
+  // The standing crop's date is moved on the Field page.
+  screen = player.press(".\x1b[Z{up}\t")
   expect row_of(screen, "1 ")[1] == "Millet"
   expect row_of(screen, "1 ").last_items(4) == ["Aut", "4", "90%", "$967"]
   expect screen.contains("Strip 1: millet from the next sowing. Until then wheat, cut Sum 10.")

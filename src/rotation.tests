@@ -80,12 +80,14 @@ test "starting again leaves rotation off, and takes no crop that it hadn't sown 
 }
 
 test "choosing the standing crop again, or a date for it, doesn't stop the rotation" {
-  land = farm_after("o{years(1)}{each("2", "12", "32", up, down)}.")
+  before = each(4, 48)
+  keys = each("2", "12", "32", "o{up}o", "o{down}o")
+  land = farm_after("o{weeks(before)}{keys}{weeks(49 - before)}")
   expect land.plans[0] == Plan { crop: :millet, cut: 27 } and grown(land, 0) == "wheat millet"
 }
 
 test "the crop that would come next anyway can be chosen, and given a date" {
-  land = farm_after("o{years(1)}3{up}.")
+  land = farm_after("o{years(1)}{each("3", "")}{up}.")
   expect land.standing_plan(0) == Plan { crop: :millet, cut: 28 }
 }
 
@@ -105,11 +107,13 @@ test "o works on every page, but not behind a dialog" {
   expect not farm_after("{page}{each("?", "r")}o").is_rotating
 }
 
-test "pressing o twice changes nothing, whatever comes between" {
-  before = "{up}{weeks(each(0, 4, 48, 50))}"
+test "pressing o twice changes nothing, unless an arrow between chooses rotation's crop" {
+  weeks_run = each(0, 4, 48, 50)
+  before = "{up}{weeks(weeks_run)}"
   between = each("", "{up}{up}", "3{down}", "32")
+  chosen = if weeks_run == 48 and between.starts_with(up) { "3" } else { "" }
   expect screen_after("{before}o{between}o{years(2)}")
-    == screen_after("{before}{between}{years(2)}")
+    == screen_after("{before}{chosen}{between}{years(2)}")
 }
 
 test "the game still pauses at each year's end" {
