@@ -19,6 +19,7 @@ None.
 13. A game with rotation on has the same animals, cover and money as one in which I choose those crops and dates by hand, just before each sowing.
 14. Rotation never replaces a different crop that I've planned, and never sows a wild strip.
 15. On the Field, Plan and Soil pages, an arrow moves only the date that's shown for the chosen strip: on Soil, the next sowing's.
+16. The hint in README.md, followed as worded, wins at least 90 games in 100: within 7 years of a new game, and within 13 of its two wild years.
 
 ## Other rules
 - A year has 48 weeks and starts at sowing, when the rent and seed are paid. The game pauses at the end of each year. Debt doesn't end it.

@@ -33,7 +33,7 @@ It needs a UTF-8 terminal of at least 80 by 24, and looks best in 256 colors. In
 - **Years** has each year's profit and its fewest hunters.
 - **Soil** has each strip's crop, soil and sale in the latest years, and then the next sowing's plan and soil. A strip that hasn't been cut shows "–". A taller window shows earlier years.
 
-If you're stuck, try barley, wheat, wild, millet, hay, barley, wheat, wild, millet and hay, from left to right. Then press `o` to turn rotation on, and leave the crops and their dates as they come.
+If you're stuck, try these steps, which are for a new game. Plan barley, wheat, wild, millet, hay, barley, wheat, wild, millet and hay, from left to right, with each crop cut in the week that it's ripe and the wild strips never. Then press `o` to turn rotation on, unless it's on already, and leave the crops and their dates as they come. A game that's under way needs two years all wild first: plan every strip wild, with its cut at "never", finish the present year, and run two more.
 
 ## What's proved
 These hold for every seed and every plan. The proofs cover the farm and its figures. What the pages show of them, and which key does what, are only tested.
@@ -56,7 +56,7 @@ These hold for every seed and every plan. The proofs cover the farm and its figu
 
 ## What's only tested
 - Every week of four-year games, with a generated seed and one year under a generated plan. Each catch, birth and death is worked out again from the strips and the counts, and has to match but for rounding. A lone hunter's move is checked in the same way. These tests take their rates from the program, so they don't judge those.
-- The balance, over games with fixed seeds. The hint above wins at least 90 games in 100 within seven years, and the patchworks that are tried without rotating never do. The same rotation with one harvest date seldom wins, and the farms that are tried with a single crop, or rotating with no wild strip, never do. A harvest brings a feast and then a famine, the pests come back before the birds (in about one game in a hundred, one kind of bird keeps up), and a ruined farm can be won back after two years all wild.
+- The balance, over games with fixed seeds. The hint above wins at least 90 games in 100 within seven years of a new game, and as many within 13 years of its two wild ones, in games that were played at random until then. The patchworks that are tried without rotating never do. The same rotation with one harvest date seldom wins, and the farms that are tried with a single crop, or rotating with no wild strip, never do. A harvest brings a feast and then a famine, the pests come back before the birds (in about one game in a hundred, one kind of bird keeps up), and a ruined farm can be won back after two years all wild.
 - That soil changes no animals and no cover, against the same farm on other soil, and against three games from before there was soil.
 - That a game with rotation has the same animals, cover and money as one that's rotated by hand, in every week of five-year games with generated changes of plan.
 - That planning in winter changes none of that year's animals, cover or money, against the same farm left alone.

@@ -3,27 +3,26 @@ import random
 import ./books { year_of_win }
 import ./crops { Crop, CutWeek, Plan }
 import ./game { Game }
+import ./patchworks { hint }
 import ./player { Player, right }
 import ./strip { strip_count }
 
 const readme: Str = embed "../README.md"
 
-fn advice() -> Str {
+test "README.md gives each step that these tests take" {
   (_, some(rest)) = readme.cut_text("If you're stuck") else panic("README.md has no hint")
-  rest.cut_text("\n\n").0
-}
-
-// The list of crops, which ends at "from left to right".
-fn advised_crops() -> List<Crop> {
-  advice()
-    .cut_text("from left to right").0
-    .words()
-    .filter_map(word => Crop.from_name(word.trim_suffix(",")))
-}
-
-// How many years all wild a game that's under way is told to have first.
-fn advised_wild_years() -> Size {
-  if advice().contains("two years all wild") { 2 } else { 0 }
+  advice = rest.cut('\n').0
+  crops = hint.map(plan => plan.crop.name)
+  expect advice.contains(
+    each(
+      "for a new game",
+      "{crops[..9].join(", ")} and {crops[9]}, from left to right",
+      "each crop cut in the week that it's ripe and the wild strips never",
+      "turn rotation on, unless it's on already",
+      "under way needs two years all wild first",
+      "every strip wild, with its cut at \"never\", finish the present year, and run two more",
+    )
+  )
 }
 
 // Each year ends with Enter, in case it has won the game.
@@ -32,22 +31,10 @@ fn years(count: Size) -> Text { "{".".repeat(48)}\r".repeat(count) }
 test "a player who is stuck after year 1 wins by the hint" {
   var player = Player.new()
   _ = player.press(years(1))
-  if advised_wild_years() > 0 {
-    _ = player.press("5{right}".repeat(10) + years(advised_wild_years()))
-  }
-
-  for crop in advised_crops() { _ = player.press("{Int(crop) + 1}{right}") }
-  _ = player.press("o{years(20)}")
+  _ = player.press("5{right}".repeat(10) + years(2))
+  for plan in hint { _ = player.press("{Int(plan.crop) + 1}{right}") }
+  _ = player.press("o{years(6)}")
   expect year_of_win(player.game.farm.finished_years) == 9
-}
-
-// Chooses these crops, and moves their dates only if the hint says to.
-fn plan(edit current: Game, crops: [Crop]) {
-  for place, crop in crops {
-    current.selected = place
-    current.choose_crop(crop)
-    if advice().contains("never") { current.farm.set_plan(place, Plan.usual(crop)) }
-  }
 }
 
 // Runs to the end of any year that's under way, and then this many more.
@@ -57,11 +44,8 @@ fn run_years(edit current: Game, count: Size) {
 }
 
 fn wins_by_the_steps(take current: Game, within_years: Size) -> Bool {
-  plan(edit current, advised_crops())
-  if not (current.farm.is_rotating and advice().contains("unless it's on")) {
-    current.toggle_rotation()
-  }
-
+  for place, plan in hint { current.farm.set_plan(place, plan) }
+  current.farm.set_rotation(true)
   run_years(edit current, within_years)
   year_of_win(current.farm.finished_years) is not none
 }
@@ -103,11 +87,11 @@ test "it wins as many after starting again, whatever plan that keeps" {
 test "whatever has been played, it wins 90 games in 100 within 13 years of the wild ones" {
   won = wins_in_100(seed => {
     var current = played_at_random(seed)
-    if advised_wild_years() > 0 {
-      plan(edit current, [Crop.wild; strip_count])
-      run_years(edit current, advised_wild_years())
+    for place in 0..strip_count {
+      current.farm.set_plan(place, Plan { crop: :wild, cut: none })
     }
 
+    run_years(edit current, 2)
     wins_by_the_steps(current, 13)
   })
 
