@@ -80,6 +80,26 @@ test "the same rotation seldom wins with one harvest date, though its soil is as
     == rotating_farms(hint, games: 1)[0].strips.map(ground => ground.soil)
 }
 
+// Seven years of barley and hay by turns, all cut in summer week 3.
+fn barley_and_hay(seed: Int) -> Farm {
+  turns = [
+    patchwork("barley hay:14 barley wild hay:14 barley hay:14 wild barley hay:14"),
+    patchwork("hay:14 barley hay:14 wild barley hay:14 barley wild hay:14 barley"),
+  ]
+
+  var land = Farm.new(u32(seed), turns[0])
+  for year in 0..7 { run_year(edit land, turns[year % 2]) }
+  land
+}
+
+test "barley and hay by turns seldom win with one harvest date" {
+  expect List.filled_by(100, seed => barley_and_hay(seed)).count(land => has_won(land)) <= 10
+
+  land = barley_and_hay(1)
+  expect land.finished_years[..5].map(year => year.profit()) == [-257, 87, -66, 59, -70]
+  expect not has_won(land)
+}
+
 // One date in autumn can keep them, and loses by the grain that's shed and eaten while it waits.
 test "one harvest date in summer loses a rotating farm its hunters" {
   farms = rotating_farms(hint, date: Plan.usual(each(:barley, :wheat)).cut)
