@@ -1,7 +1,7 @@
 // Whole games, which show that the numbers in the other modules add up to the game in SPEC.md.
 import ./books { Year, good_years_to_win, year_of_win }
 import ./calendar { weeks_in_year }
-import ./crops { CutWeek, Plan }
+import ./crops { Crop, CutWeek, Plan }
 import ./farm { Farm, Plans, monoculture }
 import ./patchworks { after_weeks, hint, patchwork, rotated, run_year, staggered }
 import ./species { Species }
@@ -98,6 +98,45 @@ test "barley and hay by turns seldom win with one harvest date" {
   land = barley_and_hay(1)
   expect land.finished_years[..5].map(year => year.profit()) == [-257, 87, -66, 59, -70]
   expect not has_won(land)
+}
+
+// Every set of two or more crops, in the order that rotation has them.
+fn rotations() -> List<List<Crop>> {
+  List
+    .filled_by(16, bits => Crop.all[..4].filter(crop => ((bits >> Int(crop)) & 1) == 1))
+    .filter(crops => crops.size >= 2)
+}
+
+test "whichever crops take turns, one harvest date seldom wins" {
+  crops = each(rotations())
+  date = Plan.usual(each(crops)).cut
+  wild_strips: [Int; 2] = each([3, 7], [2, 7])
+  farms = List.filled_by(10, seed => {
+    var land = Farm.new(u32(seed), monoculture)
+    for year in 0..7 {
+      run_year(edit land, by_turns(crops, wild_strips, date, year))
+    }
+
+    land
+  })
+
+  expect farms.count(land => has_won(land)) <= 2
+}
+
+// Each strip that isn't wild is a year further through the crops than the last.
+fn by_turns(crops: [Crop], wild_strips: [Int], date: CutWeek?, year: Size) -> Plans {
+  var plans = monoculture, turn = year
+  for place in 0..plans.size {
+    if wild_strips.has(place) {
+      plans[place] = Plan.usual(:wild)
+      continue
+    }
+
+    plans[place] = Plan { crop: crops[turn % crops.size], cut: date }
+    turn += 1
+  }
+
+  plans
 }
 
 // One date in autumn can keep them, and loses by the grain that's shed and eaten while it waits.
