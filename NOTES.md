@@ -23,6 +23,7 @@ None.
 
 ## Other rules
 - A year has 48 weeks and starts at sowing, when the rent and seed are paid. The game pauses at the end of each year. Debt doesn't end it.
+- Seed costs $100 a strip for grain and $75 for hay, in each year that it's grown, even if the hay stays from the year before. A wild strip needs none.
 - A year is *good* if it makes a profit after seed and rent, and no hunter falls below its safe number in any week. Five good years in a row win, and play goes on.
 - A new crop and its date wait for the next sowing. Up to the last week of autumn, a new date for the standing crop applies at once, and if it's already past, the strip is cut in the next week.
 - Once autumn week 12 has been run, the year's harvest is over on every strip, cut or not, and any date that's given is next year's, unless rotation replaces that crop. Grain or hay that's still standing earns nothing that year, and the calendar starts from the cover that it leaves.

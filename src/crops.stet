@@ -10,7 +10,7 @@ pub table Crop | title: Str | sprouts: Week | ripens: Week | height: Percent | p
   barley | "Barley" | 0 | 14 | 70  | 925  | 100
   wheat  | "Wheat"  | 2 | 20 | 82  | 1000 | 100
   millet | "Millet" | 8 | 27 | 82  | 1075 | 100
-  hay    | "Hay"    | 0 | 12 | 55  | 350  | 0
+  hay    | "Hay"    | 0 | 12 | 55  | 350  | 75
   wild   | "Wild"   | 0 | 12 | 100 | 0    | 0
 }
 

@@ -36,7 +36,8 @@ test "each cut is paid for once, at its worth less what the pests ate" (seed: u3
     }
 
     expect land.year.sales == sales and land.year.lost_to_pests == worth - sales
-    expect land.year.costs == 3800 + 100 * plans.count(plan => plan.crop.is_grain())
+    grains = plans.count(plan => plan.crop.is_grain())
+    expect land.year.costs == 3800 + 100 * grains + 75 * plans.count(plan => plan.crop is :hay)
   }
 }
 

@@ -1,6 +1,6 @@
 import ./crops { Plan }
 import ./farm { Plans, monoculture }
-import ./patchworks { forecast, staggered }
+import ./patchworks { forecast, hint, staggered }
 import ./player { Player, down, left, row_of, screen_after, up }
 import ./steps { Steps, for_each_step }
 
@@ -21,6 +21,12 @@ test "a monoculture has one feast, and no cover for most of the year" {
 test "a staggered patchwork has many feasts, and cover all year" {
   lines = drawn(staggered)
   expect lines[12].count("■") == 12 and lines[13].count("■") == weeks_in_year
+}
+
+test "the page gives hay's seed, and counts it in the costs" {
+  lines = drawn(hint)
+  expect lines[19].starts_with(" 4  Hay     Sum 1    $350   $75")
+  expect lines[13].ends_with("Costs       $4,550")
 }
 
 test "each cut is marked in its own week" (plans: Plans) {
@@ -161,7 +167,7 @@ test "with rotation on, the calendar has the next crop, and the line has the sta
   expect row_of(screen, "1 ").last_items(4) == ["Aut", "4", "90%", "$967"]
   expect screen.contains("Strip 1: millet from the next sowing. Until then wheat, cut Sum 10.")
 
-  // Hay needs no seed.
-  expect row_of(player.press(".".repeat(48)), "Cover").last() == "$3,800"
+  // Hay's seed costs less than millet's.
+  expect row_of(player.press(".".repeat(48)), "Cover").last() == "$4,550"
   expect row_of(player.press("o"), "Cover").last() == "$4,800"
 }

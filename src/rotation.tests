@@ -40,7 +40,7 @@ test "the plan that README.md suggests wins in year 5 with one key" {
   expect player.press("\r").contains("★ Won in 5")
 
   land = player.game.farm
-  expect land.finished_years.map(year => year.profit()) == [681, 855, 637, 629, 646]
+  expect land.finished_years.map(year => year.profit()) == [531, 705, 487, 479, 496]
   expect grown(land, 2) == "wild wild wild wild wild" and grown(land, 7) == grown(land, 2)
 }
 

@@ -99,7 +99,7 @@ test "the rotation that README.md suggests wins in year 5 by hand too" {
 
   screen = player.press("\r")
   expect screen.contains("★ Won in 5")
-  expect player.game.farm.finished_years.map(year => year.profit()) == [681, 855, 637, 629, 646]
+  expect player.game.farm.finished_years.map(year => year.profit()) == [531, 705, 487, 479, 496]
   expect years_shown(screen).map(year => cells(screen, "Year {year}").join(" ")) == [
     "Barley 100% $802",
     "Wheat 90% $749",
