@@ -10,7 +10,7 @@ None.
 4. Cover hides a share of the prey from each kind of hunter, and none catches what's hidden from it.
 5. A strip grows what I chose and is cut when I chose, by hand or by turning rotation on, and I'm paid for it once.
 6. Harvest brings a brief feast and then a famine, and the pests recover before their hunters.
-7. A staggered patchwork with wild strips can win, but only if its crops rotate. Even then, one harvest date seldom wins, and a farm with no wild strip doesn't. Leaving it all wild never does.
+7. A staggered patchwork with wild strips can win, but only if its crops rotate. Even then, one harvest date seldom wins, and a farm which cuts every strip seldom wins. Leaving it all wild never does. The balance is tested on chosen plans, and not promised for every plan.
 8. No strip is ever cut in winter, and no date that I give in winter changes that year's animals, cover or money.
 9. While the window is too small, nothing about the game changes.
 10. A strip's soil changes only at sowing, by the rules below, and to exactly what the Plan page showed just before.
@@ -22,7 +22,7 @@ None.
 16. The hint in README.md, followed as worded, wins at least 90 games in 100: within 7 years of a new game, and within 13 of its two wild years.
 
 ## Other rules
-- A year has 48 weeks and starts at sowing, when the rent and seed are paid. The game pauses at the end of each year. Debt doesn't end it.
+- A year has 48 weeks and starts at sowing, when the rent and seed are paid. The game pauses at the end of each year, and Space or `.` then sows the next. Debt doesn't end it.
 - Seed costs $100 a strip for grain and $75 for hay, in each year that it's grown, even if the hay stays from the year before. A wild strip needs none.
 - A year is *good* if it makes a profit after seed and rent, and no hunter falls below its safe number in any week. Five good years in a row win, and play goes on.
 - A new crop and its date wait for the next sowing. Up to the last week of autumn, a new date for the standing crop applies at once, and if it's already past, the strip is cut in the next week.
@@ -39,7 +39,7 @@ None.
 - From the end of a strip's harvest until sowing, the Field page puts a ! after its crop if the same grain will be sown again, so never with rotation on.
 - While rotation is on, the line of keys ends with "Rotation on".
 - The Soil page has each strip's real crop, soil and sale in the latest years that fit, with the present one, and four at 80 by 24. A strip that hasn't been cut shows "–", and a cut that earned nothing, such as a mown wild strip's, shows "$0". Then come the next sowing's crop, soil and date, and the chosen strip's line. Starting again clears the record.
-- Uncut grain can shelter hunters through winter, as a wild strip does. It costs seed and earns nothing, which is price enough.
+- Uncut grain can shelter hunters through winter, as a wild strip does, so a farm with no wild strip may win by it. It costs seed and earns nothing, which is price enough.
 - Hay and wild strips that are chosen before the first year start grown. Later they start from bare ground. A wild strip can be mown, and earns nothing.
 - Kestrels detect four strips on each side, secretary birds three and lizards one. Every bird chooses a strip each week, and a quarter of the lizards do. A strip is worth less to a hunter the more of its kind are there.
 - Cover hides a share of the prey, and not particular animals, so each kind of hunter sees its share of what the last one left. Lizards hunt first, then kestrels, and then secretary birds.
@@ -49,9 +49,9 @@ None.
 - Wild strips hide their prey too well to feed many birds, so an all-wild farm loses birds as well as money.
 - The calendar's Cover row shows whether any strip has 50%, though a hunter needs one within its sight. Its ▼ is the present week.
 - A strip's line gives the worth of its real cut, even if the date is past, and next year's once that cut is made or autumn is over, each on its own year's soil. From then on, an uncut crop with another planned after it is "cut never".
-- In the food web, a staple is a third of a hunter's food. A pest's arrow is heavy if it did a third of the week's damage.
+- In the food web, a staple is a third of a hunter's food. A pest's arrow is heavy if it did a third of the week's damage. The weeks' dollars needn't add up to "To pests".
 - The Graphs page shows from three to ten years, by the window's width. Each column shows its weeks' highest count, and each species has its own scale. A year's number is left out where a cut's mark or the edge leaves no room for it.
 - The heading shortens the week's name, as in "Win 12", if a very long game leaves no room for it.
 - A window under 80 columns or under 24 rows shows only a message about its size, and no week runs. q and Ctrl-C still quit. Every other key does nothing, then or later, including Ctrl-Z and those that answer a dialog.
 - When the window is large enough again, all is as it was left, including any open dialog and whether the game is running. The lost time isn't made up, and a running game's next week takes its whole time.
-- There are no saved games.
+- There are no saved games, and a game doesn't show its seed.
