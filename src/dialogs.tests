@@ -64,9 +64,23 @@ test "a win is announced once, and play goes on" {
   expect announced == [good_years_to_win * calendar.weeks_in_year]
 }
 
-test "q quits from a dialog" {
+test "before the first week, q quits at once, even from a dialog" {
   var player = Player.new()
-  _ = player.press(each("?q", "rq"))
+  _ = player.press(each("q", "?q", "rq", ".ryq"))
+  expect player.session.has_quit()
+}
+
+test "after the first week, q asks, in place of any dialog, and y quits" {
+  var player = Player.new()
+  asking = player.press(".q")
+  expect not player.session.has_quit() and asking.contains("Quit the game?")
+  expect player.press("q \r") == asking and not player.session.has_quit()
+
+  farm = player.press("n")
+  expect farm.contains("Year 1, Spring week 1  paused") and farm == screen_after(".")
+  expect player.press("?q") == asking and not player.session.has_quit()
+
+  _ = player.press("y")
   expect player.session.has_quit()
 }
 
