@@ -1,6 +1,7 @@
 import ./calendar { Week }
 import ./farm
 import ./crops { Plan }
+import ./game { Dialog }
 import ./patchworks { after_weeks, hint, patchwork, rotated, run_year }
 import ./species { Species }
 import ./player { Player, down, left, right, row_of, screen_after, up }
@@ -257,6 +258,18 @@ test "whatever was going on, nothing changes in a small window, then or later" (
   player.session.advance(10s)
   expect player.resize((80, 24)) == screen and not player.session.has_quit()
   expect player.game.state() == before
+}
+
+test "once a week has run, no key but Ctrl-C ends the game, unless it's a y to the question" {
+  var before = Player.new()
+  _ = before.press(".{each("", " ")}{"\t".repeat(each(0..Page.all.size))}")
+  before.game.dialog = each([none] + Dialog.all.map(dialog => some(dialog)))
+  is_asking = before.press("").contains("Quit the game?")
+  for key in ["q"] + other_keys() {
+    var player = Player { ..Player.new(), game: before.game }
+    _ = player.press(key)
+    expect player.session.has_quit() == (is_asking and key == "y")
+  }
 }
 
 test "Tab turns the page, and Shift-Tab turns it back" {
