@@ -20,6 +20,7 @@ None.
 14. Rotation never replaces a different crop that I've planned, and never sows a wild strip.
 15. On the Field, Plan and Soil pages, an arrow moves only the date that's shown for the chosen strip: on Soil, the next sowing's.
 16. The hint in README.md, followed as worded, wins at least 90 games in 100: within 7 years of a new game, and within 13 of its two wild years.
+17. Once the first week has run, no single key but Ctrl-C ends a game that I can see, unless it answers the question about quitting.
 
 ## Other rules
 - A year has 48 weeks and starts at sowing, when the rent and seed are paid. The game pauses at the end of each year, and Space or `.` then sows the next. Debt doesn't end it.
@@ -52,6 +53,7 @@ None.
 - In the food web, a staple is a third of a hunter's food. A pest's arrow is heavy if it did a third of the week's damage. The weeks' dollars needn't add up to "To pests".
 - The Graphs page shows from three to ten years, by the window's width. Each column shows its weeks' highest count, and each species has its own scale. A year's number is left out where a cut's mark or the edge leaves no room for it.
 - The heading shortens the week's name, as in "Win 12", if a very long game leaves no room for it.
-- A window under 80 columns or under 24 rows shows only a message about its size, and no week runs. q and Ctrl-C still quit. Every other key does nothing, then or later, including Ctrl-Z and those that answer a dialog.
+- Once the first week has run, q asks, in place of any open dialog. Only y quits. n or Esc returns to the farm, running or paused as before, and no week runs meanwhile. Before the first week, which includes after starting again, q quits at once. Ctrl-C always does.
+- A window under 80 columns or under 24 rows shows only a message about its size, and no week runs. q and Ctrl-C still quit, at once. Every other key does nothing, then or later, including Ctrl-Z and those that answer a dialog.
 - When the window is large enough again, all is as it was left, including any open dialog and whether the game is running. The lost time isn't made up, and a running game's next week takes its whole time.
 - There are no saved games, and a game doesn't show its seed.

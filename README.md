@@ -24,7 +24,7 @@ It needs a UTF-8 terminal of at least 80 by 24, and looks best in 256 colors. In
 | Space, `.` | Run or pause, and run one week |
 | `+` `-` | Go faster or slower |
 | Tab, Shift-Tab | Turn the page |
-| `r`, `?`, `q` | Start again with the same plan, help, and quit |
+| `r`, `?`, `q` | Start again with the same plan, help, and quit. Nothing is saved, so once a week has run, `q` asks first. Ctrl-C doesn't |
 
 - **Field** has the strips and their animals, small graphs, and the food web. The web's arrows point to the eater, with the last week's meals, and a staple's arrow is heavy. From a strip's harvest until sowing, a `!` marks it if the same grain will be sown again. With rotation on, it shows its next crop instead.
 - **Plan** is a calendar of each strip's cover and cut in the year that's sown next, which shows the gaps between feasts. It also has the soil that each will be sown in, and its worth on that soil. Its strips run down the page, so the arrow keys are swapped there.

@@ -26,8 +26,14 @@ pub fn show(edit game: Game, dialog: Dialog) {
       }
 
       if ui.is_pressed(:char('y'), help: "start again") { game.restart() }
-      if ui.is_pressed(:char('n'), help: "play on") or ui.is_pressed(:escape) { game.dialog = none }
-      quit_key()
+      play_on_keys(edit game)
+      quit_key(edit game)
+      ui.key_help()
+    })
+    :quit => ui.dialog("quit", "Quit the game?", () => {
+      ui.text("Nothing is saved, so this farm will be lost.")
+      if ui.is_pressed(:char('y'), help: "quit") { ui.quit() }
+      play_on_keys(edit game)
       ui.key_help()
     })
   }
@@ -41,13 +47,19 @@ fn boxed(edit game: Game, title: Str, width: Size, content: fn()) {
       game.dialog = none
     }
 
-    quit_key()
+    quit_key(edit game)
   })
 }
 
-// A dialog takes every key, so each has to listen for this one itself.
-fn quit_key() {
-  if ui.is_pressed(:char('q')) { ui.quit() }
+fn play_on_keys(edit game: Game) {
+  if ui.is_pressed(:char('n'), help: "play on") or ui.is_pressed(:escape) { game.dialog = none }
+}
+
+// Asks first if there's a game to lose. A dialog takes every key, so each has to listen for this
+// one itself.
+pub fn quit_key(edit game: Game) {
+  if not ui.is_pressed(:char('q')) { return }
+  if game.farm.weeks_run == 0 { ui.quit() } else { game.dialog = :quit }
 }
 
 fn help(page: Page) {

@@ -84,6 +84,26 @@ test "after the first week, q asks, in place of any dialog, and y quits" {
   expect player.session.has_quit()
 }
 
+test "no week runs while q asks, and n or Esc goes back to the farm as it was" {
+  (space, weeks_later) = each(("", 1), (" ", 4))
+  var player = Player.new()
+  farm = player.press(".{space}")
+  asking = player.press("{each("", "?", "r")}q")
+  player.wait(10s)
+  expect player.press("") == asking and player.press(each("n", "\x1b")) == farm
+
+  player.wait(1s)
+  expect player.game.farm.weeks_run == weeks_later
+}
+
+test "a week that falls due with the q can't put a win in place of the question" {
+  var player = Player.new()
+  player.game = Game.new(1, hint)
+  _ = player.press("o{".".repeat(good_years_to_win * calendar.weeks_in_year - 1)} ")
+  player.session.advance(300ms)
+  expect player.press("q").contains("Quit the game?")
+}
+
 test "on the plan, the help doesn't say that Left and Right choose a strip" {
   expect screen_after("\t?").contains("↑ ↓  choose a strip")
 }

@@ -22,7 +22,7 @@ pub table Page | title: Str {
   soil         | "Soil"
 }
 
-pub type Dialog = help | restart | won
+pub type Dialog = help | restart | won | quit
 
 pub data Game {
   seed: u32,

@@ -25,12 +25,14 @@ fn last_screen() -> Text {
   screen.frame(0).text()
 }
 
-test "q quits, and the terminal is put back" {
+test "q and y quit, and the terminal is put back" {
   // If the q were lost, the program would rightly keep running.
   run_as_written()
   Stdin.after(1s, ".")
   Stdin.after(2s, "q")
+  Stdin.after(3s, "y")
   expect main() == 0 and Terminal.mode is :normal
+  expect last_screen().contains("Quit the game?")
   expect Stdout.out.contains("Spring")
 }
 
@@ -45,16 +47,16 @@ test "--seed gives that seed's farm" {
   expect row_of(last_screen(), "Hoppers")[1..] == counts
 }
 
-test "Ctrl-C isn't a success" {
+test "Ctrl-C always quits at once, and isn't a success" {
   run_as_written()
-  Stdin.after(1s, "\x03")
+  Stdin.after(1s, "{each("", ".", ".?", ".r", ".q")}\x03")
   expect main() == 130
 }
 
 test "q and Ctrl-C quit from a small window, even if it hides a dialog" {
   run_as_written()
   (key, exit_code) = each(("q", 0), ("\x03", 130))
-  Stdin.after(1s, each("...", "...r", "?"))
+  Stdin.after(1s, each("...", "...r", "...q", "?"))
   resize_after(2s, 60, 20)
   Stdin.after(3s, key)
   expect main() == exit_code and Terminal.mode is :normal
@@ -66,7 +68,7 @@ test "the game stands still as soon as the window is small, before the signal sa
   resize_after(2s, 80, 23)
   Stdin.after(2100ms, "5.")
   resize_after(12s, 80, 24)
-  Stdin.after(12_600ms, "q")
+  Stdin.after(12_600ms, "qy")
   expect main() == 0
   expect last_screen().contains("Spring week 3  ▶▶") and row_of(last_screen(), "Crop")[1] == "Wheat"
 }

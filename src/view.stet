@@ -164,5 +164,5 @@ fn handle_keys(edit game: Game) {
   if ui.is_pressed(:tab, mods: :shift) { game.turn_page(-1) }
   if ui.is_pressed(:char('r')) { game.dialog = :restart }
   if ui.is_pressed(:char('?')) { game.dialog = :help }
-  if ui.is_pressed(:char('q')) { ui.quit() }
+  dialogs.quit_key(edit game)
 }

@@ -241,7 +241,13 @@ test "whatever was going on, nothing changes in a small window, then or later" (
   size: (Int, Int) = each((columns % 80, rows % 40), (columns % 120, rows % 24))
   var player = Player.new()
   _ = player.press("{right}{up}+{".".repeat(weeks)}")
-  player.game = Game { ..player.game, page, is_running, dialog: each(none, :help, :restart, :won) }
+  player.game = Game {
+    ..player.game,
+    page,
+    is_running,
+    dialog: each(none, :help, :restart, :won, :quit),
+  }
+
   screen = player.press("")
   before = player.game.state()
 

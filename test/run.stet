@@ -33,6 +33,8 @@ fn main() {
   terminal.add("+ ".bytes)
   wait_for(terminal, edit screen, "Year 1, Winter week 12  paused")
   terminal.add("q".bytes)
+  wait_for(terminal, edit screen, "Quit the game?")
+  terminal.add("y".bytes)
 
   // Read to the end, since it can't end while the terminal's buffer is full.
   while tasks.limit_waits(10s, () => terminal.next()) is not none {}
