@@ -52,6 +52,7 @@ These hold for every seed and every plan. The proofs cover the farm and its figu
 - **The record.** Each finished year's crops, soil and cuts stay on record unchanged, and its cuts add up to its sales.
 - **Seasons.** Hunters are born only in summer and autumn, and come from outside only in winter and spring. They don't die of cold on a strip with cover of 50% or more. Pests are born or drift in only outside winter, and die of cold only in winter. The rules on cold and on pests are proved for each kind's own turn, and only tested for a whole week. That any of these happens at all, and that lizards sleep, are only tested.
 - **The goal.** A year is good exactly when it made a profit and never had fewer than 40 lizards, 8 kestrels or 4 secretary birds, at sowing or at the end of any week. The winning year is the first to end five good ones in a row. A year in which every strip is wild is never good.
+- **Quitting.** Once the first week has run, in a window that's large enough, the game quits only if its question about quitting was already open. It's only tested that `y` is the one answer that quits, that `q` asks, and that Ctrl-C always ends the program.
 - **A small window.** While the game sees a window under 80 by 24, no key and no passing time changes it. It's only tested that it sees the window's real size, and that no key or lost time takes effect later.
 
 ## What's only tested

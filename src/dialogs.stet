@@ -25,9 +25,9 @@ pub fn show(edit game: Game, dialog: Dialog) {
         ui.text("Rotation's next crops aren't part of it.")
       }
 
+      quit_key(edit game)
       if ui.is_pressed(:char('y'), help: "start again") { game.restart() }
       play_on_keys(edit game)
-      quit_key(edit game)
       ui.key_help()
     })
     :quit => ui.dialog("quit", "Quit the game?", () => {

@@ -27,6 +27,14 @@ pub fn show(edit game: Game, columns: Int, rows: Int) {
   // Nothing about the game changes while the player can't see it.
   claim if columns < 80 or rows < 24 { identical(game, old game) }
 
+  // A game that's under way and in view isn't ended until the player has been asked.
+  claim if columns >= 80
+      and rows >= 24
+      and old game.farm.weeks_run > 0
+      and old game.dialog != :quit {
+    ui.quit never called
+  }
+
   if columns < min_columns or rows < min_rows { return ask_for_room() }
 
   screen(game, columns, rows)
