@@ -3,7 +3,7 @@ import sockets { FakeSignals }
 import system { FakeEnv, FakeLog, FakeStdin, FakeStdout }
 import unix { FakeTerminal }
 import extra/tui
-import ./player { row_of }
+import ./player { is_red, row_of }
 
 with Env = FakeEnv.new(),
   Log = FakeLog.new(),
@@ -19,11 +19,13 @@ fn resize_after(time: Duration, columns: Int, rows: Int) {
 }
 
 // The screen as it was before the terminal was put back.
-fn last_screen() -> Text {
+fn last_frame() -> tui.Frame {
   var screen = tui.Pane.new(80, 24, 0)
   _ = screen.push(Stdout.out.cut_bytes("\x1b[?1049l").0)
-  screen.frame(0).text()
+  screen.frame(0)
 }
+
+fn last_screen() -> Text { last_frame().text() }
 
 test "q and y quit, and the terminal is put back" {
   // If the q were lost, the program would rightly keep running.
@@ -97,4 +99,35 @@ test "it says so if there's no terminal" {
 test "a seed that's out of range is refused before the screen opens" {
   Env.arguments = ["--seed", each("-1", "4294967296", "wheat")]
   expect main() == 2 and Stdout.out.is_empty()
+}
+
+// For each species, whether each column of its graph is red, after these weeks on a terminal with
+// 16 colors.
+fn red_columns_after(weeks: Size) -> List<List<Bool>> {
+  run_as_written()
+  Env.vars["TERM"] = "xterm"
+  Env.arguments = ["--seed", "1"]
+  Stdin.after(1s, "{".".repeat(weeks)}\t\t")
+  Stdin.after(2s, "\x03")
+  expect main() == 130 and not Stdout.out.contains("38;5;")
+
+  // Each graph has three rows, and every column has a mark in the lowest.
+  rows = last_frame().runs()
+  List.filled_by(5, kind => {
+    cells = rows[4 + 3 * kind].flat_map(
+      run => run.text.char_list().map(char => (char, is_red(run.style)))
+    )
+    cells[10..].filter(cell => cell.0 != ' ').map(cell => cell.1)
+  })
+}
+
+test "in 16 colors, only the lizards' graph has any red after 20 weeks" {
+  expect red_columns_after(20).map(columns => columns.has(true))
+    == [false, false, true, false, false]
+}
+
+test "in 16 colors, the kestrels' graph turns red when they fall short, and the mice's never does" {
+  [_, mice, _, kestrels, _] = red_columns_after(96) else panic("there are five graphs")
+  expect kestrels.first() == false and kestrels.last() == true
+  expect mice.size == kestrels.size and not mice.has(true)
 }

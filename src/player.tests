@@ -59,3 +59,9 @@ pub fn row_of(screen: Str, start: Str) -> List<Text> {
     else panic("no row {start} in\n{screen}")
   line.words().map(word => "{word}")
 }
+
+// Whether a terminal with 16 colors shows this style's text or background in either of its reds.
+pub fn is_red(style: tui.Style) -> Bool {
+  drawn = tui.format_runs([tui.Run { text: "x", style }], :ansi16)
+  drawn.cut('m').0.split(';').any(code => code is "31" | "91" | "41" | "101")
+}
