@@ -45,7 +45,7 @@ These hold for every seed and every plan. The proofs cover the farm and its figu
   Lizards, kestrels and secretary birds hunt in turn, and each kind leaves the prey that was hidden when its turn came. But cover hides a share of what's left, so together they can eat more than was in view when the week began. A strip with 1,670 grasshoppers under 82% cover has 370 in view, and can lose 433.
 - **Moves.** Lizards detect one strip on each side, kestrels four and secretary birds three. A hunter that looks for better hunting picks the strip in sight where it would get the most food, given the cover and the others of its kind. It moves only if that beats its own strip, and never to one with nothing that it eats. Which hunters look each week, and that none looks twice, are only tested.
 - **Crops.** A strip changes its crop only at sowing, to the one that you planned or that rotation gives it. Planning one strip never changes another's plan. Once the first week has run, choosing a crop never changes the standing one or its date, even if you choose another and then go back.
-- **Dates.** A strip is cut in the first week that's run on or after its date, but never in winter, and only once between sowings. Moving a date changes the one that the open page is given to show for that strip, and makes that crop and date the strip's plan. It leaves every other strip's plan and standing crop alone. It leaves this strip's standing crop alone too, if the page has a different one, whether you chose that or rotation did.
+- **Dates.** A strip is cut in the first week that's run on or after its date, but never in winter, and only once between sowings. Moving a date starts from the crop and date that the game holds to be on the page, and the result becomes the strip's plan. That those are what's really shown is only tested. The move leaves every other strip's plan and standing crop alone. It leaves this strip's standing crop alone too, if the page has a different one, whether you chose that or rotation did.
 - **Rotation.** It sows the crops and dates that are given above, and they become the strips' plans. It never replaces a different crop that you've planned or its date, and never sows a wild strip. Turning it on or off changes nothing else about the farm, and starting again keeps the setting. A sowing by rotation leaves the farm exactly as if you had just planned the same crops and dates by hand. That the weeks after it match too is only tested.
 - **Pay.** A year's sales are exactly what its cuts have earned, each counted once. A cut earns the crop's worth in that week, times the strip's soil and rounded down, less the share that pests ate. A crop is worth nothing until four weeks before it's ripe. Once ripe, it loses 2% of its price a week. A year's costs are set at sowing and don't change. What they come to, how much the pests eat, and the year's "To pests" figure, are only tested.
 - **Soil.** It's 100% in year 1, and after starting again. It changes only at sowing, by the rules above, and to exactly what was forecast just before. Between sowings, running a week never moves that forecast. The worths that are forecast from it are only tested.
@@ -62,6 +62,7 @@ These hold for every seed and every plan. The proofs cover the farm and its figu
 - That a game with rotation has the same animals, cover and money as one that's rotated by hand, in every week of five-year games with generated changes of plan.
 - That planning in winter changes none of that year's animals, cover or money, against the same farm left alone.
 - The calendar's forecast, its soil and worths, and a strip's line, against what the farm then does, in games with generated changes of plan, and rotation on and off.
+- That red on the Field and Graphs pages means only too few hunters, in 16 colors and in 256, in each week of two-year games with generated plans.
 - Growth, the pests' moves, the mark for the same grain, the keys and all else that's drawn.
 
 ## What's checked at run time

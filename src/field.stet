@@ -36,7 +36,7 @@ fn draw_column(edit frame: Frame, game: Game, place: Place) {
   frame.put(left, 0, centered(plan.crop.title, width), Style { ..crop_style, reverse: is_selected })
   if game.farm.repeats_grain(place) {
     after_title = left + (width + plan.crop.title.size) / 2
-    frame.put(after_title, 0, repeat_mark, ink(paint.bad, on, bold: true))
+    frame.put(after_title, 0, repeat_mark, ink(paint.warning, on, bold: true))
   }
 
   frame.put(left, 1, centered(plan.cut_name(), width), ink(plain, on))

@@ -117,7 +117,7 @@ fn mood_of(game: Game, hunter: Hunter) -> (Text, u8) {
   condition =
     game.farm.packs[Int(hunter)].condition(game.farm.census) else return ("gone", paint.bad)
   if not hunter.is_awake(calendar.season_of(game.farm.last_week())) { return ("asleep", faint) }
-  if condition < hunters.starving { return ("starving", paint.bad) }
+  if condition < hunters.starving { return ("starving", paint.warning) }
   if condition < hunters.well_fed { return ("hungry", paint.warning) }
   (if condition < feasting { "fed" } else { "feasting" }, paint.good)
 }

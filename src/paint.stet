@@ -3,7 +3,8 @@ import extra/tui { Frame, Style }
 import ./crops { Crop }
 import ./species { Species }
 
-// These are numbers in the terminal's palette of 256.
+// These are numbers in the terminal's palette of 256. A terminal with 16 colors shows many pinks,
+// oranges and browns as red, so paint.tests checks that only `bad` comes out that way.
 pub const backdrop: u8 = 233
 pub const highlight: u8 = 237
 pub const plain: u8 = 252
@@ -21,9 +22,9 @@ pub fn ink(color: u8, on: u8 = backdrop, bold: Bool = false) -> Style {
 
 pub table species_color(kind: Species) -> u8 {
   :grasshopper => 154
-  :mouse       => 217
+  :mouse       => 219
   :lizard      => 80
-  :kestrel     => 215
+  :kestrel     => 214
   :secretary   => 189
 }
 
@@ -39,7 +40,7 @@ pub table short_title(kind: Species) -> Str {
 pub table crop_color(crop: Crop) -> u8 {
   :barley => 229
   :wheat  => 220
-  :millet => 173
+  :millet => 172
   :hay    => 113
   :wild   => 35
 }

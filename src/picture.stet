@@ -100,7 +100,7 @@ fn draw_tree(edit scene: Scene, season: Season) {
   top = scene.ground_row() * 2 / 5 - 1
   foliage: Foliage = if season is :winter { :dry } else { :lush }
   for row, line in thorn_tree { scene.stamp(0, top + row, line, foliage.color) }
-  for row in top + thorn_tree.size..scene.ground_row() { scene.stamp(3, row, "▐▌", 137) }
+  for row in top + thorn_tree.size..scene.ground_row() { scene.stamp(3, row, "▐▌", 136) }
 }
 
 fn foliage_of(ground: Strip, week: Week) -> Foliage {
@@ -135,7 +135,7 @@ fn draw_plants(edit scene: Scene, left: Size, width: Size, ground: Strip, week: 
     }
 
     head = glyphs[scatter(column, 1, glyphs.size)]
-    scene.stamp(column, base - height + 1, "{head}", if head == '*' { 218 } else { foliage.color })
+    scene.stamp(column, base - height + 1, "{head}", if head == '*' { 212 } else { foliage.color })
   }
 }
 

@@ -38,7 +38,7 @@ pub fn news(land: Farm) -> (Text, u8) {
     return ("{outcome}, and kept its hunters. Space sows.", paint.good)
   }
 
-  ("{outcome}.{shortage} Space sows.", paint.bad)
+  ("{outcome}.{shortage} Space sows.", if lost.is_empty() { paint.warning } else { paint.bad })
 }
 
 const cell_width = 10
