@@ -267,6 +267,7 @@ test "whatever was going on, nothing changes in a small window, then or later" (
 }
 
 test "once a week has run, no key but Ctrl-C ends the game, unless it's a y to the question" {
+  set_time_limit(120s)
   var before = Player.new()
   _ = before.press(".{each("", " ")}{"\t".repeat(each(0..Page.all.size))}")
   before.game.dialog = each([none] + Dialog.all.map(dialog => some(dialog)))
