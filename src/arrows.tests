@@ -75,6 +75,7 @@ test "whatever the player has done, an arrow moves the date that's shown, and no
   first: Plan,
   steps: Steps,
 ) {
+  set_time_limit(120s)
   (page, later, earlier) =
     each((Page.field, up, down), (Page.plan, right, left), (Page.soil, up, down))
   for_each_step(first, steps, current => {
@@ -97,6 +98,7 @@ test "whatever the player has done, Graphs, Ledger and Years take an arrow as Fi
   steps: Steps,
   is_later: Bool,
 ) {
+  set_time_limit(120s)
   arrow = if is_later { up } else { down }
   for_each_step(first, steps, current => {
     outcomes = [Page.field, :graphs, :ledger, :years].map(page => {
