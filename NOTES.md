@@ -28,6 +28,7 @@
 - A year is *good* if it makes a profit after seed and rent, and no hunter falls below its safe number in any week. Five good years in a row win, and play goes on.
 - A new crop and its date wait for the next sowing. Up to the last week of autumn, a new date for the standing crop applies at once, and if it's already past, the strip is cut in the next week.
 - Once autumn week 12 has been run, the year's harvest is over on every strip, cut or not, and any date that's given is next year's, unless rotation replaces that crop. Grain or hay that's still standing earns nothing that year, and the calendar starts from the cover that it leaves.
+- If the standing crop is going to be sown again, the two share one date, so an arrow on the Plan or Soil page moves this year's cut too.
 - Choosing another crop sets the date to the week it's ripe, but going back to the standing crop brings back that crop's own date. A strip is cut at most once a year, and its date is from spring week 9 to autumn week 12.
 - Rotation is off in a new game, and starting again leaves it as it was. If it's on at a sowing other than the first, a strip that would grow the same crop again gets the next of barley, wheat, millet, hay and barley, to be cut in the week that it's ripe. That's then the strip's plan. A wild strip stays wild, and keeps any date for mowing.
 - Only the setting at the sowing counts. Until then rotation changes no plan, so starting again keeps the plan without the rotation that was to come, as its dialog warns.

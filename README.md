@@ -57,7 +57,7 @@ These hold for every seed and every plan. The proofs cover the farm and its figu
 
 ## What's only tested
 - Every week of four-year games, with a generated seed and one year under a generated plan. Each catch, birth and death is worked out again from the strips and the counts, and has to match but for rounding. A lone hunter's move is checked in the same way. These tests take their rates from the program, so they don't judge those.
-- The balance, over games with fixed seeds. The hint above wins at least 90 games in 100 within seven years of a new game, and as many within 13 years of its two wild ones, in games that were played at random until then. The patchworks that are tried without rotating never do. With one harvest date, the rotations that are tried seldom win, for every set of two or more crops. The farms that are tried with a single crop, or rotating with every strip cut when it's ripe, never do. That's not promised for every plan, and a farm with no wild strip may win by leaving grain uncut as shelter. A harvest brings a feast and then a famine, the pests come back before the birds (in about one game in a hundred, one kind of bird keeps up), and a ruined farm can be won back after two years all wild.
+- The balance, over games with fixed seeds. The hint above wins at least 90 games in 100 within seven years of a new game, and as many within 13 years of its two wild ones, in games that were played at random until then. The patchworks that are tried without rotating never win. With one harvest date, the rotations that are tried seldom win, for every set of two or more crops. The farms that are tried with a single crop, or rotating with every strip cut when it's ripe, never do. That's not promised for every plan, and a farm with no wild strip may win by leaving grain uncut as shelter. A harvest brings a feast and then a famine, the pests come back before the birds (in about one game in a hundred, one kind of bird keeps up), and a ruined farm can be won back after two years all wild.
 - That soil changes no animals and no cover, against the same farm on other soil, and against three games from before there was soil.
 - That a game with rotation has the same animals, cover and money as one that's rotated by hand, in every week of five-year games with generated changes of plan.
 - That planning in winter changes none of that year's animals, cover or money, against the same farm left alone.
