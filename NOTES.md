@@ -1,8 +1,5 @@
 # Notes
 
-## Open questions
-- Does "on Graphs and on Field, red should mean only that" cover the whole page, or just its graphs? I took it as the whole page. So the ! for the same grain, "starving", and the news of a year that only lost money are now yellow, where they were red in 256 colors too.
-
 ## Rules that must always hold
 1. No animal appears or vanishes. Every change in a strip's numbers is a birth, a death or a move, and an animal that leaves for another strip arrives there.
 2. Each meal removes a real animal from the strip where the hunter is.
@@ -53,7 +50,7 @@
 - A strip's line gives the worth of its real cut, even if the date is past, and next year's once that cut is made or autumn is over, each on its own year's soil. From then on, an uncut crop with another planned after it is "cut never".
 - In the food web, a staple is a third of a hunter's food. A pest's arrow is heavy if it did a third of the week's damage. The weeks' dollars needn't add up to "To pests".
 - The Graphs page shows from three to ten years, by the window's width. Each column shows its weeks' highest count, and each species has its own scale. A year's number is left out where a cut's mark or the edge leaves no room for it.
-- On Graphs and on Field, in 16 colors as in 256, red means only that a hunter was too scarce: its graph's columns, "gone" in the food web, and news of too few. Other warnings there are yellow.
+- On the whole of the Graphs and Field pages, in 16 colors as in 256, red means only that a hunter was too scarce: its graph's columns, "gone" in the food web, and news of too few. Other warnings there are yellow.
 - The heading shortens the week's name, as in "Win 12", if a very long game leaves no room for it.
 - Once the first week has run, q asks, in place of any open dialog. Only y quits. n or Esc returns to the farm, running or paused as before, and no week runs meanwhile. Before the first week, which includes after starting again, q quits at once. Ctrl-C always does.
 - A window under 80 columns or under 24 rows shows only a message about its size, and no week runs. q and Ctrl-C still quit, at once. Every other key does nothing, then or later, including Ctrl-Z and those that answer a dialog.
