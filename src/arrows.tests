@@ -2,10 +2,8 @@
 import ./calendar
 import ./crops { Crop, CutWeek, Plan }
 import ./game { Game, Page }
-import ./player { Player, down, left, right, row_of, up }
+import ./player { Player, down, left, right, row_of, up, weeks }
 import ./steps { Steps, for_each_step }
-
-fn weeks(count: Size) -> Text { ".".repeat(count) }
 
 // The first strip's crop and date on the Field page.
 fn on_field(screen: Str) -> Text {

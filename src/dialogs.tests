@@ -1,7 +1,7 @@
 import ./calendar
 import ./game { Page }
 import ./patchworks { hint, rotated }
-import ./player { Player, down, left, right, screen_after, up }
+import ./player { Player, down, left, right, screen_after, up, weeks }
 
 test "the help fits on the smallest screen, and Enter closes it" {
   screen = screen_after("?")
@@ -39,10 +39,9 @@ test "the weeks and the plan stand still behind a dialog" {
 }
 
 test "starting again asks first, and replays the same plan the same way" {
-  weeks = ".".repeat(30)
-  expect screen_after("5{weeks}rn") == screen_after("5{weeks}")
-  expect screen_after("{weeks}5ry") == screen_after("5")
-  expect screen_after("{weeks}5ry{weeks}") == screen_after("5{weeks}")
+  expect screen_after("5{weeks(30)}rn") == screen_after("5{weeks(30)}")
+  expect screen_after("{weeks(30)}5ry") == screen_after("5")
+  expect screen_after("{weeks(30)}5ry{weeks(30)}") == screen_after("5{weeks(30)}")
 }
 
 test "a win is announced once, and play goes on" {
@@ -99,7 +98,7 @@ test "no week runs while q asks, and n or Esc goes back to the farm as it was" {
 test "a week that falls due with the q can't put a win in place of the question" {
   var player = Player.new()
   player.game = Game.new(1, hint)
-  _ = player.press("o{".".repeat(good_years_to_win * calendar.weeks_in_year - 1)} ")
+  _ = player.press("o{weeks(good_years_to_win * calendar.weeks_in_year - 1)} ")
   player.session.advance(300ms)
   expect player.press("q").contains("Quit the game?")
 }

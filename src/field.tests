@@ -1,20 +1,20 @@
 import ./calendar { weeks_in_year }
 import ./crops { Plan }
-import ./player { Player, down, row_of, screen_after, up }
+import ./player { Player, down, row_of, screen_after, up, weeks }
 import ./steps { Steps, for_each_step }
 
 test "ripe wheat whose date is moved into the past is still worth its price" {
-  screen = screen_after(".".repeat(20) + down.repeat(5))
+  screen = screen_after(weeks(20) + down.repeat(5))
   expect screen.contains("is worth up to $1,000.")
 }
 
 test "a strip that has been cut is described with the week of that cut, wherever its date goes" {
-  screen = screen_after(".".repeat(21) + up.repeat(3) + "5")
+  screen = screen_after(weeks(21) + up.repeat(3) + "5")
   expect screen.contains("Until then wheat, cut Sum 9.")
 }
 
 test "a wild strip that's given a date in winter speaks of next year" {
-  screen = screen_after("5" + ".".repeat(40) + down)
+  screen = screen_after("5" + weeks(40) + down)
   expect screen.contains("Next year it will earn nothing.")
 }
 
@@ -77,9 +77,9 @@ fn marked(screen: Str) -> List<Int> {
 test "the same grain again is marked from the strip's harvest until sowing" {
   var player = Player.new()
   expect marked(player.press(down.repeat(12))).is_empty()
-  expect marked(player.press(".".repeat(8))).is_empty()
+  expect marked(player.press(weeks(8))).is_empty()
   expect marked(player.press(".")) == [1]
-  expect marked(player.press(".".repeat(39))) == [1, 2, 3, 4, 5, 6, 7, 8, 9, 10]
+  expect marked(player.press(weeks(39))) == [1, 2, 3, 4, 5, 6, 7, 8, 9, 10]
   expect marked(player.press("3")) == [2, 3, 4, 5, 6, 7, 8, 9, 10]
 
   sown = player.press(".")
@@ -87,12 +87,12 @@ test "the same grain again is marked from the strip's harvest until sowing" {
 }
 
 test "the mark fits beside the longest name" {
-  expect screen_after("1" + ".".repeat(21)).contains("Barley! Wheat!")
+  expect screen_after("1" + weeks(21)).contains("Barley! Wheat!")
 }
 
 test "grain that's never cut is marked once autumn is over" {
-  expect not marked(screen_after(up.repeat(16) + ".".repeat(35))).has(1)
-  expect marked(screen_after(up.repeat(16) + ".".repeat(36))).has(1)
+  expect not marked(screen_after(up.repeat(16) + weeks(35))).has(1)
+  expect marked(screen_after(up.repeat(16) + weeks(36))).has(1)
 }
 
 test "whatever the player has done, only the same grain after a harvest is marked" (
@@ -116,12 +116,12 @@ test "whatever the player has done, only the same grain after a harvest is marke
 
 test "with rotation on, a strip shows its standing crop until the harvest, and then the next" {
   var player = Player.new()
-  standing = player.press("o....{up}")
+  standing = player.press("o{weeks(4)}{up}")
   expect row_of(standing, "Crop")[1] == "Wheat" and row_of(standing, "Cut")[1..3] == ["Sum", "10"]
   expect standing.contains("Its cut is worth up to $980.")
 
   // The other strips are cut a week sooner.
-  expect row_of(player.press(".".repeat(17)), "Crop")[1..3] == ["Wheat", "Millet"]
+  expect row_of(player.press(weeks(17)), "Crop")[1..3] == ["Wheat", "Millet"]
 
   cut = player.press(".")
   expect row_of(cut, "Crop")[1] == "Millet" and row_of(cut, "Cut")[1..3] == ["Aut", "4"]

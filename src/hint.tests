@@ -4,7 +4,7 @@ import ./books { year_of_win }
 import ./crops { Crop, CutWeek, Plan }
 import ./game { Game }
 import ./patchworks { hint }
-import ./player { Player, right }
+import ./player { Player, keys_to_choose, years }
 import ./strip { strip_count }
 
 const readme: Str = embed "../README.md"
@@ -25,15 +25,11 @@ test "README.md gives each step that these tests take" {
   )
 }
 
-// Each year ends with Enter, in case it has won the game.
-fn years(count: Size) -> Text { "{".".repeat(48)}\r".repeat(count) }
-
 test "a player who is stuck after year 1 wins by the hint" {
   var player = Player.new()
   _ = player.press(years(1))
-  _ = player.press("5{right}".repeat(10) + years(2))
-  for plan in hint { _ = player.press("{Int(plan.crop) + 1}{right}") }
-  _ = player.press("o{years(6)}")
+  _ = player.press(keys_to_choose([Crop.wild; strip_count]) + years(2))
+  _ = player.press("{keys_to_choose(hint.map(plan => plan.crop))}o{years(6)}")
   expect year_of_win(player.game.farm.finished_years) == 9
 }
 

@@ -3,7 +3,7 @@ import sockets { FakeSignals }
 import system { FakeEnv, FakeLog, FakeStdin, FakeStdout }
 import unix { FakeTerminal }
 import extra/tui
-import ./player { is_red, row_of }
+import ./player { is_red, row_of, weeks }
 
 with Env = FakeEnv.new(),
   Log = FakeLog.new(),
@@ -103,11 +103,11 @@ test "a seed that's out of range is refused before the screen opens" {
 
 // For each species, whether each column of its graph is red, after these weeks on a terminal with
 // 16 colors.
-fn red_columns_after(weeks: Size) -> List<List<Bool>> {
+fn red_columns_after(weeks_run: Size) -> List<List<Bool>> {
   run_as_written()
   Env.vars["TERM"] = "xterm"
   Env.arguments = ["--seed", "1"]
-  Stdin.after(1s, "{".".repeat(weeks)}\t\t")
+  Stdin.after(1s, "{weeks(weeks_run)}\t\t")
   Stdin.after(2s, "\x03")
   expect main() == 130 and not Stdout.out.contains("38;5;")
 

@@ -1,7 +1,7 @@
 import ./crops { Plan }
 import ./farm { Plans, monoculture }
 import ./patchworks { forecast, hint, staggered }
-import ./player { Player, down, left, row_of, screen_after, up }
+import ./player { Player, down, left, row_of, screen_after, shift_tab, up, weeks, years }
 import ./steps { Steps, for_each_step }
 
 fn drawn(plans: Plans) -> List<Text> { page_of(Game.new(1, plans)) }
@@ -38,24 +38,23 @@ test "each cut is marked in its own week" (plans: Plans) {
 
 test "the calendar shows cover only in the weeks when some strip has 50%" (plans: Plans) {
   marks = drawn(plans)[13].char_list()[first_column..]
-  years = plans.map(plan => forecast(plan))
+  forecasts = plans.map(plan => forecast(plan))
   for week in 0..weeks_in_year {
-    expect (marks[week] == '■') == years.any(year => year[week].cover >= 50)
+    expect (marks[week] == '■') == forecasts.any(year => year[week].cover >= 50)
   }
 }
 
 test "a new wild strip gives no cover in its first spring, and nor does one that was mown late" {
-  year = ".".repeat(weeks_in_year)
-  screen = screen_after(each("{year}5\t", "5{down}{year}\t"))
+  screen = screen_after(each("{years(1)}5\t", "5{down}{years(1)}\t"))
   expect row_of(screen, "Cover")[1].starts_with("×××××××")
 }
 
 test "the calendar names its year, and says when a date also moves this year's cut" {
-  for (weeks, year) in [(0, "1"), (1, "2"), (48, "2"), (49, "3")] {
-    expect screen_after(".".repeat(weeks) + "\t").lines()[2].starts_with("Year {year} ")
+  for (weeks_run, year) in [(0, "1"), (1, "2"), (48, "2"), (49, "3")] {
+    expect screen_after(weeks(weeks_run) + "\t").lines()[2].starts_with("Year {year} ")
   }
 
-  expect screen_after("5{".".repeat(35)}\t{left}").contains("Its cut next week")
+  expect screen_after("5{weeks(35)}\t{left}").contains("Its cut next week")
 }
 
 fn check_against_next_year(current: Game) {
@@ -112,7 +111,7 @@ test "the soil and the worth are the next sowing's, and follow each key" {
 }
 
 test "a cut that's still going to be made counts against next year's soil" {
-  uncut = up.repeat(16) + ".".repeat(35)
+  uncut = up.repeat(16) + weeks(35)
   expect soil_and_worth(screen_after("{uncut}\t"), 0) == "90% $0"
 
   screen = screen_after("{uncut}{down}\t")
@@ -121,7 +120,7 @@ test "a cut that's still going to be made counts against next year's soil" {
 }
 
 test "a date that comes too late for this year doesn't count against the soil" {
-  screen = screen_after("{up.repeat(16)}{".".repeat(36)}{down}\t")
+  screen = screen_after("{up.repeat(16)}{weeks(36)}{down}\t")
   expect soil_and_worth(screen, 0) == "90% $630"
   expect screen.contains("Next year it is worth up to $630.")
 }
@@ -162,12 +161,12 @@ test "with rotation on, the calendar has the next crop, and the line has the sta
   expect row_of(player.press("o\t"), "1 ")[1] == "Wheat"
 
   // The standing crop's date is moved on the Field page.
-  screen = player.press(".\x1b[Z{up}\t")
+  screen = player.press(".{shift_tab}{up}\t")
   expect row_of(screen, "1 ")[1] == "Millet"
   expect row_of(screen, "1 ").last_items(4) == ["Aut", "4", "90%", "$967"]
   expect screen.contains("Strip 1: millet from the next sowing. Until then wheat, cut Sum 10.")
 
   // Hay's seed costs less than millet's.
-  expect row_of(player.press(".".repeat(48)), "Cover").last() == "$4,550"
+  expect row_of(player.press(weeks(48)), "Cover").last() == "$4,550"
   expect row_of(player.press("o"), "Cover").last() == "$4,800"
 }

@@ -1,6 +1,7 @@
 // Plays a game through the view, with no terminal.
 import extra/term_ui as ui
 import extra/tui { Frame }
+import ./crops { Crop }
 import ./game { Game }
 import ./view
 
@@ -8,6 +9,17 @@ pub const up = "\x1b[A"
 pub const down = "\x1b[B"
 pub const right = "\x1b[C"
 pub const left = "\x1b[D"
+pub const shift_tab = "\x1b[Z"
+
+// The keys that run this many weeks.
+pub fn weeks(count: Size) -> Text { ".".repeat(count) }
+
+pub fn years(count: Size) -> Text { weeks(48 * count) }
+
+// The keys that choose a crop for each strip, from the selected one eastward.
+pub fn keys_to_choose(crops: [Crop]) -> Text {
+  crops.map(crop => "{Int(crop) + 1}{right}").join("")
+}
 
 pub data Player { game: Game, session: ui.Session, size: (Int, Int) }
 

@@ -3,13 +3,9 @@ import ./calendar
 import ./crops { Plan }
 import ./farm { Farm, Plans }
 import ./game { Game, Page }
-import ./patchworks { next_in_rotation }
-import ./player { Player, down, right, screen_after, up }
+import ./patchworks { hint, next_in_rotation }
+import ./player { Player, down, keys_to_choose, right, screen_after, up, weeks, years }
 import ./strip { Place, strip_count }
-
-fn weeks(count: Size) -> Text { ".".repeat(count) }
-
-fn years(count: Size) -> Text { weeks(48 * count) }
 
 fn farm_after(keys: Str) -> Farm {
   var player = Player.new()
@@ -35,7 +31,7 @@ fn sales(land: Farm) -> List<Size> { land.finished_years.map(year => year.sales)
 
 test "the plan that README.md suggests wins in year 5 with one key" {
   var player = Player.new()
-  for digit in "1253412534".char_list() { _ = player.press("{digit}{right}") }
+  _ = player.press(keys_to_choose(hint.map(plan => plan.crop)))
   expect player.press("o{years(5)}").contains("You've won!")
   expect player.press("\r").contains("★ Won in 5")
 

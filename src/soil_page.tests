@@ -1,13 +1,10 @@
 import extra/term_ui as ui
 import ./crops { Plan }
-import ./patchworks { next_in_rotation }
-import ./player { Player, down, right, row_of, screen_after, up }
+import ./patchworks { hint, next_in_rotation }
+import ./player {
+  Player, down, keys_to_choose, right, row_of, screen_after, shift_tab, up, weeks, years,
+}
 import ./steps { Steps, for_each_step }
-
-// Shift-Tab, from the Field page.
-const to_soil = "\x1b[Z"
-
-fn years(count: Size) -> Text { ".".repeat(48 * count) }
 
 // The three cells of a strip under a label such as "Year 2" or "Next".
 fn cells(screen: Str, label: Str, place: Place = 0) -> List<Text> {
@@ -33,7 +30,7 @@ test "the Soil page comes after Years, and has only the next sowing before year 
 
 test "the Field page's keys choose and plan the strips" {
   var player = Player.new()
-  screen = player.press(".{to_soil}{right}1{up}")
+  screen = player.press(".{shift_tab}{right}1{up}")
   expect ui.highlighted_text(player.frame()).trim() == "2"
   expect cells(screen, "Year 1", 1) == ["Wheat", "100%", "–"]
   expect cells(screen, "Next", 1) == ["Barley", "90%", "Sum 4"]
@@ -42,7 +39,7 @@ test "the Field page's keys choose and plan the strips" {
 
 test "with rotation on, the next sowing has the crop, soil and date that come true" {
   var player = Player.new()
-  screen = player.press("o.{up}{to_soil}")
+  screen = player.press("o.{up}{shift_tab}")
   expect cells(screen, "Next") == ["Millet", "90%", "Aut 4"]
   expect screen.contains("Until then wheat, cut Sum 10.")
   expect cells(player.press(years(1)), "Year 2")[..2] == ["Millet", "90%"]
@@ -50,7 +47,7 @@ test "with rotation on, the next sowing has the crop, soil and date that come tr
 
 test "starting again clears the record and mends the soil" {
   var player = Player.new((80, 50))
-  tired = player.press(years(5) + to_soil)
+  tired = player.press(years(5) + shift_tab)
   restarted = player.press("ry")
   expect years_shown(restarted).is_empty()
   for place in 0..strip_count {
@@ -61,40 +58,38 @@ test "starting again clears the record and mends the soil" {
 }
 
 test "a cut in the last week of autumn is on record, and tires the soil" {
-  screen = screen_after("{up.repeat(16)}{".".repeat(35)}{down}{".".repeat(13 + 48)}{to_soil}")
+  screen = screen_after("{up.repeat(16)}{weeks(35)}{down}{weeks(13 + 48)}{shift_tab}")
   expect cells(screen, "Year 1") == ["Wheat", "100%", "$211"]
   expect cells(screen, "Year 2") == ["Wheat", "80%", "$93"]
 }
 
 test "a crop that was never cut has a dash" {
-  screen = screen_after("{up.repeat(16)}{".".repeat(36)}{down}{".".repeat(12 + 48)}{to_soil}")
+  screen = screen_after("{up.repeat(16)}{weeks(36)}{down}{weeks(12 + 48)}{shift_tab}")
   expect cells(screen, "Year 1") == ["Wheat", "100%", "–"]
   expect cells(screen, "Year 2") == ["Wheat", "90%", "$199"]
 }
 
 test "a cut that sold for nothing has $0, and still tires the soil" {
   var player = Player.new()
-  expect cells(player.press("{down.repeat(12)}{".".repeat(8)}{to_soil}"), "Year 1")[2] == "–"
+  expect cells(player.press("{down.repeat(12)}{weeks(8)}{shift_tab}"), "Year 1")[2] == "–"
   expect cells(player.press("."), "Year 1")[2] == "$0"
-  expect row_of(player.press("{".".repeat(39)}3\t\t"), "1 ").last_items(2) == ["90%", "$967"]
-  expect cells(player.press("{years(1)}{to_soil}{to_soil}"), "Year 2") == ["Millet", "90%", "$439"]
+  expect row_of(player.press("{weeks(39)}3\t\t"), "1 ").last_items(2) == ["90%", "$967"]
+  expect cells(player.press("{years(1)}{shift_tab}{shift_tab}"), "Year 2")
+    == ["Millet", "90%", "$439"]
 }
 
 test "a wild strip has $0 if it was mown, and otherwise a dash" {
-  screen = screen_after("5{right}5{down}{years(1)}{to_soil}")
+  screen = screen_after("5{right}5{down}{years(1)}{shift_tab}")
   expect cells(screen, "Year 1", 0)[2] == "–" and cells(screen, "Year 1", 1)[2] == "$0"
 }
 
 test "the rotation that README.md suggests wins in year 5 by hand too" {
   var player = Player.new((80, 50))
-  for digit in "1253412534".char_list() { _ = player.press("{digit}{right}") }
-  _ = player.press(to_soil + years(1))
+  _ = player.press(keys_to_choose(hint.map(plan => plan.crop)))
+  _ = player.press(shift_tab + years(1))
   for _ in 0..4 {
-    for plan in copy player.game.farm.plans {
-      _ = player.press("{Int(next_in_rotation(plan.crop)) + 1}{right}")
-    }
-
-    _ = player.press(years(1))
+    next_crops = player.game.farm.plans.map(plan => next_in_rotation(plan.crop))
+    _ = player.press(keys_to_choose(next_crops) + years(1))
   }
 
   screen = player.press("\r")
@@ -111,7 +106,7 @@ test "the rotation that README.md suggests wins in year 5 by hand too" {
 
 test "two years of rest mend the poorest soil, and a larger window shows earlier years" {
   var player = Player.new()
-  screen = player.press("{years(4)}4{years(1)}5{years(1)}2{years(1)}{to_soil}")
+  screen = player.press("{years(4)}4{years(1)}5{years(1)}2{years(1)}{shift_tab}")
   expect cells(screen, "Year 5") == ["Hay", "40%", "$113"]
   expect cells(screen, "Year 6") == ["Wild", "70%", "–"]
   expect cells(screen, "Year 7") == ["Wheat", "100%", "$649"]
@@ -129,8 +124,8 @@ test "whatever the player has done, each year's sales add up to those on the Yea
   for_each_step(first, steps, current => {
     var player = Player.new((80, 50))
     player.game = copy current
-    screen = player.press(to_soil)
-    years_page = player.press(to_soil)
+    screen = player.press(shift_tab)
+    years_page = player.press(shift_tab)
     expect years_shown(screen).size == current.farm.weeks_run.ceil_div(48)
     for year in years_shown(screen) {
       sold = List.filled_by(strip_count, place => cells(screen, "Year {year}", place)[2])

@@ -4,7 +4,7 @@ import ./crops { Plan }
 import ./game { Dialog }
 import ./patchworks { after_weeks, hint, patchwork, rotated, run_year }
 import ./species { Species }
-import ./player { Player, down, left, right, row_of, screen_after, up }
+import ./player { Player, down, left, right, row_of, screen_after, shift_tab, up, weeks }
 
 test "the game opens paused, on ten strips of wheat" {
   screen = screen_after("")
@@ -38,7 +38,7 @@ test "planning another crop and then going back keeps the standing one's date" {
   screen = player.press("{up}{up}{up}...{each("5", "1{down}", "34")}2")
   expect row_of(screen, "Cut")[1..3] == ["Sum", "12"]
 
-  _ = player.press(".".repeat(21))
+  _ = player.press(weeks(21))
   expect player.game.farm.strips[0].cut_in == 23
 }
 
@@ -50,8 +50,8 @@ table Press | keys: Str {
   wild      | "5"
   later     | up
   earlier   | down
-  month     | "...."
-  half_year | "........................"
+  month     | weeks(4)
+  half_year | weeks(24)
 }
 
 type Presses = List<Press> where it.size <= 24
@@ -71,8 +71,8 @@ test "whatever keys are pressed, a strip grows what was chosen and is cut when t
       if planned.crop == standing.crop { standing = planned }
     }
 
-    for weeks in weeks_before..weeks_before + press.keys.count(".") {
-      week = weeks % 48
+    for weeks_run in weeks_before..weeks_before + press.keys.count(".") {
+      week = weeks_run % 48
       if week == 0 {
         standing = planned
         cut_in = none
@@ -89,24 +89,24 @@ test "whatever keys are pressed, a strip grows what was chosen and is cut when t
 
 test "a date that's given to a wild strip in winter is next year's" {
   var player = Player.new()
-  screen = player.press("5{".".repeat(38)}{down.repeat(3)}")
+  screen = player.press("5{weeks(38)}{down.repeat(3)}")
   expect row_of(screen, "Cut")[1..3] == ["Aut", "10"]
   expect screen.contains("Strip 1: cover 92%. Next year it will earn nothing.")
   expect player.press(".").contains("Strip 1: cover 88%.")
 
-  winter = player.press(".".repeat(9))
+  winter = player.press(weeks(9))
   expect winter.contains("Year 1, Winter week 12") and winter.contains("Strip 1: cover 66%.")
   expect player.game.farm.year.fewest == [39, 7, 2]
   expect after_weeks(1, patchwork("wild"), 48).year.fewest == [39, 7, 2]
 
-  autumn = player.press(".".repeat(33))
+  autumn = player.press(weeks(33))
   expect autumn.contains("Year 2, Autumn week 9") and autumn.contains("Strip 1: cover 100%.")
   expect player.press(".").contains("Strip 1: cover 5%.")
 }
 
 test "the Plan page knows that a date given in winter leaves the strip standing" {
   var player = Player.new()
-  screen = player.press("5{".".repeat(38)}{down.repeat(3)}\t")
+  screen = player.press("5{weeks(38)}{down.repeat(3)}\t")
   expect row_of(screen, "Cover")[1].starts_with("■".repeat(12))
   expect player.press("2")
     .contains("Strip 1: wheat from the next sowing. Until then wild, cut never.")
@@ -118,25 +118,25 @@ test "the Plan page knows that a date given in winter leaves the strip standing"
 
 test "a forgotten crop can still be cut in the last week of autumn" {
   var player = Player.new()
-  screen = player.press("{up.repeat(16)}{".".repeat(35)}{down}")
+  screen = player.press("{up.repeat(16)}{weeks(35)}{down}")
   expect screen.contains("Autumn week 11") and screen.contains("Sales $6,836,")
   expect player.press(".").contains("Sales $7,047,") and player.game.farm.strips[0].cut_in == 35
 }
 
 test "a crop that's still standing when autumn ends earns nothing that year" {
   var player = Player.new()
-  screen = player.press("{up.repeat(16)}{".".repeat(36)}{down}")
+  screen = player.press("{up.repeat(16)}{weeks(36)}{down}")
   expect screen.contains("Next year it is worth up to $630.")
 
-  _ = player.press(".".repeat(12))
+  _ = player.press(weeks(12))
   expect player.game.farm.strips[0].cut_in is none and player.game.farm.year.sales == 6836
-  _ = player.press(".".repeat(48))
+  _ = player.press(weeks(48))
   expect player.game.farm.strips[0].cut_in == 35 and player.game.farm.year.sales == 5839
 }
 
 test "the table shows each strip's real counts" {
   var player = Player.new()
-  screen = player.press(".".repeat(15))
+  screen = player.press(weeks(15))
   for at, title in ["Hoppers", "Mice", "Lizards", "Kestrels", "Secretary"] {
     counts = player.game.farm.census.of(Species.all[at]).tallies
       .map(tally => if tally.count == 0 { "·" } else { "{tally.count}" })
@@ -227,11 +227,11 @@ fn Game.state(self) -> Text {
 // Every key but q and Ctrl-C.
 fn other_keys() -> List<Text> {
   typed = List.filled_by(127, code => "{Char(u8(code + 1))}")
-  typed.filter(key => key != "q" and key != "\x03") + [up, down, left, right, "\x1b[Z"]
+  typed.filter(key => key != "q" and key != "\x03") + [up, down, left, right, shift_tab]
 }
 
 test "whatever was going on, nothing changes in a small window, then or later" (
-  weeks: Week,
+  weeks_run: Week,
   page: Page,
   is_running: Bool,
   columns: u8,
@@ -240,7 +240,7 @@ test "whatever was going on, nothing changes in a small window, then or later" (
   set_time_limit(120s)
   size: (Int, Int) = each((columns % 80, rows % 40), (columns % 120, rows % 24))
   var player = Player.new()
-  _ = player.press("{right}{up}+{".".repeat(weeks)}")
+  _ = player.press("{right}{up}+{weeks(weeks_run)}")
   player.game = Game {
     ..player.game,
     page,
@@ -281,13 +281,13 @@ test "once a week has run, no key but Ctrl-C ends the game, unless it's a y to t
 
 test "Tab turns the page, and Shift-Tab turns it back" {
   expect screen_after("\t").contains("Feasts") and screen_after("\t\t").contains("max ")
-  expect screen_after("\t\x1b[Z") == screen_after("")
+  expect screen_after("\t{shift_tab}") == screen_after("")
 }
 
 test "every row of the ledger adds up, from the counts that were on the farm" {
-  weeks = each(1, 21, 48, 49, 70)
+  weeks_run = each(1, 21, 48, 49, 70)
   var player = Player.new()
-  screen = player.press("{right}\t\t\t{".".repeat(weeks)}")
+  screen = player.press("{right}\t\t\t{weeks(weeks_run)}")
   rows = screen.lines()
     .map(line => line.words().filter_map(word => word.to_int()))
     .filter(row => row.size == 9)
@@ -296,8 +296,8 @@ test "every row of the ledger adds up, from the counts that were on the farm" {
     expect row[..3].sum() - row[3..8].sum() == row[8] and row.all(amount => amount >= 0)
   }
 
-  week_ago = after_weeks(1, farm.monoculture, weeks - 1).census.of(:mouse)
-  at_sowing = after_weeks(1, farm.monoculture, (weeks - 1) / 48 * 48).census.of(:mouse)
+  week_ago = after_weeks(1, farm.monoculture, weeks_run - 1).census.of(:mouse)
+  at_sowing = after_weeks(1, farm.monoculture, (weeks_run - 1) / 48 * 48).census.of(:mouse)
   now = player.game.farm.census.of(:mouse)
   expect [rows[1][0], rows[6][0], rows[11][0]]
     == [week_ago.count(1), at_sowing.count(1), at_sowing.total()]
@@ -322,7 +322,7 @@ test "any keys can be pressed in a window of any size" (choices: List<u8>, colum
 }
 
 test "no page is cut short on the smallest screen" {
-  screen = screen_after(".".repeat(each(0, 70, 10 * 48)) + "\t".repeat(each(0..Page.all.size)))
+  screen = screen_after(weeks(each(0, 70, 10 * 48)) + "\t".repeat(each(0..Page.all.size)))
   expect not screen.contains("…") and screen.contains("q quit")
 }
 
@@ -348,7 +348,7 @@ test "the heading fits the smallest screen after a late win, and after a century
 test "every page says that rotation is on, and keeps all of its keys on the smallest screen" {
   (space, action) = each(("", "run"), (" ", "pause"))
   var player = Player.new()
-  off = player.press(".".repeat(each(0, 70, 10 * 48)) + "\t".repeat(each(0..Page.all.size)) + space)
+  off = player.press(weeks(each(0, 70, 10 * 48)) + "\t".repeat(each(0..Page.all.size)) + space)
   on = player.press("o")
   expect not off.contains("Rotation") and not on.contains("…")
   expect on.lines()[23].ends_with("cut Space {action} +- speed Tab page ? help q quit Rotation on")
