@@ -2,19 +2,10 @@
 import ./calendar
 import ./crops { Crop, CutWeek, Plan }
 import ./game { Game, Page }
-import ./player { Player, down, left, right, row_of, up, weeks }
+import ./player { Player, down, left, right, up, weeks }
+import ./screens { crop_and_date, soil_and_worth }
 import ./steps { Steps, for_each_step }
-
-// The first strip's crop and date on the Field page.
-fn on_field(screen: Str) -> Text {
-  "{row_of(screen, "Crop")[1]} {row_of(screen, "Cut")[1..3].join(" ")}"
-}
-
-// The first strip's crop, date, soil and worth on the Plan page.
-fn on_plan(screen: Str) -> Text {
-  row = row_of(screen, "1 ")
-  "{row[1]} {row.last_items(4).join(" ")}"
-}
+import ./strip { strip_count }
 
 // The week of the first strip's cut in each year, and what it sold for.
 fn cuts(player: Player) -> List<(Int?, Int?)> {
@@ -26,42 +17,39 @@ fn cuts(player: Player) -> List<(Int?, Int?)> {
 
 test "on the Plan page, they move the date of rotation's crop, and leave the standing one's" {
   var player = Player.new()
-  expect on_plan(player.press("o{weeks(16)}\t{left.repeat(5)}")) == "Millet Sum 11 90% $0"
-  expect on_plan(player.press(right.repeat(3))) == "Millet Aut 2 90% $580"
+  unripe = player.press("o{weeks(16)}\t{left.repeat(5)}")
+  expect crop_and_date(unripe, :plan) == "Millet Sum 11" and soil_and_worth(unripe) == "90% $0"
+
+  riper = player.press(right.repeat(3))
+  expect crop_and_date(riper, :plan) == "Millet Aut 2" and soil_and_worth(riper) == "90% $580"
+
   _ = player.press(weeks(80))
   expect cuts(player) == [(20, 767), (25, 289)]
 }
 
 test "after a harvest, the Field page's arrows choose rotation's crop, and move its date" {
   var player = Player.new()
-  expect on_field(player.press("o{weeks(48)}{up}{up}")) == "Millet Aut 6"
+  expect crop_and_date(player.press("o{weeks(48)}{up}{up}"), :field) == "Millet Aut 6"
 
   off = player.press("o")
-  expect on_field(off) == "Millet Aut 6"
-  expect row_of(off, "Crop")[2..].join(" ") == "Wheat! ".repeat(9).trim()
-  expect row_of(off, "Cut")[3..].join(" ") == "Sum 9 ".repeat(9).trim()
-  expect on_field(player.press("2")) == "Wheat! Sum 9"
+  expect crop_and_date(off, :field) == "Millet Aut 6"
+  for place in 1..strip_count { expect crop_and_date(off, :field, place) == "Wheat! Sum 9" }
+  expect crop_and_date(player.press("2"), :field) == "Wheat! Sum 9"
 }
 
 test "until the harvest, the Field page's arrows move the standing crop's date" {
   var player = Player.new()
-  expect on_field(player.press("o{weeks(4)}{up.repeat(3)}")) == "Wheat Sum 12"
+  expect crop_and_date(player.press("o{weeks(4)}{up.repeat(3)}"), :field) == "Wheat Sum 12"
   _ = player.press(weeks(92))
   expect cuts(player) == [(23, 606), (27, 588)] and player.game.farm.strips[0].crop == :millet
 }
 
-// The first strip's crop and date, as they're read from the Field, Plan or Soil page.
-fn plan_on(screen: Str, page: Page) -> Plan {
-  (title, words) = match page {
-    :plan => (row_of(screen, "1 ")[1], row_of(screen, "1 ").last_items(4).join(" "))
-    :soil => (row_of(screen, "Next")[1], row_of(screen, "Cut")[1..3].join(" "))
-    else => (row_of(screen, "Crop")[1], row_of(screen, "Cut")[1..3].join(" "))
-  }
-
-  crop = Crop.all.first_where(crop => title.starts_with(crop.title)) else panic("no crop {title}")
+// The plan that words such as "Wheat! Sum 9" stand for.
+fn as_plan(words: Str) -> Plan {
+  crop = Crop.all.first_where(crop => words.starts_with(crop.title)) else panic("no crop {words}")
   cut = List
     .filled_by(48, week => calendar.short_name(week))
-    .find_where(name => "{words} ".starts_with("{name} "))
+    .find_where(name => words.ends_with(name))
   Plan { crop, cut: cut.map(week => CutWeek.of(week) else panic("a cut in week {week}")) }
 }
 
@@ -79,9 +67,9 @@ test "whatever the player has done, an arrow moves the date that's shown, and no
   for_each_step(first, steps, current => {
     for arrow in [later, earlier] {
       var player = player_on(page, current)
-      shown = plan_on(player.press(""), page)
+      shown = as_plan(crop_and_date(player.press(""), page))
       moved = if arrow == later { shown.later() } else { shown.earlier() }
-      expect plan_on(player.press(arrow), page) == moved
+      expect as_plan(crop_and_date(player.press(arrow), page)) == moved
 
       var plans = current.farm.plans, dates = current.farm.cuts
       plans[0] = moved

@@ -1,6 +1,7 @@
 import ./calendar { weeks_in_year }
 import ./crops { Plan }
-import ./player { Player, down, row_of, screen_after, up, weeks }
+import ./player { Player, down, screen_after, up, weeks }
+import ./screens { crop_and_date }
 import ./steps { Steps, for_each_step }
 
 test "ripe wheat whose date is moved into the past is still worth its price" {
@@ -117,17 +118,19 @@ test "whatever the player has done, only the same grain after a harvest is marke
 test "with rotation on, a strip shows its standing crop until the harvest, and then the next" {
   var player = Player.new()
   standing = player.press("o{weeks(4)}{up}")
-  expect row_of(standing, "Crop")[1] == "Wheat" and row_of(standing, "Cut")[1..3] == ["Sum", "10"]
+  expect crop_and_date(standing, :field) == "Wheat Sum 10"
   expect standing.contains("Its cut is worth up to $980.")
 
   // The other strips are cut a week sooner.
-  expect row_of(player.press(weeks(17)), "Crop")[1..3] == ["Wheat", "Millet"]
+  others_cut = player.press(weeks(17))
+  expect crop_and_date(others_cut, :field) == "Wheat Sum 10"
+  expect crop_and_date(others_cut, :field, 1) == "Millet Aut 4"
 
   cut = player.press(".")
-  expect row_of(cut, "Crop")[1] == "Millet" and row_of(cut, "Cut")[1..3] == ["Aut", "4"]
+  expect crop_and_date(cut, :field) == "Millet Aut 4"
   expect cut.contains("Strip 1: millet from the next sowing. Until then wheat, cut Sum 10.")
   expect marked(cut).is_empty()
 
   off = player.press("o")
-  expect row_of(off, "Crop")[1] == "Wheat!" and row_of(off, "Cut")[1..3] == ["Sum", "10"]
+  expect crop_and_date(off, :field) == "Wheat! Sum 10"
 }

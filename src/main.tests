@@ -3,7 +3,8 @@ import sockets { FakeSignals }
 import system { FakeEnv, FakeLog, FakeStdin, FakeStdout }
 import unix { FakeTerminal }
 import extra/tui
-import ./player { is_red, row_of, weeks }
+import ./player { weeks }
+import ./screens { crop_and_date, is_red, row_of }
 
 with Env = FakeEnv.new(),
   Log = FakeLog.new(),
@@ -72,7 +73,8 @@ test "the game stands still as soon as the window is small, before the signal sa
   resize_after(12s, 80, 24)
   Stdin.after(12_600ms, "qy")
   expect main() == 0
-  expect last_screen().contains("Spring week 3  ▶▶") and row_of(last_screen(), "Crop")[1] == "Wheat"
+  expect last_screen().contains("Spring week 3  ▶▶")
+  expect crop_and_date(last_screen(), :field) == "Wheat Sum 9"
 }
 
 test "Ctrl-Z leaves the screen, unless the window is too small" {

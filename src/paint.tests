@@ -3,7 +3,8 @@ import ./farm { Plans, monoculture }
 import ./game { Game, Page }
 import ./hunters { Hunter }
 import ./patchworks { hint, patchwork }
-import ./player { Player, is_red }
+import ./player { Player }
+import ./screens { is_red }
 
 // A shortage is told by a hunter's graph, by its being gone from the food web, and by the news.
 fn check_reds(edit player: Player) {

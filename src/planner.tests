@@ -1,7 +1,8 @@
 import ./crops { Plan }
 import ./farm { Plans, monoculture }
 import ./patchworks { forecast, hint, staggered }
-import ./player { Player, down, left, row_of, screen_after, shift_tab, up, weeks, years }
+import ./player { Player, down, left, screen_after, shift_tab, up, weeks, years }
+import ./screens { crop_and_date, row_of, soil_and_worth }
 import ./steps { Steps, for_each_step }
 
 fn drawn(plans: Plans) -> List<Text> { page_of(Game.new(1, plans)) }
@@ -86,11 +87,6 @@ test "whatever the player has done, the calendar has the cover of the year that'
   })
 }
 
-// The last two columns of a strip's row.
-fn soil_and_worth(screen: Str, place: Place) -> Text {
-  row_of(screen, "{place + 1} ").last_items(2).join(" ")
-}
-
 fn total_on(screen: Str) -> Text { row_of(screen, "Feasts").last() else panic("an empty row") }
 
 test "the soil and the worth are the next sowing's, and follow each key" {
@@ -105,23 +101,23 @@ test "the soil and the worth are the next sowing's, and follow each key" {
   expect total_on(unsown) == "$10,000" and total_on(sown) == "$8,000"
 
   barley = player.press("1")
-  expect soil_and_worth(barley, 0) == "90% $832" and total_on(barley) == "$8,032"
-  expect soil_and_worth(player.press("4"), 0) == "90% $315"
+  expect soil_and_worth(barley) == "90% $832" and total_on(barley) == "$8,032"
+  expect soil_and_worth(player.press("4")) == "90% $315"
   expect player.game.farm.strips[0].soil == 100
 }
 
 test "a cut that's still going to be made counts against next year's soil" {
   uncut = up.repeat(16) + weeks(35)
-  expect soil_and_worth(screen_after("{uncut}\t"), 0) == "90% $0"
+  expect soil_and_worth(screen_after("{uncut}\t")) == "90% $0"
 
   screen = screen_after("{uncut}{down}\t")
-  expect soil_and_worth(screen, 0) == "80% $560"
+  expect soil_and_worth(screen) == "80% $560"
   expect screen.contains("Its cut next week is worth up to $700.")
 }
 
 test "a date that comes too late for this year doesn't count against the soil" {
   screen = screen_after("{up.repeat(16)}{weeks(36)}{down}\t")
-  expect soil_and_worth(screen, 0) == "90% $630"
+  expect soil_and_worth(screen) == "90% $630"
   expect screen.contains("Next year it is worth up to $630.")
 }
 
@@ -147,7 +143,7 @@ test "whatever the player has done, the soil, the worth and the total come true"
       for place, ground in land.strips {
         worth = ground.cut_in.map(week => ground.crop.worth_in(week) * ground.soil / 100) else 0
         expect soil_and_worth(page, place) == "{ground.soil}% {money(worth)}"
-        expect row_of(page, "{place + 1} ")[1] == ground.crop.title
+        expect crop_and_date(page, :plan, place).starts_with("{ground.crop.title} ")
       }
 
       expect total_on(page) == money(land.year.sales + land.year.lost_to_pests)
@@ -158,12 +154,11 @@ test "whatever the player has done, the soil, the worth and the total come true"
 
 test "with rotation on, the calendar has the next crop, and the line has the standing one's date" {
   var player = Player.new()
-  expect row_of(player.press("o\t"), "1 ")[1] == "Wheat"
+  expect crop_and_date(player.press("o\t"), :plan) == "Wheat Sum 9"
 
   // The standing crop's date is moved on the Field page.
   screen = player.press(".{shift_tab}{up}\t")
-  expect row_of(screen, "1 ")[1] == "Millet"
-  expect row_of(screen, "1 ").last_items(4) == ["Aut", "4", "90%", "$967"]
+  expect crop_and_date(screen, :plan) == "Millet Aut 4" and soil_and_worth(screen) == "90% $967"
   expect screen.contains("Strip 1: millet from the next sowing. Until then wheat, cut Sum 10.")
 
   // Hay's seed costs less than millet's.

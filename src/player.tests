@@ -64,16 +64,3 @@ pub fn screen_after(keys: Str) -> Text {
   var player = Player.new()
   player.press(keys)
 }
-
-// The words of the first line that starts with this text.
-pub fn row_of(screen: Str, start: Str) -> List<Text> {
-  line = screen.lines().first_where(line => line.trim().starts_with(start))
-    else panic("no row {start} in\n{screen}")
-  line.words().map(word => "{word}")
-}
-
-// Whether a terminal with 16 colors shows this style's text or background in either of its reds.
-pub fn is_red(style: tui.Style) -> Bool {
-  drawn = tui.format_runs([tui.Run { text: "x", style }], :ansi16)
-  drawn.cut('m').0.split(';').any(code => code is "31" | "91" | "41" | "101")
-}

@@ -1,6 +1,6 @@
 import ./farm { monoculture }
 import ./patchworks { after_weeks, hint, patchwork, staggered }
-import ./player { row_of }
+import ./screens { row_of }
 
 const good = Year { sales: 6000, costs: 4500, lost_to_pests: 900, fewest: [50, 9, 5] }
 const bad = Year { ..good, sales: 4000, fewest: [50, 2, 5] }

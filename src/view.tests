@@ -3,13 +3,14 @@ import ./farm
 import ./crops { Plan }
 import ./game { Dialog }
 import ./patchworks { after_weeks, hint, patchwork, rotated, run_year }
+import ./screens { crop_and_date, row_of }
 import ./species { Species }
-import ./player { Player, down, left, right, row_of, screen_after, shift_tab, up, weeks }
+import ./player { Player, down, left, right, screen_after, shift_tab, up, weeks }
 
 test "the game opens paused, on ten strips of wheat" {
   screen = screen_after("")
   expect screen.contains("Year 1, before sowing  paused")
-  expect row_of(screen, "Crop").count(word => word == "Wheat") == 10
+  for place in 0..10 { expect crop_and_date(screen, :field, place) == "Wheat Sum 9" }
 }
 
 test "the keys change the selected strip's plan, and no other" {
@@ -19,24 +20,25 @@ test "the keys change the selected strip's plan, and no other" {
   expected[1] = Plan { crop: :barley, cut: 16 }
   expected[9] = Plan { crop: :wild, cut: none }
   expect player.game.farm.plans == expected
-  expect row_of(screen, "Cut")[3..5] == ["Sum", "5"] and row_of(screen, "Cut").last() == "never"
+  expect crop_and_date(screen, :field, 1) == "Barley Sum 5"
+  expect crop_and_date(screen, :field, 9) == "Wild never"
   expect ui.highlighted_text(player.frame()).trim() == "Wild"
 }
 
 test "each digit sows the crop that the help gives it" {
-  for at, title in ["Barley", "Wheat", "Millet", "Hay", "Wild"] {
-    expect row_of(screen_after("{at + 1}"), "Crop")[1] == title
+  for at, shown in ["Barley Sum 3", "Wheat Sum 9", "Millet Aut 4", "Hay Sum 1", "Wild never"] {
+    expect crop_and_date(screen_after("{at + 1}"), :field) == shown
   }
 }
 
 test "choosing the same crop again keeps its date" {
-  expect row_of(screen_after("{up}2"), "Cut")[1..3] == ["Sum", "10"]
+  expect crop_and_date(screen_after("{up}2"), :field) == "Wheat Sum 10"
 }
 
 test "planning another crop and then going back keeps the standing one's date" {
   var player = Player.new()
   screen = player.press("{up}{up}{up}...{each("5", "1{down}", "34")}2")
-  expect row_of(screen, "Cut")[1..3] == ["Sum", "12"]
+  expect crop_and_date(screen, :field) == "Wheat Sum 12"
 
   _ = player.press(weeks(21))
   expect player.game.farm.strips[0].cut_in == 23
@@ -90,7 +92,7 @@ test "whatever keys are pressed, a strip grows what was chosen and is cut when t
 test "a date that's given to a wild strip in winter is next year's" {
   var player = Player.new()
   screen = player.press("5{weeks(38)}{down.repeat(3)}")
-  expect row_of(screen, "Cut")[1..3] == ["Aut", "10"]
+  expect crop_and_date(screen, :field) == "Wild Aut 10"
   expect screen.contains("Strip 1: cover 92%. Next year it will earn nothing.")
   expect player.press(".").contains("Strip 1: cover 88%.")
 
@@ -187,7 +189,7 @@ test "keys that are pressed in a small window do nothing" {
   _ = player.press("5{right}\t ...")
 
   screen = player.resize((80, 24))
-  expect screen.contains("Spring week 3  paused") and row_of(screen, "Crop")[1] == "Wheat"
+  expect screen.contains("Spring week 3  paused") and crop_and_date(screen, :field) == "Wheat Sum 9"
   expect screen == before and player.game.page == :field and player.game.selected == 0
 }
 
