@@ -3,32 +3,20 @@ import ./books { Year, good_years_to_win, year_of_win }
 import ./calendar { weeks_in_year }
 import ./crops { Crop, CutWeek, Plan }
 import ./farm { Farm, Plans, monoculture }
-import ./patchworks { after_weeks, hint, patchwork, rotated, run_year, staggered }
+import ./game { Game }
+import ./games { after_weeks, replan, run_rotating_by_hand, run_year, run_years }
+import ./patchworks { hint, patchwork, staggered }
 import ./species { Species }
 
 fn years_of(seed: Int, plans: Plans, years: Size) -> List<Year> {
   after_weeks(u32(seed), plans, years * weeks_in_year).finished_years
 }
 
-// Runs these years, and gives every strip but the wild ones its next crop after each.
-// With a `date`, they're all cut on that one.
-fn rotate(edit land: Farm, first: Plans, years: Size, date: CutWeek? = none) {
-  var plans = first
-  for _ in 0..years {
-    for edit plan in plans {
-      if date is not none and plan.crop is not :wild { plan.cut = date }
-    }
-
-    run_year(edit land, plans)
-    plans = rotated(plans)
-  }
-}
-
 fn rotating_farms(first: Plans, games: Size = 10, date: CutWeek? = none) -> List<Farm> {
   List.filled_by(games, seed => {
-    var land = Farm.new(u32(seed), first)
-    rotate(edit land, first, good_years_to_win + 2, date)
-    land
+    var current = Game.new(u32(seed), first)
+    run_rotating_by_hand(edit current, first, good_years_to_win + 2, date)
+    current.farm
   })
 }
 
@@ -207,8 +195,10 @@ test "birds gather on a strip in the week that it's cut" {
 }
 
 test "a ruined farm can be won back, after two years all wild" {
-  var land = after_weeks(u32(each(0..5)), monoculture, 4 * weeks_in_year)
-  for _ in 0..2 { run_year(edit land, patchwork("wild ".repeat(10))) }
-  rotate(edit land, hint, 13)
-  expect has_won(land)
+  var current = Game.new(u32(each(0..5)), monoculture)
+  run_years(edit current, 4)
+  replan(edit current.farm, patchwork("wild ".repeat(10)))
+  run_years(edit current, 2)
+  run_rotating_by_hand(edit current, hint, 13)
+  expect has_won(current.farm)
 }

@@ -1,6 +1,7 @@
 import ./calendar
 import ./game { Page }
-import ./patchworks { hint, rotated }
+import ./games { rotate_by_hand }
+import ./patchworks { hint }
 import ./player { Player, down, left, right, screen_after, up, weeks }
 
 test "the help fits on the smallest screen, and Enter closes it" {
@@ -49,10 +50,7 @@ test "a win is announced once, and play goes on" {
   player.game = Game.new(1, hint)
   for _ in 0..8 * calendar.weeks_in_year {
     player.game.run_week()
-    if player.game.farm.is_between_years() {
-      for place, plan in rotated(player.game.farm.plans) { player.game.farm.set_plan(place, plan) }
-    }
-
+    if player.game.farm.is_between_years() { rotate_by_hand(edit player.game) }
     if player.game.dialog is none { continue }
 
     expect player.press("").contains("You've won!")

@@ -1,5 +1,6 @@
+import ./games { after_weeks, replan }
 import ./ledger { Account }
-import ./patchworks { after_weeks, forecast, patchwork, staggered }
+import ./patchworks { forecast, patchwork, staggered }
 import ./species { hunters_to_catch_half }
 import ./weeks { RunWeek, for_each_week, not_hidden, sight_of }
 
@@ -92,7 +93,7 @@ test "a new crop waits for the next sowing" {
 
 test "a plan that's made before the first year is the same as one that the farm starts with" {
   var land = Farm.new(1, monoculture)
-  for place, plan in staggered { land.set_plan(place, plan) }
+  replan(edit land, staggered)
   expect land.strips == Farm.new(1, staggered).strips
 }
 
@@ -263,7 +264,7 @@ test "wheat after wheat wears out the soil, and the sales with it" {
 
 test "soil starts at 100%, whatever was chosen before sowing" (first: Plans, plans: Plans) {
   var land = Farm.new(1, first)
-  for place, plan in plans { land.set_plan(place, plan) }
+  replan(edit land, plans)
   land.run_week()
   expect land.strips.all(ground => ground.soil == 100)
 }
@@ -303,7 +304,7 @@ test "each year's strips stay on record as it left them, and add up to its sales
   var land = Farm.new(1, years[0]), left = List<[Strip; strip_count]>()
   expect land.years_sown() == 0
   for at, plans in years {
-    for place, plan in plans { land.set_plan(place, plan) }
+    replan(edit land, plans)
     for _ in 0..weeks_in_year {
       land.run_week()
       expect land.years_sown() == at + 1 and land.strips_in(at) == land.strips

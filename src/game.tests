@@ -1,5 +1,6 @@
 import ./calendar { weeks_in_year }
-import ./patchworks { after_weeks, patchwork, staggered }
+import ./games { after_weeks }
+import ./patchworks { patchwork, staggered }
 
 test "starting again keeps the seed" (seed: u32) {
   var current = Game.new(seed, staggered)

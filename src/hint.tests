@@ -3,6 +3,7 @@ import random
 import ./books { year_of_win }
 import ./crops { Crop, CutWeek, Plan }
 import ./game { Game }
+import ./games { replan, run_years }
 import ./patchworks { hint }
 import ./player { Player, keys_to_choose, years }
 import ./strip { strip_count }
@@ -33,14 +34,8 @@ test "a player who is stuck after year 1 wins by the hint" {
   expect year_of_win(player.game.farm.finished_years) == 9
 }
 
-// Runs to the end of any year that's under way, and then this many more.
-fn run_years(edit current: Game, count: Size) {
-  end = 48 * (current.farm.years_sown() + count)
-  while current.farm.weeks_run < end { current.run_week() }
-}
-
 fn wins_by_the_steps(take current: Game, within_years: Size) -> Bool {
-  for place, plan in hint { current.farm.set_plan(place, plan) }
+  replan(edit current.farm, hint)
   current.farm.set_rotation(true)
   run_years(edit current, within_years)
   year_of_win(current.farm.finished_years) is not none

@@ -1,5 +1,6 @@
 import ./census { Tally }
-import ./patchworks { after_weeks, staggered }
+import ./games { after_weeks }
+import ./patchworks { staggered }
 
 // The figure that belongs under a heading, read straight from the census.
 fn figure(heading: Str, then: Tally, now: Tally, is_whole_farm: Bool) -> Int {

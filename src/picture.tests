@@ -1,5 +1,6 @@
 import ./farm { monoculture }
-import ./patchworks { after_weeks, patchwork, staggered }
+import ./games { after_weeks }
+import ./patchworks { patchwork, staggered }
 import ./strip { strip_count }
 import ./weeks { not_hidden }
 

@@ -1,5 +1,6 @@
 import ./farm { monoculture }
-import ./patchworks { after_weeks, hint, patchwork, staggered }
+import ./games { after_weeks }
+import ./patchworks { hint, patchwork, staggered }
 import ./screens { row_of }
 
 const good = Year { sales: 6000, costs: 4500, lost_to_pests: 900, fewest: [50, 9, 5] }

@@ -3,7 +3,8 @@ import ./calendar
 import ./crops { Plan }
 import ./farm { Farm, Plans }
 import ./game { Game, Page }
-import ./patchworks { hint, next_in_rotation }
+import ./games { replan, rotate_by_hand }
+import ./patchworks { hint }
 import ./player { Player, down, keys_to_choose, right, screen_after, up, weeks, years }
 import ./strip { Place, strip_count }
 
@@ -119,16 +120,6 @@ test "the game still pauses at each year's end" {
   expect player.press(" ").contains("Year 1, Winter week 12")
   player.wait(4s)
   expect player.press("").contains("Year 2, Winter week 12  paused")
-}
-
-// What a player with no rotation would do just before a sowing, by the ordinary keys.
-fn rotate_by_hand(edit current: Game) {
-  for place, ground in copy current.farm.strips {
-    current.selected = place
-    if current.selected_plan().crop == ground.crop {
-      current.choose_crop(next_in_rotation(ground.crop))
-    }
-  }
 }
 
 type Change = replan(Place, Plan) | move_date(Place) | toggle

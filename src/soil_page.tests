@@ -1,6 +1,7 @@
 import extra/term_ui as ui
 import ./crops { Plan }
-import ./patchworks { hint, next_in_rotation }
+import ./games { next_in_rotation }
+import ./patchworks { hint }
 import ./player { Player, down, keys_to_choose, right, screen_after, shift_tab, up, weeks, years }
 import ./screens { row_of, soil_and_worth, sowing_of }
 import ./steps { Steps, for_each_step }

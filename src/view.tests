@@ -2,7 +2,8 @@ import ./calendar { Week }
 import ./farm
 import ./crops { Plan }
 import ./game { Dialog }
-import ./patchworks { after_weeks, hint, patchwork, rotated, run_year }
+import ./games { after_weeks, replan, run_rotating_by_hand, run_years }
+import ./patchworks { hint, patchwork }
 import ./screens { crop_and_date, row_of }
 import ./species { Species }
 import ./player { Player, down, left, right, screen_after, shift_tab, up, weeks }
@@ -329,20 +330,15 @@ test "no page is cut short on the smallest screen" {
 }
 
 test "the heading fits the smallest screen after a late win, and after a century" {
-  var player = Player.new(), plans = hint
-  for _ in 0..10 {
-    run_year(edit player.game.farm, patchwork("hay wild ".repeat(5)))
-  }
-
-  for _ in 10..99 {
-    run_year(edit player.game.farm, plans)
-    plans = rotated(plans)
-  }
+  var player = Player.new()
+  replan(edit player.game.farm, patchwork("hay wild ".repeat(5)))
+  run_years(edit player.game, 10)
+  run_rotating_by_hand(edit player.game, hint, 89)
 
   pages = "Field Plan Graphs Ledger Years Soil"
-  expect player.press("").lines()[0] == "Year 99, Winter week 12  paused ★ Won in 16  {pages}"
+  expect player.press("\r").lines()[0] == "Year 99, Winter week 12  paused ★ Won in 16  {pages}"
 
-  run_year(edit player.game.farm, plans)
+  run_years(edit player.game, 1)
   expect player.press("").lines()[0] == "Year 100, Win 12  paused        ★ Won in 16  {pages}"
   expect player.resize((81, 24)).starts_with("Year 100, Winter week 12  paused ★")
 }

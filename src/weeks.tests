@@ -2,6 +2,7 @@
 import ./calendar { Season, Week, weeks_in_year }
 import ./census { Tally }
 import ./farm { Farm, Plans, monoculture }
+import ./games { replan }
 import ./hunters { Hunter }
 import ./patchworks { staggered }
 import ./species { Species }
@@ -19,7 +20,7 @@ pub fn RunWeek.of(before: Farm) -> RunWeek {
 pub fn for_each_week(seed: u32, plans: Plans, check: fn(RunWeek)) {
   var land = Farm.new(seed, staggered)
   for sown in [staggered, plans, monoculture, staggered] {
-    for place, plan in sown { land.set_plan(place, plan) }
+    replan(edit land, sown)
     for _ in 0..weeks_in_year {
       week = RunWeek.of(land)
       check(week)

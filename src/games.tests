@@ -1,0 +1,63 @@
+// Runs farms and games for the tests, with no screen.
+import ./calendar { weeks_in_year }
+import ./crops { Crop, CutWeek, Plan }
+import ./farm { Farm, Plans }
+import ./game { Game }
+import ./strip { strip_count }
+
+pub fn after_weeks(seed: u32, plans: Plans, weeks: Size) -> Farm {
+  var land = Farm.new(seed, plans)
+  for _ in 0..weeks { land.run_week() }
+  land
+}
+
+pub fn replan(edit land: Farm, plans: Plans) {
+  for place, plan in plans { land.set_plan(place, plan) }
+}
+
+// Runs a whole year under these plans.
+pub fn run_year(edit land: Farm, plans: Plans) {
+  replan(edit land, plans)
+  for _ in 0..weeks_in_year { land.run_week() }
+}
+
+// Runs to the end of any year that's under way, and then this many more.
+pub fn run_years(edit current: Game, count: Size) {
+  end = weeks_in_year * (current.farm.years_sown() + count)
+  while current.farm.weeks_run < end { current.run_week() }
+}
+
+// This is the tests' own copy of the order, so that a slip in the program's shows.
+pub table next_in_rotation(crop: Crop) -> Crop {
+  :barley => :wheat
+  :wheat  => :millet
+  :millet => :hay
+  :hay    => :barley
+  :wild   => :wild
+}
+
+// What a player with rotation off would do just before a sowing: choose the next crop for each
+// strip that would grow the same one again.
+pub fn rotate_by_hand(edit current: Game) {
+  for place in 0..strip_count {
+    current.selected = place
+    grown = current.farm.strips[place].crop
+    if current.selected_plan().crop == grown { current.choose_crop(next_in_rotation(grown)) }
+  }
+}
+
+// Sows `first`, and runs these years, rotating by hand after each. With a `date`, every strip but
+// the wild ones is cut on that one.
+pub fn run_rotating_by_hand(edit current: Game, first: Plans, years: Size, date: CutWeek? = none) {
+  replan(edit current.farm, first)
+  for _ in 0..years {
+    for place, plan in copy current.farm.plans {
+      if date is not none and plan.crop is not :wild {
+        current.farm.set_plan(place, Plan { ..plan, cut: date })
+      }
+    }
+
+    run_years(edit current, 1)
+    rotate_by_hand(edit current)
+  }
+}
