@@ -2,18 +2,11 @@
 import ./calendar
 import ./crops { Crop, CutWeek, Plan }
 import ./game { Game, Page }
+import ./games { grown, harvests }
 import ./player { Player, down, left, right, up, weeks }
 import ./screens { crop_and_date, soil_and_worth }
 import ./steps { Steps, for_each_step }
 import ./strip { strip_count }
-
-// The week of the first strip's cut in each year, and what it sold for.
-fn cuts(player: Player) -> List<(Int?, Int?)> {
-  List.filled_by(player.game.farm.years_sown(), year => {
-    ground = player.game.farm.strips_in(year)[0]
-    (ground.cut_in, ground.sale())
-  })
-}
 
 test "on the Plan page, they move the date of rotation's crop, and leave the standing one's" {
   var player = Player.new()
@@ -24,7 +17,7 @@ test "on the Plan page, they move the date of rotation's crop, and leave the sta
   expect crop_and_date(riper, :plan) == "Millet Aut 2" and soil_and_worth(riper) == "90% $580"
 
   _ = player.press(weeks(80))
-  expect cuts(player) == [(20, 767), (25, 289)]
+  expect harvests(player.game.farm, 0) == ["Sum 9 for 767", "Aut 2 for 289"]
 }
 
 test "after a harvest, the Field page's arrows choose rotation's crop, and move its date" {
@@ -41,7 +34,8 @@ test "until the harvest, the Field page's arrows move the standing crop's date" 
   var player = Player.new()
   expect crop_and_date(player.press("o{weeks(4)}{up.repeat(3)}"), :field) == "Wheat Sum 12"
   _ = player.press(weeks(92))
-  expect cuts(player) == [(23, 606), (27, 588)] and player.game.farm.strips[0].crop == :millet
+  expect harvests(player.game.farm, 0) == ["Sum 12 for 606", "Aut 4 for 588"]
+  expect grown(player.game.farm, 0) == "wheat millet"
 }
 
 // The plan that words such as "Wheat! Sum 9" stand for.

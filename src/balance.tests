@@ -4,12 +4,12 @@ import ./calendar { weeks_in_year }
 import ./crops { Crop, CutWeek, Plan }
 import ./farm { Farm, Plans, monoculture }
 import ./game { Game }
-import ./games { after_weeks, replan, run_rotating_by_hand, run_year, run_years }
+import ./games { farm_after_weeks, profits, replan, run_rotating_by_hand, run_year, run_years }
 import ./patchworks { hint, patchwork, staggered }
 import ./species { Species }
 
 fn years_of(seed: Int, plans: Plans, years: Size) -> List<Year> {
-  after_weeks(u32(seed), plans, years * weeks_in_year).finished_years
+  farm_after_weeks(u32(seed), plans, years * weeks_in_year).finished_years
 }
 
 fn rotating_farms(first: Plans, games: Size = 10, date: CutWeek? = none) -> List<Farm> {
@@ -84,7 +84,7 @@ test "barley and hay by turns seldom win with one harvest date" {
   expect List.filled_by(100, seed => barley_and_hay(seed)).count(land => has_won(land)) <= 10
 
   land = barley_and_hay(1)
-  expect land.finished_years[..5].map(year => year.profit()) == [-257, 87, -66, 59, -70]
+  expect profits(land)[..5] == [-257, 87, -66, 59, -70]
   expect not has_won(land)
 }
 
@@ -168,7 +168,7 @@ fn eaten_by_kestrels(land: Farm) -> Int {
 }
 
 test "a harvest is a brief feast, and then a famine" {
-  var land = after_weeks(u32(each(0..5)), monoculture, 16)
+  var land = farm_after_weeks(u32(each(0..5)), monoculture, 16)
   before = kestrels_food(edit land)
   feast = kestrels_food(edit land)
   for _ in 0..12 { land.run_week() }
@@ -178,8 +178,8 @@ test "a harvest is a brief feast, and then a famine" {
 
 test "by the next harvest the pests are back, and the birds aren't" {
   seed = u32(each(0..5))
-  first = after_weeks(seed, monoculture, 20).census
-  second = after_weeks(seed, monoculture, weeks_in_year + 20).census
+  first = farm_after_weeks(seed, monoculture, 20).census
+  second = farm_after_weeks(seed, monoculture, weeks_in_year + 20).census
   for pest in [Species.grasshopper, :mouse] {
     expect second.of(pest).total() > first.of(pest).total() / 2
   }
@@ -190,7 +190,7 @@ test "by the next harvest the pests are back, and the birds aren't" {
 }
 
 test "birds gather on a strip in the week that it's cut" {
-  land = after_weeks(u32(each(0..5)), patchwork("wheat wheat wheat wheat barley"), 15)
+  land = farm_after_weeks(u32(each(0..5)), patchwork("wheat wheat wheat wheat barley"), 15)
   expect land.census.of(:kestrel).count(4) > land.census.of(:kestrel).total() / 2
 }
 

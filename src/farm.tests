@@ -1,12 +1,12 @@
-import ./games { after_weeks, replan }
+import ./games { farm_after_weeks, replan }
 import ./ledger { Account }
 import ./patchworks { forecast, patchwork, staggered }
 import ./species { hunters_to_catch_half }
 import ./weeks { RunWeek, for_each_week, not_hidden, sight_of }
 
 test "the same seed and plan give the same years, and another seed gives others" {
-  expect after_weeks(7, staggered, 60).census == after_weeks(7, staggered, 60).census
-  expect after_weeks(7, staggered, 60).census != after_weeks(8, staggered, 60).census
+  expect farm_after_weeks(7, staggered, 60).census == farm_after_weeks(7, staggered, 60).census
+  expect farm_after_weeks(7, staggered, 60).census != farm_after_weeks(8, staggered, 60).census
 }
 
 test "each strip is cut in its planned week, and the sale comes in then" (seed: u32, plans: Plans) {
@@ -44,7 +44,7 @@ test "each cut is paid for once, at its worth less what the pests ate" (seed: u3
 
 test "pests spoil the strip that they're on, and are blamed for it" {
   pest = each(Pest.all)
-  var land = after_weeks(1, patchwork("wheat hay:20 wild barley:8 wheat"), 13)
+  var land = farm_after_weeks(1, patchwork("wheat hay:20 wild barley:8 wheat"), 13)
   land.census = Census.new()
   for place in 0..4 { land.census.of(pest.species).admit(place, 200) }
 
@@ -60,7 +60,7 @@ test "pests spoil the strip that they're on, and are blamed for it" {
 }
 
 test "a year's books have the rent, the seed and all that the crops were worth" {
-  land = after_weeks(1, staggered, weeks_in_year)
+  land = farm_after_weeks(1, staggered, weeks_in_year)
   expect land.finished_years == [land.year] and land.year.costs == books.rent + 700
 
   // Three of the cuts are three weeks late, and have shed 6%.
@@ -83,7 +83,7 @@ test "a year's fewest hunters are those of its worst week" {
 }
 
 test "a new crop waits for the next sowing" {
-  var land = after_weeks(1, monoculture, 5)
+  var land = farm_after_weeks(1, monoculture, 5)
   land.set_plan(3, Plan { crop: :wild, cut: 20 })
   while not land.is_between_years() { land.run_week() }
   expect land.strips[3].crop == :wheat
@@ -98,7 +98,7 @@ test "a plan that's made before the first year is the same as one that the farm 
 }
 
 test "grass that's chosen after the first year starts from bare ground" {
-  var land = after_weeks(1, monoculture, each(5, weeks_in_year))
+  var land = farm_after_weeks(1, monoculture, each(5, weeks_in_year))
   land.set_plan(0, Plan.usual(each(:hay, :wild)))
   while land.weeks_run <= weeks_in_year { land.run_week() }
   expect land.strips[0].crop == land.plans[0].crop and land.strips[0].cover == 6
@@ -114,7 +114,7 @@ test "in the first year, each strip has the cover that the calendar forecast" (p
 }
 
 test "a cut that's moved into the past is made next week, and a cut strip isn't cut again" {
-  var land = after_weeks(1, monoculture, 18)
+  var land = farm_after_weeks(1, monoculture, 18)
   land.set_plan(0, Plan { crop: :wheat, cut: 10 })
   land.run_week()
   expect land.strips[0].cut_in == 18
@@ -126,7 +126,7 @@ test "a cut that's moved into the past is made next week, and a cut strip isn't 
 }
 
 test "a strip that's first given a date in winter isn't cut until that date next year" {
-  var land = after_weeks(1, patchwork("wild"), 40)
+  var land = farm_after_weeks(1, patchwork("wild"), 40)
   land.set_plan(0, land.plans[0].earlier())
   while not land.is_between_years() { land.run_week() }
   expect land.strips[0].cut_in is none
@@ -147,7 +147,7 @@ test "nothing that's planned in winter changes that year's animals, cover or mon
   var plans = drawn
   for place in 0..strip_count by 2 { plans[place].cut = none }
 
-  var left_alone = after_weeks(seed, plans, each(0, weeks_in_year) + planned_in)
+  var left_alone = farm_after_weeks(seed, plans, each(0, weeks_in_year) + planned_in)
   var land = copy left_alone
   for place, plan in next_year {
     land.set_plan(place, Plan { ..plans[place], cut: plan.cut })
@@ -163,7 +163,7 @@ test "nothing that's planned in winter changes that year's animals, cover or mon
 }
 
 test "planning another crop doesn't change when the standing one is cut" {
-  var land = after_weeks(1, staggered, 16)
+  var land = farm_after_weeks(1, staggered, 16)
   land.set_plan(3, Plan.usual(each(:barley, :wild)))
   land.set_plan(4, Plan.usual(:barley))
   while not land.is_between_years() { land.run_week() }
@@ -253,10 +253,10 @@ test "populations stay in bounds for a century" {
 }
 
 test "wheat after wheat wears out the soil, and the sales with it" {
-  soils = List.filled_by(5, year => after_weeks(1, monoculture, 48 * year + 1).strips[0].soil)
+  soils = List.filled_by(5, year => farm_after_weeks(1, monoculture, 48 * year + 1).strips[0].soil)
   expect soils == [100, 80, 60, 40, 40]
 
-  years = after_weeks(1, monoculture, 5 * weeks_in_year).finished_years
+  years = farm_after_weeks(1, monoculture, 5 * weeks_in_year).finished_years
   expect years.map(year => year.sales) == [7603, 4467, 2392, 1561, 1526]
   expect years.map(year => year.lost_to_pests) == [2397, 3533, 3608, 2439, 2474]
   expect years[1].fewest == [14, 0, 0]
@@ -324,7 +324,7 @@ test "a farm has the same animals and cover on any soil" (
   plans: Plans,
   soils: [Soil; strip_count],
 ) {
-  var fresh = after_weeks(seed, plans, 1)
+  var fresh = farm_after_weeks(seed, plans, 1)
   var tired = copy fresh
   for place, plan in plans {
     fresh.strips[place].sow(plan.crop, 100)

@@ -1,8 +1,5 @@
-fn game_after(weeks: Size) -> Game {
-  var current = Game.new(1)
-  for _ in 0..weeks { current.run_week() }
-  current
-}
+import ./farm { monoculture }
+import ./games { game_after_weeks }
 
 fn drawn(current: Game) -> List<Text> {
   var frame = Frame.new((width, height))
@@ -16,13 +13,13 @@ fn numbers_in(line: Str) -> List<Int> {
 }
 
 test "before the first week, nothing has been eaten" {
-  lines = drawn(game_after(0))
+  lines = drawn(game_after_weeks(1, monoculture, 0))
   expect lines[3] == "Mice ◀┄┄┄┄┄┄ Crops ┄┄┄┄┄┄▶ Hoppers ┄┄┄┄┄┄▶ Lizards"
   expect lines[1].contains("Kestrels 16 fed")
 }
 
 test "every number is the farm's own, and is on the right arrow" {
-  current = game_after(each(3, 20, 21, 30, 40, 68, 69))
+  current = game_after_weeks(1, monoculture, each(3, 20, 21, 30, 40, 68, 69))
   week = current.history.latest()
   lines = drawn(current)
   for (bird, row, link_row) in [(Species.kestrel, 1, 2), (:secretary, 6, 5)] {
@@ -43,8 +40,8 @@ test "every number is the farm's own, and is on the right arrow" {
 }
 
 test "the kestrels feast at harvest, and in winter the secretary birds starve" {
-  harvest = drawn(game_after(22))
-  winter = drawn(game_after(44))
+  harvest = drawn(game_after_weeks(1, monoculture, 22))
+  winter = drawn(game_after_weeks(1, monoculture, 44))
   expect harvest[1].contains("feasting") and harvest[1].contains("┏━")
   expect winter[6].contains("starving") and winter[4].contains("asleep")
 }

@@ -3,12 +3,18 @@ import ./calendar { weeks_in_year }
 import ./crops { Crop, CutWeek, Plan }
 import ./farm { Farm, Plans }
 import ./game { Game }
-import ./strip { strip_count }
+import ./strip { Place, strip_count }
 
-pub fn after_weeks(seed: u32, plans: Plans, weeks: Size) -> Farm {
+pub fn farm_after_weeks(seed: u32, plans: Plans, weeks: Size) -> Farm {
   var land = Farm.new(seed, plans)
   for _ in 0..weeks { land.run_week() }
   land
+}
+
+pub fn game_after_weeks(seed: u32, plans: Plans, weeks: Size) -> Game {
+  var current = Game.new(seed, plans)
+  for _ in 0..weeks { current.run_week() }
+  current
 }
 
 pub fn replan(edit land: Farm, plans: Plans) {
@@ -60,4 +66,20 @@ pub fn run_rotating_by_hand(edit current: Game, first: Plans, years: Size, date:
     run_years(edit current, 1)
     rotate_by_hand(edit current)
   }
+}
+
+pub fn profits(land: Farm) -> List<Int> { land.finished_years.map(year => year.profit()) }
+
+// A strip's crop in each year, such as "wheat millet".
+pub fn grown(land: Farm, place: Place) -> Text {
+  List.filled_by(land.years_sown(), year => land.strips_in(year)[place].crop.name).join(" ")
+}
+
+// A strip's cut in each year, and what it sold for, such as "Sum 9 for 767" or "never".
+pub fn harvests(land: Farm, place: Place) -> List<Text> {
+  List.filled_by(land.years_sown(), year => {
+    ground = land.strips_in(year)[place]
+    week = ground.cut_in else return "never"
+    "{calendar.short_name(week)} for {ground.sale() else panic("a cut has a sale")}"
+  })
 }

@@ -1,10 +1,10 @@
-import ./farm { Plans }
+import ./farm { Plans, monoculture }
+import ./games { game_after_weeks }
 import ./patchworks { patchwork }
 
 fn drawn(weeks_run: Size, size: (Int, Int), weeks: Size) -> List<Text> {
-  var current = Game.new(1), frame = Frame.new(size)
-  for _ in 0..weeks_run { current.run_week() }
-  draw(edit frame, current, weeks)
+  var frame = Frame.new(size)
+  draw(edit frame, game_after_weeks(1, monoculture, weeks_run), weeks)
   frame.text().lines().map(line => "{line}")
 }
 
@@ -52,8 +52,8 @@ test "a column shows its weeks' highest count, and is red if any of them was bel
 }
 
 test "a year's number isn't cut short by a cut's mark, or by the edge of the graph" {
-  var current = Game.new(1, patchwork("hay")), frame = Frame.new((29, 7))
-  for _ in 0..11 * weeks_in_year + 2 { current.run_week() }
+  current = game_after_weeks(1, patchwork("hay"), 11 * weeks_in_year + 2)
+  var frame = Frame.new((29, 7))
   draw(edit frame, current, 2 * weeks_in_year)
 
   // These weeks are in years 10 to 12.

@@ -8,7 +8,7 @@ const winter = 40
 
 // Runs half as many hunters as there are territories for twenty weeks, on strips that all have
 // this cover and are topped up each week to this many grasshoppers.
-fn after_weeks(hunter: Hunter, cover: Percent, prey: Size, week: Week) -> Population {
+fn hunters_after_trial(hunter: Hunter, cover: Percent, prey: Size, week: Week) -> Population {
   var census = Census.new(), pack = Pack.new(hunter), rng = random.new(1)
   for nth in 0..hunter.territories / 2 { census.of(hunter.species).admit(nth % strip_count, 1) }
 
@@ -29,27 +29,27 @@ fn total(population: Population, part: fn(Tally) -> Size) -> Size {
 
 test "with food and cover, hunters raise young and none starves or freezes" {
   hunter = each(Hunter.all)
-  population = after_weeks(hunter, 60, 5000, summer)
+  population = hunters_after_trial(hunter, 60, 5000, summer)
   expect population.total() > hunter.territories / 2 and total(population, it => it.born) > 0
   expect total(population, it => it.starved + it.departed + it.exposed) == 0
 }
 
 test "with no prey they starve, and only birds leave" {
   hunter = each(Hunter.all)
-  population = after_weeks(hunter, 60, 0, summer)
+  population = hunters_after_trial(hunter, 60, 0, summer)
   expect population.total() < hunter.territories / 4
   expect total(population, it => it.born + it.arrived) == hunter.territories / 2
   expect (total(population, it => it.departed) > 0) == hunter.is_bird()
 }
 
 test "with no cover they raise no young, however well they eat" {
-  population = after_weeks(each(Hunter.all), 0, 2000, summer)
+  population = hunters_after_trial(each(Hunter.all), 0, 2000, summer)
   expect total(population, it => it.born + it.starved) == 0
   expect total(population, it => it.exposed) > 0
 }
 
 test "lizards sleep through a winter with no food" {
-  population = after_weeks(:lizard, 60, 0, winter)
+  population = hunters_after_trial(:lizard, 60, 0, winter)
   expect total(population, it => it.starved + it.went + it.born) == 0
 }
 
@@ -77,7 +77,7 @@ test "a bird takes its hunger with it" {
 
 test "however well they're fed and hidden, hunters breed only in summer and autumn" {
   week = each(0, 11, 12, 23, 24, 35, 36, 47)
-  population = after_weeks(each(Hunter.all), 60, 5000, week)
+  population = hunters_after_trial(each(Hunter.all), 60, 5000, week)
   expect (total(population, it => it.born) > 0) == (12 <= week < 36)
 }
 

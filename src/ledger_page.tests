@@ -1,5 +1,5 @@
 import ./census { Tally }
-import ./games { after_weeks }
+import ./games { farm_after_weeks, game_after_weeks }
 import ./patchworks { staggered }
 
 // The figure that belongs under a heading, read straight from the census.
@@ -21,15 +21,14 @@ fn figure(heading: Str, then: Tally, now: Tally, is_whole_farm: Bool) -> Int {
 
 test "every figure is under its own cause, beside its species, for the weeks in its title" {
   weeks = each(1, 16, 40, 48, 49, 90)
-  var current = Game.new(1, staggered), frame = Frame.new((80, 21))
-  for _ in 0..weeks { current.run_week() }
+  var current = game_after_weeks(1, staggered, weeks), frame = Frame.new((80, 21))
   current.selected = 3
   draw(edit frame, current)
   page = frame.text()
   lines = page.lines()
 
-  week_ago = after_weeks(1, staggered, weeks - 1).census
-  at_sowing = after_weeks(1, staggered, (weeks - 1) / 48 * 48).census
+  week_ago = farm_after_weeks(1, staggered, weeks - 1).census
+  at_sowing = farm_after_weeks(1, staggered, (weeks - 1) / 48 * 48).census
   for (title, earlier, first, end) in [
     ("Strip 4, week", week_ago, 3, 4),
     ("Strip 4, year", at_sowing, 3, 4),

@@ -1,5 +1,5 @@
 import ./farm { monoculture }
-import ./games { after_weeks }
+import ./games { farm_after_weeks }
 import ./patchworks { patchwork, staggered }
 import ./strip { strip_count }
 import ./weeks { not_hidden }
@@ -11,22 +11,22 @@ fn drawn(land: Farm, size: (Int, Int) = (80, 6)) -> Text {
 }
 
 test "wheat stands until it's cut, and then its mice are in plain sight" {
-  standing = drawn(after_weeks(1, monoculture, 20))
-  cut = drawn(after_weeks(1, monoculture, 21))
+  standing = drawn(farm_after_weeks(1, monoculture, 20))
+  cut = drawn(farm_after_weeks(1, monoculture, 21))
   expect standing.contains("¥") and not standing.contains("╷")
   expect cut.contains("╷") and not cut.contains("¥")
   expect cut.count("•") > standing.count("•")
 }
 
 test "given room, every bird is drawn" {
-  land = after_weeks(1, monoculture, 21)
+  land = farm_after_weeks(1, monoculture, 21)
   picture = drawn(land, (210, 20))
   expect picture.count("\\v/") + picture.count("-v-") == land.census.of(:kestrel).total()
   expect picture.count("=o>") == land.census.of(:secretary).total()
 }
 
 test "any week can be drawn at any size" (weeks: u8, columns: u8, rows: u8) {
-  expect drawn(after_weeks(1, staggered, weeks), (columns, rows)).lines().size <= rows
+  expect drawn(farm_after_weeks(1, staggered, weeks), (columns, rows)).lines().size <= rows
 }
 
 // The part of a picture that's over one strip.
@@ -42,7 +42,7 @@ fn over(picture: Str, place: Place, width: Size) -> Text {
 
 // There are no wild strips here, since their plants can spell a kestrel.
 test "each bird is drawn over its own strip" {
-  land = after_weeks(1, patchwork("barley millet wheat barley:17 millet"), each(10, 15, 20))
+  land = farm_after_weeks(1, patchwork("barley millet wheat barley:17 millet"), each(10, 15, 20))
   picture = drawn(land, (label_width + 10 * 60, 8))
   for place in 0..strip_count {
     part = over(picture, place, 60)
@@ -52,7 +52,7 @@ test "each bird is drawn over its own strip" {
 }
 
 test "a strip has marks for the prey that its cover doesn't hide, and for no more" {
-  land = after_weeks(1, staggered, each(10, 15, 20, 30, 44))
+  land = farm_after_weeks(1, staggered, each(10, 15, 20, 30, 44))
   picture = drawn(land, (label_width + 10 * 200, 8))
   for place, ground in land.strips {
     for (kind, mark, per_mark) in [

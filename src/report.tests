@@ -1,5 +1,5 @@
 import ./farm { monoculture }
-import ./games { after_weeks }
+import ./games { farm_after_weeks }
 import ./patchworks { hint, patchwork, staggered }
 import ./screens { row_of }
 
@@ -18,13 +18,13 @@ test "the goal counts the good years since the last bad one" {
 }
 
 test "the news says why a year wasn't good, and fits on a line" {
-  (ruined, _) = news(after_weeks(1, monoculture, 5 * 48))
+  (ruined, _) = news(farm_after_weeks(1, monoculture, 5 * 48))
   expect ruined.ends_with("Too few lizards, kestrels, secretary birds. Space sows.")
     and ruined.size <= 80
-  expect news(after_weeks(1, patchwork("wild ".repeat(10)), 48)).0
+  expect news(farm_after_weeks(1, patchwork("wild ".repeat(10)), 48)).0
     .starts_with("Year 1 lost $3,800.")
-  expect news(after_weeks(1, hint, 48)).0.contains("kept its hunters")
-  expect news(after_weeks(1, staggered, 2)).0 == "Sales $0, costs $4,500."
+  expect news(farm_after_weeks(1, hint, 48)).0.contains("kept its hunters")
+  expect news(farm_after_weeks(1, staggered, 2)).0 == "Sales $0, costs $4,500."
 }
 
 test "each year has a row, under the total" {

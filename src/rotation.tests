@@ -1,9 +1,8 @@
 // Games with the key that rotates the crops.
-import ./calendar
 import ./crops { Plan }
 import ./farm { Farm, Plans }
 import ./game { Game, Page }
-import ./games { replan, rotate_by_hand }
+import ./games { grown, harvests, profits, replan, rotate_by_hand }
 import ./patchworks { hint }
 import ./player { Player, down, keys_to_choose, right, screen_after, up, weeks, years }
 import ./strip { Place, strip_count }
@@ -12,20 +11,6 @@ fn farm_after(keys: Str) -> Farm {
   var player = Player.new()
   _ = player.press(keys)
   player.game.farm
-}
-
-// A strip's crop in each year.
-fn grown(land: Farm, place: Place) -> Text {
-  List.filled_by(land.years_sown(), year => land.strips_in(year)[place].crop.name).join(" ")
-}
-
-// A strip's cut in each year.
-fn cuts(land: Farm, place: Place) -> List<Text> {
-  List.filled_by(land.years_sown(), year => {
-    ground = land.strips_in(year)[place]
-    week = ground.cut_in else return "never"
-    "{calendar.short_name(week)} for {ground.sale() else panic("a cut has a sale")}"
-  })
 }
 
 fn sales(land: Farm) -> List<Size> { land.finished_years.map(year => year.sales) }
@@ -37,7 +22,7 @@ test "the plan that README.md suggests wins in year 5 with one key" {
   expect player.press("\r").contains("★ Won in 5")
 
   land = player.game.farm
-  expect land.finished_years.map(year => year.profit()) == [531, 705, 487, 479, 496]
+  expect profits(land) == [531, 705, 487, 479, 496]
   expect grown(land, 2) == "wild wild wild wild wild" and grown(land, 7) == grown(land, 2)
 }
 
@@ -49,13 +34,14 @@ test "every sowing but the first takes the next crop" {
 
 test "the standing crop's date can be moved, and the next crop is cut when it's ripe" {
   land = farm_after("o{weeks(4)}{up.repeat(3)}{weeks(92)}")
-  expect grown(land, 0) == "wheat millet" and cuts(land, 0) == ["Sum 12 for 606", "Aut 4 for 588"]
+  expect grown(land, 0) == "wheat millet"
+    and harvests(land, 0) == ["Sum 12 for 606", "Aut 4 for 588"]
 }
 
 test "a different crop is sown as it was planned, and the rotation goes on from there" {
   land = farm_after("o.1{up}{up}{right}5{weeks(143)}")
   expect grown(land, 0) == "wheat barley wheat"
-  expect cuts(land, 0) == ["Sum 9 for 767", "Sum 5 for 533", "Sum 9 for 328"]
+  expect harvests(land, 0) == ["Sum 9 for 767", "Sum 5 for 533", "Sum 9 for 328"]
   expect grown(land, 1) == "wheat wild wild" and grown(land, 2) == "wheat millet hay"
 }
 
@@ -90,12 +76,12 @@ test "the crop that would come next anyway can be chosen, and given a date" {
 
 test "a wild strip keeps its date for mowing" {
   land = farm_after("o5{down}{years(2)}")
-  expect grown(land, 0) == "wild wild" and cuts(land, 0) == ["Aut 12 for 0", "Aut 12 for 0"]
+  expect grown(land, 0) == "wild wild" and harvests(land, 0) == ["Aut 12 for 0", "Aut 12 for 0"]
 }
 
 test "a crop that's never cut rotates too, and the next one is cut" {
   land = farm_after("o{up.repeat(16)}{years(2)}")
-  expect cuts(land, 0)[0] == "never" and cuts(land, 0)[1].starts_with("Aut 4")
+  expect harvests(land, 0)[0] == "never" and harvests(land, 0)[1].starts_with("Aut 4")
 }
 
 test "o works on every page, but not behind a dialog" {

@@ -1,6 +1,6 @@
 import extra/term_ui as ui
 import ./crops { Plan }
-import ./games { next_in_rotation }
+import ./games { next_in_rotation, profits }
 import ./patchworks { hint }
 import ./player { Player, down, keys_to_choose, right, screen_after, shift_tab, up, weeks, years }
 import ./screens { row_of, soil_and_worth, sowing_of }
@@ -83,7 +83,7 @@ test "the rotation that README.md suggests wins in year 5 by hand too" {
 
   screen = player.press("\r")
   expect screen.contains("★ Won in 5")
-  expect player.game.farm.finished_years.map(year => year.profit()) == [531, 705, 487, 479, 496]
+  expect profits(player.game.farm) == [531, 705, 487, 479, 496]
   expect years_shown(screen).map(year => sowing_of(screen, "Year {year}").join(" ")) == [
     "Barley 100% $802",
     "Wheat 90% $749",

@@ -2,7 +2,7 @@ import ./calendar { Week }
 import ./farm
 import ./crops { Plan }
 import ./game { Dialog }
-import ./games { after_weeks, replan, run_rotating_by_hand, run_years }
+import ./games { farm_after_weeks, replan, run_rotating_by_hand, run_years }
 import ./patchworks { hint, patchwork }
 import ./screens { crop_and_date, row_of }
 import ./species { Species }
@@ -100,7 +100,7 @@ test "a date that's given to a wild strip in winter is next year's" {
   winter = player.press(weeks(9))
   expect winter.contains("Year 1, Winter week 12") and winter.contains("Strip 1: cover 66%.")
   expect player.game.farm.year.fewest == [39, 7, 2]
-  expect after_weeks(1, patchwork("wild"), 48).year.fewest == [39, 7, 2]
+  expect farm_after_weeks(1, patchwork("wild"), 48).year.fewest == [39, 7, 2]
 
   autumn = player.press(weeks(33))
   expect autumn.contains("Year 2, Autumn week 9") and autumn.contains("Strip 1: cover 100%.")
@@ -299,8 +299,8 @@ test "every row of the ledger adds up, from the counts that were on the farm" {
     expect row[..3].sum() - row[3..8].sum() == row[8] and row.all(amount => amount >= 0)
   }
 
-  week_ago = after_weeks(1, farm.monoculture, weeks_run - 1).census.of(:mouse)
-  at_sowing = after_weeks(1, farm.monoculture, (weeks_run - 1) / 48 * 48).census.of(:mouse)
+  week_ago = farm_after_weeks(1, farm.monoculture, weeks_run - 1).census.of(:mouse)
+  at_sowing = farm_after_weeks(1, farm.monoculture, (weeks_run - 1) / 48 * 48).census.of(:mouse)
   now = player.game.farm.census.of(:mouse)
   expect [rows[1][0], rows[6][0], rows[11][0]]
     == [week_ago.count(1), at_sowing.count(1), at_sowing.total()]
