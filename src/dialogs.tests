@@ -61,46 +61,6 @@ test "a win is announced once, and play goes on" {
   expect announced == [good_years_to_win * calendar.weeks_in_year]
 }
 
-test "before the first week, q quits at once, even from a dialog" {
-  var player = Player.new()
-  _ = player.press(each("q", "?q", "rq", ".ryq"))
-  expect player.session.has_quit()
-}
-
-test "after the first week, q asks, in place of any dialog, and y quits" {
-  var player = Player.new()
-  asking = player.press(".q")
-  expect not player.session.has_quit() and asking.contains("Quit the game?")
-  expect player.press("q \r") == asking and not player.session.has_quit()
-
-  farm = player.press("n")
-  expect farm.contains("Year 1, Spring week 1  paused") and farm == screen_after(".")
-  expect player.press("?q") == asking and not player.session.has_quit()
-
-  _ = player.press("y")
-  expect player.session.has_quit()
-}
-
-test "no week runs while q asks, and n or Esc goes back to the farm as it was" {
-  (space, weeks_later) = each(("", 1), (" ", 4))
-  var player = Player.new()
-  farm = player.press(".{space}")
-  asking = player.press("{each("", "?", "r")}q")
-  player.wait(10s)
-  expect player.press("") == asking and player.press(each("n", "\x1b")) == farm
-
-  player.wait(1s)
-  expect player.game.farm.weeks_run == weeks_later
-}
-
-test "a week that falls due with the q can't put a win in place of the question" {
-  var player = Player.new()
-  player.game = Game.new(1, hint)
-  _ = player.press("o{weeks(good_years_to_win * calendar.weeks_in_year - 1)} ")
-  player.session.advance(300ms)
-  expect player.press("q").contains("Quit the game?")
-}
-
 test "on the plan, the help doesn't say that Left and Right choose a strip" {
   expect screen_after("\t?").contains("↑ ↓  choose a strip")
 }

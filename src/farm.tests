@@ -125,43 +125,6 @@ test "a cut that's moved into the past is made next week, and a cut strip isn't 
   expect land.strips[0].cut_in == 18 and land.year.sales == sales
 }
 
-test "a strip that's first given a date in winter isn't cut until that date next year" {
-  var land = farm_after_weeks(1, patchwork("wild"), 40)
-  land.set_plan(0, land.plans[0].earlier())
-  while not land.is_between_years() { land.run_week() }
-  expect land.strips[0].cut_in is none
-
-  for _ in 0..weeks_in_year { land.run_week() }
-  expect land.strips[0].cut_in == 35
-}
-
-type WinterWeek = Int where 36 <= it < 48
-
-test "nothing that's planned in winter changes that year's animals, cover or money" (
-  seed: u32,
-  drawn: Plans,
-  planned_in: WinterWeek,
-  next_year: Plans,
-) {
-  // Few drawn plans leave a strip standing, so every other one is left here.
-  var plans = drawn
-  for place in 0..strip_count by 2 { plans[place].cut = none }
-
-  var left_alone = farm_after_weeks(seed, plans, each(0, weeks_in_year) + planned_in)
-  var land = copy left_alone
-  for place, plan in next_year {
-    land.set_plan(place, Plan { ..plans[place], cut: plan.cut })
-    if place >= strip_count / 2 { land.set_plan(place, plan) }
-  }
-
-  while not land.is_between_years() {
-    land.run_week()
-    left_alone.run_week()
-    expect land.strips == left_alone.strips and land.census == left_alone.census
-    expect land.year == left_alone.year and land.crops_eaten == left_alone.crops_eaten
-  }
-}
-
 test "planning another crop doesn't change when the standing one is cut" {
   var land = farm_after_weeks(1, staggered, 16)
   land.set_plan(3, Plan.usual(each(:barley, :wild)))

@@ -64,3 +64,9 @@ pub fn screen_after(keys: Str) -> Text {
   var player = Player.new()
   player.press(keys)
 }
+
+// Every key but q and Ctrl-C.
+pub fn other_keys() -> List<Text> {
+  typed = List.filled_by(127, code => "{Char(u8(code + 1))}")
+  typed.filter(key => key != "q" and key != "\x03") + [up, down, left, right, shift_tab]
+}

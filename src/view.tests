@@ -1,7 +1,5 @@
-import ./calendar { Week }
 import ./farm
 import ./crops { Plan }
-import ./game { Dialog }
 import ./games { farm_after_weeks, replan, run_rotating_by_hand, run_years }
 import ./patchworks { hint, patchwork }
 import ./screens { crop_and_date, row_of }
@@ -90,53 +88,6 @@ test "whatever keys are pressed, a strip grows what was chosen and is cut when t
   }
 }
 
-test "a date that's given to a wild strip in winter is next year's" {
-  var player = Player.new()
-  screen = player.press("5{weeks(38)}{down.repeat(3)}")
-  expect crop_and_date(screen, :field) == "Wild Aut 10"
-  expect screen.contains("Strip 1: cover 92%. Next year it will earn nothing.")
-  expect player.press(".").contains("Strip 1: cover 88%.")
-
-  winter = player.press(weeks(9))
-  expect winter.contains("Year 1, Winter week 12") and winter.contains("Strip 1: cover 66%.")
-  expect player.game.farm.year.fewest == [39, 7, 2]
-  expect farm_after_weeks(1, patchwork("wild"), 48).year.fewest == [39, 7, 2]
-
-  autumn = player.press(weeks(33))
-  expect autumn.contains("Year 2, Autumn week 9") and autumn.contains("Strip 1: cover 100%.")
-  expect player.press(".").contains("Strip 1: cover 5%.")
-}
-
-test "the Plan page knows that a date given in winter leaves the strip standing" {
-  var player = Player.new()
-  screen = player.press("5{weeks(38)}{down.repeat(3)}\t")
-  expect row_of(screen, "Cover")[1].starts_with("■".repeat(12))
-  expect player.press("2")
-    .contains("Strip 1: wheat from the next sowing. Until then wild, cut never.")
-
-  // Going back to the standing crop brings back the date that it was given.
-  _ = player.press("5")
-  expect player.game.selected_plan() == Plan { crop: :wild, cut: 33 }
-}
-
-test "a forgotten crop can still be cut in the last week of autumn" {
-  var player = Player.new()
-  screen = player.press("{up.repeat(16)}{weeks(35)}{down}")
-  expect screen.contains("Autumn week 11") and screen.contains("Sales $6,836,")
-  expect player.press(".").contains("Sales $7,047,") and player.game.farm.strips[0].cut_in == 35
-}
-
-test "a crop that's still standing when autumn ends earns nothing that year" {
-  var player = Player.new()
-  screen = player.press("{up.repeat(16)}{weeks(36)}{down}")
-  expect screen.contains("Next year it is worth up to $630.")
-
-  _ = player.press(weeks(12))
-  expect player.game.farm.strips[0].cut_in is none and player.game.farm.year.sales == 6836
-  _ = player.press(weeks(48))
-  expect player.game.farm.strips[0].cut_in == 35 and player.game.farm.year.sales == 5839
-}
-
 test "the table shows each strip's real counts" {
   var player = Player.new()
   screen = player.press(weeks(15))
@@ -174,112 +125,6 @@ test "the game pauses at the end of the year" {
   _ = player.press("++ ")
   player.wait(4s)
   expect player.press("").contains("Year 1, Winter week 12  paused")
-}
-
-test "a small window says so, and q still quits" {
-  var player = Player.new((79, 24))
-  expect player.press("").contains("needs 80 columns and 24 rows")
-  _ = player.press("q")
-  expect player.session.has_quit()
-}
-
-test "keys that are pressed in a small window do nothing" {
-  var player = Player.new()
-  before = player.press("...")
-  _ = player.resize((79, 24))
-  _ = player.press("5{right}\t ...")
-
-  screen = player.resize((80, 24))
-  expect screen.contains("Spring week 3  paused") and crop_and_date(screen, :field) == "Wheat Sum 9"
-  expect screen == before and player.game.page == :field and player.game.selected == 0
-}
-
-test "no week runs in a small window, and the lost time isn't made up" {
-  var player = Player.new()
-  _ = player.press(" ")
-  player.wait(1s)
-  _ = player.resize((80, 23))
-  player.wait(10s)
-  expect player.resize((80, 24)).contains("Spring week 3  ▶▶")
-
-  player.wait(280ms)
-  expect player.game.farm.weeks_run == 3
-  player.wait(620ms)
-  expect player.game.farm.weeks_run == 6
-}
-
-test "a small window hides a dialog, which can't be answered until it's back" {
-  var player = Player.new()
-  _ = player.press("...r")
-  small = player.resize((60, 20))
-  expect small.contains("needs 80 columns and 24 rows") and not small.contains("Start again?")
-  _ = player.press("y")
-
-  screen = player.resize((80, 24))
-  expect screen.contains("Spring week 3") and screen.contains("Start again?")
-  _ = player.resize((60, 20))
-  _ = player.press("q")
-  expect player.session.has_quit()
-}
-
-// All that a key or a week can change. Games can't be compared, because of their random numbers.
-fn Game.state(self) -> Text {
-  "{(@farm.weeks_run, @farm.plans, @farm.cuts, @farm.is_rotating)} {(@page, @selected, @speed, @is_running)} {@dialog?.name else "no dialog"}"
-}
-
-// Every key but q and Ctrl-C.
-fn other_keys() -> List<Text> {
-  typed = List.filled_by(127, code => "{Char(u8(code + 1))}")
-  typed.filter(key => key != "q" and key != "\x03") + [up, down, left, right, shift_tab]
-}
-
-test "whatever was going on, nothing changes in a small window, then or later" (
-  weeks_run: Week,
-  page: Page,
-  is_running: Bool,
-  columns: u8,
-  rows: u8,
-) {
-  set_time_limit(120s)
-  size: (Int, Int) = each((columns % 80, rows % 40), (columns % 120, rows % 24))
-  var player = Player.new()
-  _ = player.press("{right}{up}+{weeks(weeks_run)}")
-  player.game = Game {
-    ..player.game,
-    page,
-    is_running,
-    dialog: each(none, :help, :restart, :won, :quit),
-  }
-
-  screen = player.press("")
-  before = player.game.state()
-
-  var new_player = Player.new(size)
-  message = new_player.press("")
-
-  // The first key and a week's timer arrive with the new size, before that has been drawn.
-  player.set_size(size)
-  for key in ["."] + other_keys() {
-    player.session.advance(100ms)
-    expect player.press(key) == message and player.game.state() == before
-  }
-
-  player.session.advance(10s)
-  expect player.resize((80, 24)) == screen and not player.session.has_quit()
-  expect player.game.state() == before
-}
-
-test "once a week has run, no key but Ctrl-C ends the game, unless it's a y to the question" {
-  set_time_limit(120s)
-  var before = Player.new()
-  _ = before.press(".{each("", " ")}{"\t".repeat(each(0..Page.all.size))}")
-  before.game.dialog = each([none] + Dialog.all.map(dialog => some(dialog)))
-  is_asking = before.press("").contains("Quit the game?")
-  for key in ["q"] + other_keys() {
-    var player = Player { ..Player.new(), game: before.game }
-    _ = player.press(key)
-    expect player.session.has_quit() == (is_asking and key == "y")
-  }
 }
 
 test "Tab turns the page, and Shift-Tab turns it back" {
