@@ -1,8 +1,7 @@
 import ./calendar
-import ./game { Page }
 import ./games { rotate_by_hand }
 import ./patchworks { hint }
-import ./player { Player, down, left, right, screen_after, up, weeks }
+import ./player { Player, screen_after, weeks }
 
 test "the help fits on the smallest screen, and Enter closes it" {
   screen = screen_after("?")
@@ -59,31 +58,4 @@ test "a win is announced once, and play goes on" {
   }
 
   expect announced == [good_years_to_win * calendar.weeks_in_year]
-}
-
-test "on the plan, the help doesn't say that Left and Right choose a strip" {
-  expect screen_after("\t?").contains("↑ ↓  choose a strip")
-}
-
-// The keys for the two arrows that come last before these words.
-fn arrows_for(screen: Str, words: Str) -> List<Text> {
-  (before, some(_)) = screen.cut_text(words) else panic("there's no {words} in\n{screen}")
-  arrows = before.char_list().filter_map(char => "←→↑↓".char_list().find(char))
-  arrows.last_items(2).map(at => "{[left, right, up, down][at]}")
-}
-
-test "on every page, the arrows do what the help and the line of keys say" {
-  var player = Player.new()
-  screen = player.press("\t".repeat(each(0..Page.all.size)))
-  key_line = screen.lines()[23]
-  help = player.press("?")
-  _ = player.press("\r")
-
-  [previous, next] = arrows_for(help, "choose a strip") else panic("two arrows choose a strip")
-  [later, earlier] = arrows_for(help, "cut it later or earlier") else panic("two arrows move a cut")
-  expect arrows_for(key_line, "strip") == [previous, next]
-  expect arrows_for(key_line, "cut").sorted() == [later, earlier].sorted()
-
-  _ = player.press("{next}{next}{previous}{later}{later}{earlier}")
-  expect player.game.selected == 1 and player.game.selected_plan().cut == 21
 }

@@ -1,7 +1,7 @@
 import ./calendar { weeks_in_year }
 import ./crops { Plan }
 import ./player { Player, down, screen_after, up, weeks }
-import ./screens { crop_and_date }
+import ./screens { crop_and_date, row_of }
 import ./steps { Steps, for_each_step }
 
 test "ripe wheat whose date is moved into the past is still worth its price" {
@@ -133,4 +133,23 @@ test "with rotation on, a strip shows its standing crop until the harvest, and t
 
   off = player.press("o")
   expect crop_and_date(off, :field) == "Wheat! Sum 10"
+}
+
+test "the table shows each strip's real counts" {
+  var player = Player.new()
+  screen = player.press(weeks(15))
+  for at, title in ["Hoppers", "Mice", "Lizards", "Kestrels", "Secretary"] {
+    counts = player.game.farm.census.of(Species.all[at]).tallies
+      .map(tally => if tally.count == 0 { "·" } else { "{tally.count}" })
+    expect row_of(screen, title)[1..] == counts
+  }
+}
+
+test "the selected strip is described, with a crop that's waiting to be sown" {
+  expect screen_after(down)
+    .contains("Strip 1: cover 0%, pests ate 0%. Its cut is worth up to $800.")
+  expect screen_after(down.repeat(4)).contains("Its cut is worth up to $200.")
+  expect screen_after(".5")
+    .contains("Strip 1: wild from the next sowing. Until then wheat, cut Sum 9.")
+  expect screen_after("5").contains("Strip 1: cover 66%. It will earn nothing.")
 }
