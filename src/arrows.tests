@@ -33,6 +33,8 @@ test "after a harvest, the Field page's arrows choose rotation's crop, and move 
 test "until the harvest, the Field page's arrows move the standing crop's date" {
   var player = Player.new()
   expect crop_and_date(player.press("o{weeks(4)}{up.repeat(3)}"), :field) == "Wheat Sum 12"
+
+  // The next crop is still cut when it's ripe.
   _ = player.press(weeks(92))
   expect harvests(player.game.farm, 0) == ["Sum 12 for 606", "Aut 4 for 588"]
   expect grown(player.game.farm, 0) == "wheat millet"

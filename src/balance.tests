@@ -3,24 +3,13 @@ import ./books { Year, good_years_to_win, year_of_win }
 import ./calendar { weeks_in_year }
 import ./crops { Crop, CutWeek, Plan }
 import ./farm { Farm, Plans, monoculture }
-import ./game { Game }
-import ./games { farm_after_weeks, profits, replan, run_rotating_by_hand, run_year, run_years }
+import ./games { farm_after_weeks, has_won, profits, rotating_farms, run_year }
 import ./patchworks { hint, patchwork, staggered }
 import ./species { Species }
 
 fn years_of(seed: Int, plans: Plans, years: Size) -> List<Year> {
   farm_after_weeks(u32(seed), plans, years * weeks_in_year).finished_years
 }
-
-fn rotating_farms(first: Plans, games: Size = 10, date: CutWeek? = none) -> List<Farm> {
-  List.filled_by(games, seed => {
-    var current = Game.new(u32(seed), first)
-    run_rotating_by_hand(edit current, first, good_years_to_win + 2, date)
-    current.farm
-  })
-}
-
-fn has_won(land: Farm) -> Bool { year_of_win(land.finished_years) is not none }
 
 // Whether the farm would have won if money didn't count.
 fn has_kept_its_hunters(land: Farm) -> Bool {
@@ -37,30 +26,18 @@ fn wins(plans: Plans) -> Size {
   won
 }
 
-const old_hint = patchwork("barley wild wheat millet wild barley wheat millet wild wheat")
-
-test "the rotation that README.md suggests nearly always wins" {
-  expect rotating_farms(hint, games: 100).count(land => has_won(land)) >= 90
-}
-
-test "the key's rotation wins the same games as that one" {
-  for seed, by_hand in rotating_farms(hint, games: 100) {
-    var land = Farm.new(u32(seed), hint)
-    land.set_rotation(true)
-    for _ in 0..by_hand.weeks_run { land.run_week() }
-    expect land.finished_years == by_hand.finished_years
-  }
-}
+// Three grains and two wild strips, with no hay to rest the soil.
+const grain_and_wild = patchwork("barley wild wheat millet wild barley wheat millet wild wheat")
 
 test "a staggered patchwork with wild strips never wins if its crops don't rotate" {
-  expect wins(each(hint, old_hint, staggered)) == 0
+  expect wins(each(hint, grain_and_wild, staggered)) == 0
 }
 
-test "a plan that used to win now loses money from its third year" {
-  expect years_of(1, old_hint, 5).map(year => year.profit()) == [721, 54, -1114, -2279, -2171]
+test "grain that doesn't rotate pays at first, and loses money from its third year" {
+  expect years_of(1, grain_and_wild, 5).map(year => year.profit()) == [721, 54, -1114, -2279, -2171]
 }
 
-test "the same rotation seldom wins with one harvest date, though its soil is as good" {
+test "the hint's rotation seldom wins with one harvest date, though its soil is as good" {
   date = Plan.usual(each(:barley, :wheat, :millet)).cut
   farms = rotating_farms(hint, date: date)
   expect farms.count(land => has_won(land)) <= 2
@@ -192,13 +169,4 @@ test "by the next harvest the pests are back, and the birds aren't" {
 test "birds gather on a strip in the week that it's cut" {
   land = farm_after_weeks(u32(each(0..5)), patchwork("wheat wheat wheat wheat barley"), 15)
   expect land.census.of(:kestrel).count(4) > land.census.of(:kestrel).total() / 2
-}
-
-test "a ruined farm can be won back, after two years all wild" {
-  var current = Game.new(u32(each(0..5)), monoculture)
-  run_years(edit current, 4)
-  replan(edit current.farm, patchwork("wild ".repeat(10)))
-  run_years(edit current, 2)
-  run_rotating_by_hand(edit current, hint, 13)
-  expect has_won(current.farm)
 }

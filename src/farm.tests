@@ -316,7 +316,7 @@ fn fingerprint(seed: u32, words: Str) -> Int {
   folded
 }
 
-// These numbers come from the game as it was before it had soil.
+// These numbers were taken from a version of the game with no soil, which must change only money.
 test fingerprint {
   1, "wheat" => 453599218
   2, "barley wheat wild millet hay barley wheat wild millet hay" => 204075142

@@ -1,4 +1,5 @@
 // Runs farms and games for the tests, with no screen.
+import ./books { year_of_win }
 import ./calendar { weeks_in_year }
 import ./crops { Crop, CutWeek, Plan }
 import ./farm { Farm, Plans }
@@ -83,3 +84,14 @@ pub fn harvests(land: Farm, place: Place) -> List<Text> {
     "{calendar.short_name(week)} for {ground.sale() else panic("a cut has a sale")}"
   })
 }
+
+// A farm for each seed from 0, after seven years of rotating by hand.
+pub fn rotating_farms(first: Plans, games: Size = 10, date: CutWeek? = none) -> List<Farm> {
+  List.filled_by(games, seed => {
+    var current = Game.new(u32(seed), first)
+    run_rotating_by_hand(edit current, first, 7, date)
+    current.farm
+  })
+}
+
+pub fn has_won(land: Farm) -> Bool { year_of_win(land.finished_years) is not none }

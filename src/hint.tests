@@ -1,11 +1,17 @@
-// Games that follow "If you're stuck" in README.md, as it's worded there.
+// Games that follow "If you're stuck" in README.md, as it's worded there, and with its crops
+// rotated by hand.
 import random
 import ./books { year_of_win }
 import ./crops { Crop, CutWeek, Plan }
+import ./farm { Farm, monoculture }
 import ./game { Game }
-import ./games { replan, run_years }
-import ./patchworks { hint }
-import ./player { Player, keys_to_choose, years }
+import ./games {
+  grown, has_won, next_in_rotation, profits, replan, rotating_farms, run_rotating_by_hand,
+  run_years,
+}
+import ./patchworks { hint, patchwork }
+import ./player { Player, keys_to_choose, shift_tab, years }
+import ./screens { sowing_of, years_shown }
 import ./strip { strip_count }
 
 const readme: Str = embed "../README.md"
@@ -26,6 +32,38 @@ test "README.md gives each step that these tests take" {
   )
 }
 
+test "with seed 1, the hint wins in year 5" {
+  var player = Player.new()
+  _ = player.press(keys_to_choose(hint.map(plan => plan.crop)))
+  expect player.press("o{years(5)}").contains("You've won!")
+  expect player.press("\r").contains("★ Won in 5")
+
+  land = player.game.farm
+  expect profits(land) == [531, 705, 487, 479, 496]
+  expect grown(land, 2) == "wild wild wild wild wild" and grown(land, 7) == grown(land, 2)
+}
+
+test "with seed 1, it wins in year 5 by hand too, and the Soil page has each year" {
+  var player = Player.new((80, 50))
+  _ = player.press(keys_to_choose(hint.map(plan => plan.crop)))
+  _ = player.press(shift_tab + years(1))
+  for _ in 0..4 {
+    next_crops = player.game.farm.plans.map(plan => next_in_rotation(plan.crop))
+    _ = player.press(keys_to_choose(next_crops) + years(1))
+  }
+
+  screen = player.press("\r")
+  expect screen.contains("★ Won in 5")
+  expect profits(player.game.farm) == [531, 705, 487, 479, 496]
+  expect years_shown(screen).map(year => sowing_of(screen, "Year {year}").join(" ")) == [
+    "Barley 100% $802",
+    "Wheat 90% $749",
+    "Millet 80% $658",
+    "Hay 70% $237",
+    "Barley 100% $884",
+  ]
+}
+
 test "a player who is stuck after year 1 wins by the hint" {
   var player = Player.new()
   _ = player.press(years(1))
@@ -38,7 +76,7 @@ fn wins_by_the_steps(take current: Game, within_years: Size) -> Bool {
   replan(edit current.farm, hint)
   current.farm.set_rotation(true)
   run_years(edit current, within_years)
-  year_of_win(current.farm.finished_years) is not none
+  has_won(current.farm)
 }
 
 // Up to six years, in which any strip may be given any crop and date, and rotation goes on and off.
@@ -58,7 +96,7 @@ fn played_at_random(seed: Int) -> Game {
 }
 
 fn wins_in_100(wins: fn(Int) -> Bool) -> Size {
-  List.filled_by(100, seed => wins(seed)).count(has_won => has_won)
+  List.filled_by(100, seed => wins(seed)).count(is_win => is_win)
 }
 
 test "the hint wins 90 new games in 100 within seven years" {
@@ -87,4 +125,26 @@ test "whatever has been played, it wins 90 games in 100 within 13 years of the w
   })
 
   expect won >= 90
+}
+
+test "rotated by hand, the hint's crops win 90 games in 100 within seven years" {
+  expect rotating_farms(hint, games: 100).count(land => has_won(land)) >= 90
+}
+
+test "the hint's crops have the same years with rotation on as when they're rotated by hand" {
+  for seed, by_hand in rotating_farms(hint, games: 100) {
+    var land = Farm.new(u32(seed), hint)
+    land.set_rotation(true)
+    for _ in 0..by_hand.weeks_run { land.run_week() }
+    expect land.finished_years == by_hand.finished_years
+  }
+}
+
+test "the hint's crops win back a ruined farm, after two years all wild" {
+  var current = Game.new(u32(each(0..5)), monoculture)
+  run_years(edit current, 4)
+  replan(edit current.farm, patchwork("wild ".repeat(10)))
+  run_years(edit current, 2)
+  run_rotating_by_hand(edit current, hint, 13)
+  expect has_won(current.farm)
 }

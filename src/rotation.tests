@@ -2,9 +2,8 @@
 import ./crops { Plan }
 import ./farm { Farm, Plans }
 import ./game { Game, Page }
-import ./games { grown, harvests, profits, replan, rotate_by_hand }
-import ./patchworks { hint }
-import ./player { Player, down, keys_to_choose, right, screen_after, up, weeks, years }
+import ./games { grown, harvests, replan, rotate_by_hand }
+import ./player { Player, down, right, screen_after, up, weeks, years }
 import ./strip { Place, strip_count }
 
 fn farm_after(keys: Str) -> Farm {
@@ -15,27 +14,10 @@ fn farm_after(keys: Str) -> Farm {
 
 fn sales(land: Farm) -> List<Size> { land.finished_years.map(year => year.sales) }
 
-test "the plan that README.md suggests wins in year 5 with one key" {
-  var player = Player.new()
-  _ = player.press(keys_to_choose(hint.map(plan => plan.crop)))
-  expect player.press("o{years(5)}").contains("You've won!")
-  expect player.press("\r").contains("★ Won in 5")
-
-  land = player.game.farm
-  expect profits(land) == [531, 705, 487, 479, 496]
-  expect grown(land, 2) == "wild wild wild wild wild" and grown(land, 7) == grown(land, 2)
-}
-
 test "every sowing but the first takes the next crop" {
   land = farm_after("o{years(5)}")
   for place in 0..strip_count { expect grown(land, place) == "wheat millet hay barley wheat" }
   expect sales(land) == [7603, 3890, 2241, 4549, 3996]
-}
-
-test "the standing crop's date can be moved, and the next crop is cut when it's ripe" {
-  land = farm_after("o{weeks(4)}{up.repeat(3)}{weeks(92)}")
-  expect grown(land, 0) == "wheat millet"
-    and harvests(land, 0) == ["Sum 12 for 606", "Aut 4 for 588"]
 }
 
 test "a different crop is sown as it was planned, and the rotation goes on from there" {

@@ -55,3 +55,9 @@ pub fn is_red(style: tui.Style) -> Bool {
   drawn = tui.format_runs([tui.Run { text: "x", style }], :ansi16)
   drawn.cut('m').0.split(';').any(code => code is "31" | "91" | "41" | "101")
 }
+
+// The years on the Soil page. The heading and the news begin with a year too, but have no gap after
+// it.
+pub fn years_shown(screen: Str) -> List<Int> {
+  screen.lines().filter_map(line => (try line.strip_prefix("Year ")).cut_text("  ").0.to_int())
+}

@@ -1,15 +1,8 @@
 import extra/term_ui as ui
 import ./crops { Plan }
-import ./games { next_in_rotation, profits }
-import ./patchworks { hint }
-import ./player { Player, down, keys_to_choose, right, screen_after, shift_tab, up, weeks, years }
-import ./screens { row_of, soil_and_worth, sowing_of }
+import ./player { Player, down, right, screen_after, shift_tab, up, weeks, years }
+import ./screens { row_of, soil_and_worth, sowing_of, years_shown }
 import ./steps { Steps, for_each_step }
-
-// The heading and the news begin with a year too, but have no gap after it.
-fn years_shown(screen: Str) -> List<Int> {
-  screen.lines().filter_map(line => (try line.strip_prefix("Year ")).cut_text("  ").0.to_int())
-}
 
 test "the Soil page comes after Years, and has only the next sowing before year 1" {
   screen = screen_after("\t".repeat(5))
@@ -70,27 +63,6 @@ test "a cut that sold for nothing has $0, and still tires the soil" {
 test "a wild strip has $0 if it was mown, and otherwise a dash" {
   screen = screen_after("5{right}5{down}{years(1)}{shift_tab}")
   expect sowing_of(screen, "Year 1", 0)[2] == "–" and sowing_of(screen, "Year 1", 1)[2] == "$0"
-}
-
-test "the rotation that README.md suggests wins in year 5 by hand too" {
-  var player = Player.new((80, 50))
-  _ = player.press(keys_to_choose(hint.map(plan => plan.crop)))
-  _ = player.press(shift_tab + years(1))
-  for _ in 0..4 {
-    next_crops = player.game.farm.plans.map(plan => next_in_rotation(plan.crop))
-    _ = player.press(keys_to_choose(next_crops) + years(1))
-  }
-
-  screen = player.press("\r")
-  expect screen.contains("★ Won in 5")
-  expect profits(player.game.farm) == [531, 705, 487, 479, 496]
-  expect years_shown(screen).map(year => sowing_of(screen, "Year {year}").join(" ")) == [
-    "Barley 100% $802",
-    "Wheat 90% $749",
-    "Millet 80% $658",
-    "Hay 70% $237",
-    "Barley 100% $884",
-  ]
 }
 
 test "two years of rest mend the poorest soil, and a larger window shows earlier years" {
