@@ -1,12 +1,21 @@
 import ./calendar
 import ./games { rotate_by_hand }
 import ./patchworks { hint }
-import ./player { Player, screen_after, weeks }
+import ./player { Player, right, screen_after, weeks }
+import ./screens { row_of }
 
 test "the help fits on the smallest screen, and Enter closes it" {
   screen = screen_after("?")
   expect screen.contains("Grasshoppers ' and mice") and screen.contains("Enter closes this.")
   expect screen_after("?\r") == screen_after("")
+}
+
+test "the help stays open through other keys, and ? or Esc closes it" {
+  var player = Player.new()
+  before = player.press("")
+  open = player.press("?")
+  expect player.press("r ") == open and open.contains("Enter closes this.")
+  expect player.press(each("?", "\x1b")) == before
 }
 
 test "the help explains the soil and the mark, and all of its box shows" {
@@ -42,6 +51,14 @@ test "starting again asks first, and replays the same plan the same way" {
   expect screen_after("5{weeks(30)}rn") == screen_after("5{weeks(30)}")
   expect screen_after("{weeks(30)}5ry") == screen_after("5")
   expect screen_after("{weeks(30)}5ry{weeks(30)}") == screen_after("5{weeks(30)}")
+}
+
+test "starting again pauses, and keeps the page, the selected strip and the speed" {
+  var player = Player.new()
+  screen = player.press("{right.repeat(3)}-{weeks(10)}\t\t\t ry")
+  expect screen.starts_with("Year 1, before sowing  paused") and screen.contains("Strip 4, week")
+  expect row_of(screen, "Grasshoppers").last() == "81"
+  expect player.press(" ").starts_with("Year 1, before sowing  ▶ ")
 }
 
 test "a win is announced once, and play goes on" {

@@ -153,3 +153,9 @@ test "the selected strip is described, with a crop that's waiting to be sown" {
     .contains("Strip 1: wild from the next sowing. Until then wheat, cut Sum 9.")
   expect screen_after("5").contains("Strip 1: cover 66%. It will earn nothing.")
 }
+
+test "the picture takes some of a tall window's spare rows, and pushes the crops down" {
+  (rows, line_number) = each((24, 8), (30, 11), (36, 14), (50, 14))
+  var player = Player.new((80, rows))
+  expect player.press("").lines().find_where(line => line.starts_with("Crop ")) == line_number - 1
+}

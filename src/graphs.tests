@@ -1,6 +1,7 @@
 import ./farm { Plans, monoculture }
 import ./games { game_after_weeks }
 import ./patchworks { patchwork }
+import ./player { Player }
 
 fn drawn(weeks_run: Size, size: (Int, Int), weeks: Size) -> List<Text> {
   var frame = Frame.new(size)
@@ -89,4 +90,10 @@ test "under any plan and at any scale, the axis has the real cuts and years" (pl
     weeks_each = 1 + week % 5
     check_axis(columns_of(current, 19, weeks_each), 19)
   }
+}
+
+test "the page says how many weeks it shows at its width" {
+  (columns, span) = each((80, "last 280 weeks"), (160, "last 150 weeks"))
+  var player = Player.new((columns, 24))
+  expect player.press("\t\t").contains(span)
 }

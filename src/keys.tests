@@ -95,6 +95,20 @@ test "Space runs the weeks at the chosen speed, and pauses them" {
   expect player.game.farm.weeks_run == 4
 }
 
+test "the heading shows the speed, which = raises as + does" {
+  var player = Player.new()
+  expect player.press("-- ").starts_with("Year 1, before sowing  ▶ ")
+  expect player.press("=").starts_with("Year 1, before sowing  ▶▶ ")
+  expect player.press("++").starts_with("Year 1, before sowing  ▶▶▶ ")
+}
+
+test "running one week pauses a running game" {
+  var player = Player.new()
+  expect player.press(" .").contains("Spring week 1  paused")
+  player.wait(2s)
+  expect player.press("").contains("Spring week 1  paused")
+}
+
 test "the game pauses at the end of the year" {
   var player = Player.new()
   _ = player.press("++ ")

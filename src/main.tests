@@ -50,6 +50,14 @@ test "--seed gives that seed's farm" {
   expect row_of(last_screen(), "Hoppers")[1..] == counts
 }
 
+test "the lowest seed and the highest each give a farm" {
+  run_as_written()
+  (seed, grasshoppers) = each(("0", "94"), ("4294967295", "104"))
+  Env.arguments = ["--seed", seed]
+  Stdin.after(1s, "q")
+  expect main() == 0 and row_of(last_screen(), "Hoppers")[1] == grasshoppers
+}
+
 test "Ctrl-C always quits at once, and isn't a success" {
   run_as_written()
   Stdin.after(1s, "{each("", ".", ".?", ".r", ".q")}\x03")

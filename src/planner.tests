@@ -58,6 +58,16 @@ test "the calendar names its year, and says when a date also moves this year's c
   expect screen_after("5{weeks(35)}\t{left}").contains("Its cut next week")
 }
 
+test "a mark is over the present week, once one has run" {
+  expect not screen_after("\t").contains("▼")
+  for (weeks_run, under) in [(1, "│Spring"), (13, "│Summer"), (48, "   Cut ")] {
+    screen = screen_after("\t{weeks(weeks_run)}")
+    column = screen.lines()[1].char_list().find('▼') else panic("no mark in\n{screen}")
+    expect screen.lines()[2].char_list()[column..][..7] == under.char_list()
+    expect column == first_column + weeks_run - 1
+  }
+}
+
 fn check_against_next_year(current: Game) {
   lines = page_of(current)
   heights = lines[2].char_list()[first_column..]

@@ -61,3 +61,17 @@ pub fn is_red(style: tui.Style) -> Bool {
 pub fn years_shown(screen: Str) -> List<Int> {
   screen.lines().filter_map(line => (try line.strip_prefix("Year ")).cut_text("  ").0.to_int())
 }
+
+// The color of these words, in the first line that starts with `start`.
+pub fn color_of(frame: tui.Frame, start: Str, words: Str) -> Text {
+  row = frame.text().lines().find_where(line => line.trim().starts_with(start))
+    else panic("no row {start} in\n{frame.text()}")
+  runs = frame.runs()
+  run = runs[row].first_where(run => run.text.contains(words)) else panic("no {words} in one color")
+  match run.style.color {
+    :numbered(114) => "green"
+    :numbered(221) => "yellow"
+    :numbered(203) => "red"
+    else => "another color"
+  }
+}
