@@ -67,10 +67,10 @@ test "whatever the player has done, an arrow moves the date that's shown, and no
       moved = if arrow == later { shown.later() } else { shown.earlier() }
       expect as_plan(crop_and_date(player.press(arrow), page)) == moved
 
-      var plans = current.farm.plans, dates = current.farm.cuts
+      var plans = current.farm.chosen_plans, dates = current.farm.cuts_due
       plans[0] = moved
       if shown.crop == current.farm.strips[0].crop { dates[0] = moved.cut }
-      expect player.game.farm.plans == plans and player.game.farm.cuts == dates
+      expect player.game.farm.chosen_plans == plans and player.game.farm.cuts_due == dates
     }
   })
 }
@@ -86,7 +86,7 @@ test "whatever the player has done, Graphs, Ledger and Years take an arrow as Fi
     outcomes = [Page.field, :graphs, :ledger, :years].map(page => {
       var player = player_on(page, current)
       _ = player.press(arrow)
-      (player.game.farm.plans, player.game.farm.cuts)
+      (player.game.farm.chosen_plans, player.game.farm.cuts_due)
     })
 
     expect outcomes.all(outcome => outcome == outcomes[0])

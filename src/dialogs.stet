@@ -21,7 +21,7 @@ pub fn show(edit game: Game, dialog: Dialog) {
     })
     :restart => ui.dialog("restart", "Start again?", () => {
       ui.text("The farm goes back to year 1, with this plan.")
-      if game.farm.next_plans() != game.farm.plans {
+      if game.farm.plans_to_sow() != game.farm.chosen_plans {
         ui.text("Rotation's next crops aren't part of it.")
       }
 

@@ -40,7 +40,7 @@ test "the weeks and the plan stand still behind a dialog" {
   var player = Player.new()
   _ = player.press(" ?5.")
   player.wait(1s)
-  expect player.game.farm.weeks_run == 0 and player.game.selected_plan().crop == :wheat
+  expect player.game.farm.weeks_run == 0 and player.game.farm.chosen_plans[0].crop == :wheat
 
   _ = player.press("\r")
   player.wait(1s)

@@ -1,4 +1,18 @@
 // The whole farm, a week at a time. The same seed and the same choices always give the same years.
+//
+// A `Plan` is a crop and the date for its cut. Each strip has four, which often differ:
+//
+//     chosen_plans[place]        what the player last chose for it
+//     standing_plan(place)       what's in the ground, which is the same crop until the next sowing
+//     plan_to_sow(place)         what that sowing will use: the chosen plan, or else rotation's
+//     Game.shown_plan(place)     what the open page shows, which is the chosen one or the one to sow
+//
+// The standing crop's cut has three weeks, since a date can be moved into the past or after the
+// cut:
+//
+//     cuts_due[place]            the standing plan's date
+//     strips[place].cut_done     the week in which it was really cut, once it has been
+//     cut_done_or_coming(place)  that week, or else the one in which it's really going to be
 import random { Rng }
 import ./books { Year }
 import ./calendar { Week, weeks_in_year }
@@ -17,12 +31,10 @@ pub type Plans = [Plan; strip_count]
 pub const monoculture: Plans = [Plan.usual(:wheat); strip_count]
 
 pub type Farm {
-  // What the player has chosen. `next_plan` has what will be sown, which rotation may change.
-  pub readonly plans: Plans,
+  pub readonly chosen_plans: Plans,
   pub readonly is_rotating: Bool = false,
   pub readonly strips: [Strip; strip_count],
-  // When the crops that are in the ground will be cut. A plan for another crop has its own date.
-  pub readonly cuts: [CutWeek?; strip_count],
+  pub readonly cuts_due: [CutWeek?; strip_count],
   pub readonly census: Census,
   pub readonly packs: [Pack; 3],
   pub readonly weeks_run: Size = 0,
@@ -35,14 +47,16 @@ pub type Farm {
   pub readonly crops_eaten: [Size; 2] = [0, 0],
   rng: Rng,
 }
-  // Where the plan shows the crop that's in the ground, it shows that crop's real date.
+  // If the chosen crop is the one that's in the ground, the two share one date.
   claim every place in 0..strip_count {
-    if @plans[place].crop == @strips[place].crop { @cuts[place] == @plans[place].cut }
+    if @chosen_plans[place].crop == @strips[place].crop {
+      @cuts_due[place] == @chosen_plans[place].cut
+    }
   }
   // Before the first year, no crop waits behind another.
   claim if @weeks_run == 0 {
     every place in 0..strip_count {
-      @plans[place].crop == @strips[place].crop and @strips[place].cut_in is none
+      @chosen_plans[place].crop == @strips[place].crop and @strips[place].cut_done is none
     }
   }
   // The first year's soil is the best, whatever was chosen before sowing.
@@ -72,9 +86,9 @@ pub fn Farm.new(seed: u32, plans: Plans) -> Farm {
   }
 
   var land = Farm {
-    plans: [Plan.usual(:wild); strip_count],
+    chosen_plans: [Plan.usual(:wild); strip_count],
     strips: [Strip.new(:wild); strip_count],
-    cuts: [none; strip_count],
+    cuts_due: [none; strip_count],
     census,
     packs: [Pack.new(:lizard), Pack.new(:kestrel), Pack.new(:secretary)],
     year: Year { costs: 0, fewest: hunter_counts(census) },
@@ -110,47 +124,47 @@ pub fn Farm.strips_in(self, year: Size) -> [Strip; strip_count] {
 
 // The crop that's in the ground, and its date.
 pub fn Farm.standing_plan(self, place: Place) -> Plan {
-  Plan { crop: @strips[place].crop, cut: @cuts[place] }
+  Plan { crop: @strips[place].crop, cut: @cuts_due[place] }
 }
 
 // Whether the strip has been cut, or autumn has ended without that.
 pub fn Farm.is_harvest_over(self, place: Place) -> Bool {
-  @strips[place].cut_in is not none or @last_week() >= last_cut_week
+  @strips[place].cut_done is not none or @last_week() >= last_cut_week
 }
 
 // The week in which this year's crop was cut, or will be. It needn't be the date that's planned,
 // which can be moved into the past, or moved after the cut.
-pub fn Farm.cut_week(self, place: Place) -> Week? {
-  if @is_harvest_over(place) { return @strips[place].cut_in }
-  max(try @cuts[place], @next_week())
+pub fn Farm.cut_done_or_coming(self, place: Place) -> Week? {
+  if @is_harvest_over(place) { return @strips[place].cut_done }
+  max(try @cuts_due[place], @next_week())
 }
 
 // What the strip will be sown with, if nothing more is changed.
-pub fn Farm.next_plan(self, place: Place) -> Plan {
+pub fn Farm.plan_to_sow(self, place: Place) -> Plan {
   // The next crop in the order, cut in the week that it's ripe.
   claim result
-    == if @is_rotating and @weeks_run > 0 and @plans[place].crop == @strips[place].crop {
+    == if @is_rotating and @weeks_run > 0 and @chosen_plans[place].crop == @strips[place].crop {
       match @strips[place].crop {
         :barley => Plan { crop: :wheat, cut: 20 }
         :wheat => Plan { crop: :millet, cut: 27 }
         :millet => Plan { crop: :hay, cut: 12 }
         :hay => Plan { crop: :barley, cut: 14 }
-        :wild => @plans[place]
+        :wild => @chosen_plans[place]
       }
     } else {
-      @plans[place]
+      @chosen_plans[place]
     }
 
-  plan = @plans[place]
+  plan = @chosen_plans[place]
   if not @is_rotating or @weeks_run == 0 or plan.crop != @strips[place].crop { return plan }
   Plan.usual(crops.next_in_rotation(plan.crop) else return plan)
 }
 
-pub fn Farm.next_plans(self) -> Plans {
-  claim every place: Place { result[place] == @next_plan(place) }
+pub fn Farm.plans_to_sow(self) -> Plans {
+  claim every place: Place { result[place] == @plan_to_sow(place) }
 
-  var plans = @plans
-  for place in 0..strip_count { plans[place] = @next_plan(place) }
+  var plans = @chosen_plans
+  for place in 0..strip_count { plans[place] = @plan_to_sow(place) }
   plans
 }
 
@@ -159,34 +173,39 @@ pub fn Farm.next_soil(self, place: Place) -> Soil {
   // At sowing, it goes by what really grew and whether that was really cut.
   claim if @weeks_run > 0 and @weeks_run % 48 == 0 {
     grown = @strips[place]
-    next = @next_plan(place).crop
-    result == soil.after_year(grown.soil, grown.crop, grown.cut_in is not none, next)
+    next = @plan_to_sow(place).crop
+    result == soil.after_year(grown.soil, grown.crop, grown.cut_done is not none, next)
   }
 
   if @weeks_run == 0 { return soil.best }
   ground = @strips[place]
-  soil.after_year(ground.soil, ground.crop, @cut_week(place) is not none, @next_plan(place).crop)
+  soil.after_year(
+    ground.soil,
+    ground.crop,
+    @cut_done_or_coming(place) is not none,
+    @plan_to_sow(place).crop,
+  )
 }
 
 // What the next crop's cut would fetch on that soil, with no pests.
 pub fn Farm.next_worth(self, place: Place) -> Size {
-  soil.scale(@next_plan(place).worth(), @next_soil(place))
+  soil.scale(@plan_to_sow(place).worth(), @next_soil(place))
 }
 
 // Whether this year's harvest is over, and the same grain will be sown again.
 pub fn Farm.repeats_grain(self, place: Place) -> Bool {
-  @is_harvest_over(place) and soil.is_same_grain(@strips[place].crop, @next_plan(place).crop)
+  @is_harvest_over(place) and soil.is_same_grain(@strips[place].crop, @plan_to_sow(place).crop)
 }
 
 // The strip in each week from the next sowing. Grass starts from wherever this year leaves it.
 pub fn Farm.forecast(self, place: Place) -> List<Strip> {
   var ground = @strips[place]
   if not @is_between_years() {
-    rest_of_year = ground.forecast(@cuts[place], @next_week())
+    rest_of_year = ground.forecast(@cuts_due[place], @next_week())
     ground = copy rest_of_year[rest_of_year.size - 1]
   }
 
-  plan = @next_plan(place)
+  plan = @plan_to_sow(place)
   ground.sow(plan.crop, @next_soil(place))
   ground.forecast(plan.cut)
 }
@@ -196,15 +215,16 @@ pub fn Farm.forecast(self, place: Place) -> List<Strip> {
 pub fn Farm.set_plan(edit self, place: Place, plan: Plan) {
   // Planning another crop never spoils the one that's growing.
   claim if @weeks_run > 0 and plan.crop != old @strips[place].crop {
-    @strips == old @strips and @cuts == old @cuts
+    @strips == old @strips and @cuts_due == old @cuts_due
   }
 
-  claim @plans[place] == plan and if plan.crop == @strips[place].crop { @cuts[place] == plan.cut }
+  claim @chosen_plans[place] == plan
+    and if plan.crop == @strips[place].crop { @cuts_due[place] == plan.cut }
 
   // Planning one strip leaves every other as it was planned.
   claim every other: Place {
     if other != place {
-      @plans[other] == old @plans[other] and @cuts[other] == old @cuts[other]
+      @chosen_plans[other] == old @chosen_plans[other] and @cuts_due[other] == old @cuts_due[other]
     }
   }
 
@@ -213,11 +233,11 @@ pub fn Farm.set_plan(edit self, place: Place, plan: Plan) {
   claim @year == old @year and @census == old @census
   claim @finished_strips == old @finished_strips and @is_rotating == old @is_rotating
 
-  @plans[place] = plan
+  @chosen_plans[place] = plan
 
   // The farm is laid out on grassland, so grass that's chosen before the first year is already up.
   if @weeks_run == 0 { @strips[place] = Strip.new(plan.crop) }
-  if plan.crop == @strips[place].crop { @cuts[place] = plan.cut }
+  if plan.crop == @strips[place].crop { @cuts_due[place] = plan.cut }
 }
 
 // Nothing comes of this until the next sowing.
@@ -230,13 +250,17 @@ pub fn Farm.set_rotation(edit self, is_on: Bool) {
 pub fn Farm.run_week(edit self) {
   claim @weeks_run == old @weeks_run + 1 and @is_rotating == old @is_rotating
   claim every place: Place {
-    @plans[place]
-      == if (old self).is_between_years() { (old self).next_plan(place) } else { old @plans[place] }
+    @chosen_plans[place]
+      == if (old self).is_between_years() {
+        (old self).plan_to_sow(place)
+      } else {
+        old @chosen_plans[place]
+      }
   }
 
   // A different crop that the player has planned is sown, with its date, and so is a wild strip.
   claim every place: Place {
-    chosen = old @plans[place]
+    chosen = old @chosen_plans[place]
     if (old self).is_between_years()
         and (chosen.crop != old @strips[place].crop or chosen.crop is :wild) {
       @standing_plan(place) == chosen
@@ -252,7 +276,7 @@ pub fn Farm.run_week(edit self) {
 
   claim every place in 0..strip_count { follows_its_plan(old self, self, place) }
   claim @year.costs
-    == if (old self).is_between_years() { books.costs_of(@plans) } else { old @year.costs }
+    == if (old self).is_between_years() { books.costs_of(@chosen_plans) } else { old @year.costs }
   claim @finished_years
     == if @is_between_years() { old @finished_years + [@year] } else { old @finished_years }
 
@@ -326,14 +350,14 @@ pub fn Farm.run_week(edit self) {
 // cut only if it's still standing, its date has come and winter hasn't, and then it always is.
 spec fn follows_its_plan(before: Farm, after: Farm, place: Place) -> Bool {
   week = before.weeks_run % 48
-  plan = if week == 0 { before.next_plan(place) } else { before.standing_plan(place) }
-  was_cut_in = if week == 0 { none } else { before.strips[place].cut_in }
-  is_due = was_cut_in is none and plan.cut is some(due) and due <= week < 36
+  plan = if week == 0 { before.plan_to_sow(place) } else { before.standing_plan(place) }
+  done_before = if week == 0 { none } else { before.strips[place].cut_done }
+  is_due = done_before is none and plan.cut is some(due) and due <= week < 36
   after.standing_plan(place) == plan
     and if is_due {
-      after.strips[place].cut_in == week
+      after.strips[place].cut_done == week
     } else {
-      after.strips[place].cut_in == was_cut_in
+      after.strips[place].cut_done == done_before
     }
 }
 
@@ -365,45 +389,45 @@ fn Farm.sow(edit self) {
   require @is_between_years()
   claim identical(self, Farm {
     ..old self,
-    plans: @plans,
+    chosen_plans: @chosen_plans,
     strips: @strips,
-    cuts: @cuts,
+    cuts_due: @cuts_due,
     year: @year,
   })
 
-  claim @year == Year { costs: books.costs_of(@plans), fewest: hunter_counts(@census) }
+  claim @year == Year { costs: books.costs_of(@chosen_plans), fewest: hunter_counts(@census) }
   claim every place: Place {
-    plan = (old self).next_plan(place)
-    @plans[place] == plan
-      and @cuts[place] == plan.cut
+    plan = (old self).plan_to_sow(place)
+    @chosen_plans[place] == plan
+      and @cuts_due[place] == plan.cut
       and @strips[place] == (old @strips[place]).sown(plan.crop, (old self).next_soil(place))
   }
 
   soils = List.filled_by(strip_count, place => @next_soil(place))
-  @plans = @next_plans()
-  for place, plan in @plans {
+  @chosen_plans = @plans_to_sow()
+  for place, plan in @chosen_plans {
     @strips[place].sow(plan.crop, soils[place])
-    @cuts[place] = plan.cut
+    @cuts_due[place] = plan.cut
   }
 
-  @year = Year { costs: books.costs_of(@plans), fewest: hunter_counts(@census) }
+  @year = Year { costs: books.costs_of(@chosen_plans), fewest: hunter_counts(@census) }
 }
 
 fn Farm.tend_strips(edit self) {
   claim every place: Place {
     before = (old @strips)[place]
-    is_due = before.cut_in is none and @cuts[place] is some(due) and due <= @next_week() < 36
+    is_due = before.cut_done is none and @cuts_due[place] is some(due) and due <= @next_week() < 36
     @strips[place].crop == before.crop
       and @strips[place].soil == before.soil
       and if is_due {
-        @strips[place].cut_in == @next_week()
+        @strips[place].cut_done == @next_week()
       } else {
-        @strips[place].cut_in == before.cut_in
+        @strips[place].cut_done == before.cut_done
       }
   }
 
   week = @next_week()
-  for place, due in @cuts {
+  for place, due in @cuts_due {
     @strips[place].grow(week)
     if @strips[place].cut_if_due(due, week) is some(harvest) {
       @year.sales += harvest.sale
@@ -416,7 +440,7 @@ fn Farm.lose_crops_to(edit self, pest: Pest) {
   claim every place: Place {
     @strips[place].crop == old @strips[place].crop
       and @strips[place].soil == old @strips[place].soil
-      and @strips[place].cut_in == old @strips[place].cut_in
+      and @strips[place].cut_done == old @strips[place].cut_done
   }
 
   var worth = 0
@@ -436,21 +460,21 @@ pub fn rotation_sows_as_by_hand(land: Farm) -> ProofOnly<Bool> {
   var by_key = copy land, by_hand = copy land
   by_key.set_rotation(true)
   by_hand.set_rotation(false)
-  plans = by_key.next_plans()
+  plans = by_key.plans_to_sow()
   for place, plan in plans {
     invariant identical(by_hand, Farm {
       ..land,
       is_rotating: false,
-      plans: by_hand.plans,
-      cuts: by_hand.cuts,
+      chosen_plans: by_hand.chosen_plans,
+      cuts_due: by_hand.cuts_due,
     })
 
-    invariant every done in 0..place { by_hand.plans[done] == plans[done] }
+    invariant every done in 0..place { by_hand.chosen_plans[done] == plans[done] }
 
     by_hand.set_plan(place, plan)
   }
 
-  prove every place: Place { by_hand.next_plan(place) == by_key.next_plan(place) }
+  prove every place: Place { by_hand.plan_to_sow(place) == by_key.plan_to_sow(place) }
   by_key.sow()
   by_hand.sow()
   by_hand.set_rotation(true)

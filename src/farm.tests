@@ -16,7 +16,7 @@ test "each strip is cut in its planned week, and the sale comes in then" (seed: 
     land.run_week()
     for place, plan in plans {
       expect land.strips[place].crop == plan.crop
-      expect land.strips[place].cut_in
+      expect land.strips[place].cut_done
         == if plan.cut is some(due) and due <= week { due } else { none }
     }
 
@@ -30,7 +30,7 @@ test "each cut is paid for once, at its worth less what the pests ate" (seed: u3
     land.run_week()
     var sales = 0, worth = 0
     for ground in land.strips {
-      week = ground.cut_in else continue
+      week = ground.cut_done else continue
       on_this_soil = ground.crop.worth_in(week) * ground.soil / 100
       worth += on_this_soil
       sales += on_this_soil * ground.uneaten / 10_000
@@ -101,7 +101,7 @@ test "grass that's chosen after the first year starts from bare ground" {
   var land = farm_after_weeks(1, monoculture, each(5, weeks_in_year))
   land.set_plan(0, Plan.usual(each(:hay, :wild)))
   while land.weeks_run <= weeks_in_year { land.run_week() }
-  expect land.strips[0].crop == land.plans[0].crop and land.strips[0].cover == 6
+  expect land.strips[0].crop == land.chosen_plans[0].crop and land.strips[0].cover == 6
 }
 
 test "in the first year, each strip has the cover that the calendar forecast" (plans: Plans) {
@@ -117,12 +117,12 @@ test "a cut that's moved into the past is made next week, and a cut strip isn't 
   var land = farm_after_weeks(1, monoculture, 18)
   land.set_plan(0, Plan { crop: :wheat, cut: 10 })
   land.run_week()
-  expect land.strips[0].cut_in == 18
+  expect land.strips[0].cut_done == 18
 
   land.set_plan(0, Plan { crop: :wheat, cut: 19 })
   sales = land.year.sales
   land.run_week()
-  expect land.strips[0].cut_in == 18 and land.year.sales == sales
+  expect land.strips[0].cut_done == 18 and land.year.sales == sales
 }
 
 test "planning another crop doesn't change when the standing one is cut" {
@@ -130,10 +130,10 @@ test "planning another crop doesn't change when the standing one is cut" {
   land.set_plan(3, Plan.usual(each(:barley, :wild)))
   land.set_plan(4, Plan.usual(:barley))
   while not land.is_between_years() { land.run_week() }
-  expect land.strips[3].cut_in == 20 and land.strips[4].cut_in is none
+  expect land.strips[3].cut_done == 20 and land.strips[4].cut_done is none
 
   for _ in 0..weeks_in_year { land.run_week() }
-  expect land.strips[3].cut_in == land.plans[3].cut and land.strips[4].cut_in == 14
+  expect land.strips[3].cut_done == land.chosen_plans[3].cut and land.strips[4].cut_done == 14
 }
 
 // The claims show that a population's own figures add up. This shows that the farm only ever adds
@@ -248,8 +248,8 @@ test "whatever is planned and when, soil changes only at sowing, by the year jus
         if ground.crop is :hay | :wild {
           soils[place] += 30
         } else {
-          if ground.cut_in is not none { soils[place] -= 10 }
-          if land.plans[place].crop == ground.crop { soils[place] -= 10 }
+          if ground.cut_done is not none { soils[place] -= 10 }
+          if land.chosen_plans[place].crop == ground.crop { soils[place] -= 10 }
         }
 
         soils[place] = soils[place].clamp(40, 100)

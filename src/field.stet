@@ -54,7 +54,8 @@ pub fn describe_selected(game: Game) -> Text {
   ground = game.farm.strips[game.selected]
   name = "Strip {game.selected + 1}"
   if plan.crop != ground.crop {
-    date = game.farm.cut_week(game.selected).map(week => calendar.short_name(week)) else "never"
+    date = game.farm.cut_done_or_coming(game.selected).map(week => calendar.short_name(week))
+      else "never"
     return "{name}: {plan.crop.name} from the next sowing. Until then {ground.crop.name}, cut {date}."
   }
 
@@ -67,7 +68,7 @@ fn describe_next_cut(land: Farm, place: Place) -> Text {
     return "Next year it {describe_worth(land.next_worth(place))}"
   }
 
-  week = land.cut_week(place) else return "It will earn nothing"
+  week = land.cut_done_or_coming(place) else return "It will earn nothing"
   cut = if week == land.next_week() { "Its cut next week" } else { "Its cut" }
   "{cut} {describe_worth(land.strips[place].worth_in(week))}"
 }

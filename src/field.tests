@@ -32,20 +32,20 @@ test "whatever the player has done, what a strip's line says of its cut comes tr
     var land = copy current.farm
     now = land.weeks_run
     is_autumn_over = now % weeks_in_year >= 36 or (now > 0 and now % weeks_in_year == 0)
-    is_harvest_over = land.strips[0].cut_in is not none or is_autumn_over
+    is_harvest_over = land.strips[0].cut_done is not none or is_autumn_over
     while land.weeks_run == 0 or not land.is_between_years() { land.run_week() }
 
     // The Field page names a crop that rotation will sow only once the harvest is over.
     var sown = copy land
     sown.run_week()
     next = if now == 0 or (is_field_page and not is_harvest_over) {
-      land.plans[0]
+      land.chosen_plans[0]
     } else {
-      sown.plans[0]
+      sown.chosen_plans[0]
     }
 
     if next.crop != land.strips[0].crop {
-      date = land.strips[0].cut_in.map(week => calendar.short_name(week)) else "never"
+      date = land.strips[0].cut_done.map(week => calendar.short_name(week)) else "never"
       expect line.contains("{next.crop.name} from the next sowing.")
       expect line.ends_with("Until then {land.strips[0].crop.name}, cut {date}.")
       return
@@ -56,11 +56,11 @@ test "whatever the player has done, what a strip's line says of its cut comes tr
     }
 
     ground = land.strips[0]
-    worth = ground.cut_in.map(week => ground.crop.worth_in(week) * ground.soil / 100) else 0
+    worth = ground.cut_done.map(week => ground.crop.worth_in(week) * ground.soil / 100) else 0
     expect line.ends_with(if worth == 0 { "earn nothing." } else { "up to {paint.money(worth)}." })
     expect line.contains("Next year") == is_harvest_over
     expect line.contains("next week")
-      == (not is_harvest_over and ground.cut_in == now % weeks_in_year)
+      == (not is_harvest_over and ground.cut_done == now % weeks_in_year)
   })
 }
 
@@ -107,11 +107,12 @@ test "whatever the player has done, only the same grain after a harvest is marke
     now = current.farm.weeks_run
     ground = current.farm.strips[0]
     is_autumn_over = now % weeks_in_year >= 36 or (now > 0 and now % weeks_in_year == 0)
-    is_repeat = ground.crop is not (:hay | :wild) and current.farm.plans[0].crop == ground.crop
+    is_repeat =
+      ground.crop is not (:hay | :wild) and current.farm.chosen_plans[0].crop == ground.crop
     expect marked(frame.text()).has(1)
       == (is_repeat
         and not current.farm.is_rotating
-        and (ground.cut_in is not none or is_autumn_over))
+        and (ground.cut_done is not none or is_autumn_over))
   })
 }
 

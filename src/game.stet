@@ -55,7 +55,13 @@ pub fn Game.restart(edit self) {
   claim @farm.is_rotating == old @farm.is_rotating
 
   is_rotating = @farm.is_rotating
-  self = Game { ..Game.new(@seed, @farm.plans), page: @page, selected: @selected, speed: @speed }
+  self = Game {
+    ..Game.new(@seed, @farm.chosen_plans),
+    page: @page,
+    selected: @selected,
+    speed: @speed,
+  }
+
   @farm.set_rotation(is_rotating)
 }
 
@@ -68,27 +74,25 @@ pub fn Game.select_next(edit self, step: Int) {
   @selected = (@selected + step).floor_mod(strip_count)
 }
 
-pub fn Game.selected_plan(self) -> Plan { @farm.plans[@selected] }
-
 // The crop and date that this page has for a strip. Plan and Soil show the next sowing all year.
 // Elsewhere rotation's crop waits until the harvest is over, so that the standing one's date can
 // still be moved.
 pub fn Game.shown_plan(self, place: Place) -> Plan {
-  if @page is :plan | :soil or @farm.is_harvest_over(place) { return @farm.next_plan(place) }
-  @farm.plans[place]
+  if @page is :plan | :soil or @farm.is_harvest_over(place) { return @farm.plan_to_sow(place) }
+  @farm.chosen_plans[place]
 }
 
 // Choosing the crop that's already planned keeps its date, and so does going back to the one that's
 // in the ground.
 pub fn Game.choose_crop(edit self, crop: Crop) {
-  claim @selected_plan().crop == crop
+  claim @farm.chosen_plans[@selected].crop == crop
 
   // Once the farm is sown, no choice of crop changes what's standing, or when it's cut.
   claim if old @farm.weeks_run > 0 {
-    @farm.strips == old @farm.strips and @farm.cuts == old @farm.cuts
+    @farm.strips == old @farm.strips and @farm.cuts_due == old @farm.cuts_due
   }
 
-  if crop == @selected_plan().crop { return }
+  if crop == @farm.chosen_plans[@selected].crop { return }
   standing = @farm.standing_plan(@selected)
   @farm.set_plan(@selected, if crop == standing.crop { standing } else { Plan.usual(crop) })
 }
@@ -113,10 +117,10 @@ pub fn Game.cut_earlier(edit self) {
 spec fn moves_no_unseen_date(before: Game, after: Game) -> Bool {
   every place: Place {
     is_selected = place == before.selected
-    after.farm.plans[place]
-        == (if is_selected { after.shown_plan(place) } else { before.farm.plans[place] })
+    after.farm.chosen_plans[place]
+        == (if is_selected { after.shown_plan(place) } else { before.farm.chosen_plans[place] })
       and if not is_selected or before.shown_plan(place).crop != before.farm.strips[place].crop {
-        after.farm.cuts[place] == before.farm.cuts[place]
+        after.farm.cuts_due[place] == before.farm.cuts_due[place]
       }
   }
 }

@@ -49,7 +49,9 @@ pub fn rotate_by_hand(edit current: Game) {
   for place in 0..strip_count {
     current.selected = place
     grown = current.farm.strips[place].crop
-    if current.selected_plan().crop == grown { current.choose_crop(next_in_rotation(grown)) }
+    if current.farm.chosen_plans[place].crop == grown {
+      current.choose_crop(next_in_rotation(grown))
+    }
   }
 }
 
@@ -58,7 +60,7 @@ pub fn rotate_by_hand(edit current: Game) {
 pub fn run_rotating_by_hand(edit current: Game, first: Plans, years: Size, date: CutWeek? = none) {
   replan(edit current.farm, first)
   for _ in 0..years {
-    for place, plan in copy current.farm.plans {
+    for place, plan in copy current.farm.chosen_plans {
       if date is not none and plan.crop is not :wild {
         current.farm.set_plan(place, Plan { ..plan, cut: date })
       }
@@ -80,7 +82,7 @@ pub fn grown(land: Farm, place: Place) -> Text {
 pub fn harvests(land: Farm, place: Place) -> List<Text> {
   List.filled_by(land.years_sown(), year => {
     ground = land.strips_in(year)[place]
-    week = ground.cut_in else return "never"
+    week = ground.cut_done else return "never"
     "{calendar.short_name(week)} for {ground.sale() else panic("a cut has a sale")}"
   })
 }

@@ -48,7 +48,7 @@ test "with seed 1, it wins in year 5 by hand too, and the Soil page has each yea
   _ = player.press(keys_to_choose(hint.map(plan => plan.crop)))
   _ = player.press(shift_tab + years(1))
   for _ in 0..4 {
-    next_crops = player.game.farm.plans.map(plan => next_in_rotation(plan.crop))
+    next_crops = player.game.farm.chosen_plans.map(plan => next_in_rotation(plan.crop))
     _ = player.press(keys_to_choose(next_crops) + years(1))
   }
 

@@ -41,7 +41,7 @@ pub fn History.latest(self) -> Sample { @samples[@samples.size - 1] }
 pub fn History.record(edit self, before: Census, land: Farm) {
   var sample = Sample {
     counts: counts_in(land.census),
-    strips_cut: land.strips.count(ground => ground.cut_in == land.last_week()),
+    strips_cut: land.strips.count(ground => ground.cut_done == land.last_week()),
   }
 
   for prey in Species.all {

@@ -12,7 +12,7 @@ test "the keys change the selected strip's plan, and no other" {
   var expected = farm.monoculture
   expected[1] = Plan { crop: :barley, cut: 16 }
   expected[9] = Plan { crop: :wild, cut: none }
-  expect player.game.farm.plans == expected
+  expect player.game.farm.chosen_plans == expected
   expect crop_and_date(screen, :field, 1) == "Barley Sum 5"
   expect crop_and_date(screen, :field, 9) == "Wild never"
   expect ui.highlighted_text(player.frame()).trim() == "Wild"
@@ -34,7 +34,7 @@ test "planning another crop and then going back keeps the standing one's date" {
   expect crop_and_date(screen, :field) == "Wheat Sum 12"
 
   _ = player.press(weeks(21))
-  expect player.game.farm.strips[0].cut_in == 23
+  expect player.game.farm.strips[0].cut_done == 23
 }
 
 table Press | keys: Str {
@@ -54,7 +54,7 @@ type Presses = List<Press> where it.size <= 24
 test "whatever keys are pressed, a strip grows what was chosen and is cut when that was chosen" (
   presses: Presses,
 ) {
-  var player = Player.new(), cut_in: Int? = none
+  var player = Player.new(), cut_done: Int? = none
   var planned = Plan { crop: :wheat, cut: 20 }, standing = Plan { crop: :wheat, cut: 20 }
   for press in [Press.month] + presses {
     weeks_before = player.game.farm.weeks_run
@@ -70,15 +70,15 @@ test "whatever keys are pressed, a strip grows what was chosen and is cut when t
       week = weeks_run % 48
       if week == 0 {
         standing = planned
-        cut_in = none
+        cut_done = none
       }
 
-      if cut_in is none and standing.cut is some(due) and due <= week < 36 { cut_in = week }
+      if cut_done is none and standing.cut is some(due) and due <= week < 36 { cut_done = week }
     }
 
     land = player.game.farm
-    expect land.plans[0] == planned and land.cuts[0] == standing.cut
-    expect land.strips[0].crop == standing.crop and land.strips[0].cut_in == cut_in
+    expect land.chosen_plans[0] == planned and land.cuts_due[0] == standing.cut
+    expect land.strips[0].crop == standing.crop and land.strips[0].cut_done == cut_done
   }
 }
 
@@ -124,7 +124,7 @@ test "Tab turns the page, and Shift-Tab turns it back" {
 test "on the plan, Up and Down choose a strip, and Left and Right move its cut" {
   var player = Player.new()
   _ = player.press("\t{down}{down}{up}{right}{right}{right}{left}")
-  expect player.game.selected == 1 and player.game.selected_plan().cut == 22
+  expect player.game.selected == 1 and player.game.farm.chosen_plans[1].cut == 22
 }
 
 test "on the plan, the help doesn't say that Left and Right choose a strip" {
@@ -151,5 +151,5 @@ test "on every page, the arrows do what the help and the line of keys say" {
   expect arrows_for(key_line, "cut").sorted() == [later, earlier].sorted()
 
   _ = player.press("{next}{next}{previous}{later}{later}{earlier}")
-  expect player.game.selected == 1 and player.game.selected_plan().cut == 21
+  expect player.game.selected == 1 and player.game.farm.chosen_plans[1].cut == 21
 }

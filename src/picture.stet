@@ -123,7 +123,7 @@ fn draw_plants(edit scene: Scene, left: Size, width: Size, ground: Strip, week: 
   base = scene.ground_row() - 1
   for column in left..left + width - 1 {
     if tallest == 0 {
-      if ground.cut_in is not none { scene.stamp(column, base, "╷", Foliage.golden.color) }
+      if ground.cut_done is not none { scene.stamp(column, base, "╷", Foliage.golden.color) }
       continue
     }
 

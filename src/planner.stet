@@ -46,7 +46,7 @@ pub fn draw(edit frame: Frame, game: Game) {
 }
 
 fn draw_strip(edit frame: Frame, row: Size, game: Game, place: Place, year: [Strip]) {
-  plan = game.farm.next_plan(place)
+  plan = game.farm.plan_to_sow(place)
   style = ink(crop_color(plan.crop))
   name = "{"{place + 1}".pad_start(2)} {plan.crop.title.pad_end(7)}"
   frame.put(0, row, name, Style { ..style, bold: true, reverse: place == game.selected })
@@ -86,7 +86,7 @@ fn draw_totals(edit frame: Frame, row: Size, game: Game, years: [List<Strip>]) {
   frame.put(
     notes_column,
     row + 1,
-    "Costs {money(books.costs_of(game.farm.next_plans())).pad_start(12)}",
+    "Costs {money(books.costs_of(game.farm.plans_to_sow())).pad_start(12)}",
     ink(plain, bold: true),
   )
 }

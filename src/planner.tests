@@ -80,7 +80,7 @@ fn check_against_next_year(current: Game) {
     ground = land.strips[0]
     expect (marks[week] == '■') == land.strips.any(other => other.cover >= 50)
     expect "{heights[week]}"
-      == if ground.cut_in == week { "▲" } else { bars[(ground.cover * 7).ceil_div(100)] }
+      == if ground.cut_done == week { "▲" } else { bars[(ground.cover * 7).ceil_div(100)] }
   }
 }
 
@@ -151,7 +151,7 @@ test "whatever the player has done, the soil, the worth and the total come true"
       while not land.is_between_years() { land.run_week() }
       for _ in 0..weeks_in_year { land.run_week() }
       for place, ground in land.strips {
-        worth = ground.cut_in.map(week => ground.crop.worth_in(week) * ground.soil / 100) else 0
+        worth = ground.cut_done.map(week => ground.crop.worth_in(week) * ground.soil / 100) else 0
         expect soil_and_worth(page, place) == "{ground.soil}% {money(worth)}"
         expect crop_and_date(page, :plan, place).starts_with("{ground.crop.title} ")
       }

@@ -48,7 +48,8 @@ test "choosing the standing crop again, or a date for it, doesn't stop the rotat
   before = each(4, 48)
   keys = each("2", "12", "32", "o{up}o", "o{down}o")
   land = farm_after("o{weeks(before)}{keys}{weeks(49 - before)}")
-  expect land.plans[0] == Plan { crop: :millet, cut: 27 } and grown(land, 0) == "wheat millet"
+  expect land.chosen_plans[0] == Plan { crop: :millet, cut: 27 }
+    and grown(land, 0) == "wheat millet"
 }
 
 test "the crop that would come next anyway can be chosen, and given a date" {
@@ -95,7 +96,7 @@ type Change = replan(Place, Plan) | move_date(Place) | toggle
 fn Change.apply(self, edit land: Farm) {
   match self {
     :replan(place, plan) => land.set_plan(place, plan)
-    :move_date(place) => land.set_plan(place, land.plans[place].earlier())
+    :move_date(place) => land.set_plan(place, land.chosen_plans[place].earlier())
     :toggle => {}
   }
 }
@@ -122,6 +123,7 @@ test "whatever is planned and when, rotation gives the game that choosing by han
     by_key.run_week()
     by_hand.run_week()
     expect by_key.farm.census == by_hand.farm.census and by_key.farm.strips == by_hand.farm.strips
-    expect by_key.farm.year == by_hand.farm.year and by_key.farm.plans == by_hand.farm.plans
+    expect by_key.farm.year == by_hand.farm.year
+      and by_key.farm.chosen_plans == by_hand.farm.chosen_plans
   }
 }

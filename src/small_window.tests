@@ -52,7 +52,7 @@ test "a small window hides a dialog, which can't be answered until it's back" {
 
 // All that a key or a week can change. Games can't be compared, because of their random numbers.
 fn Game.state(self) -> Text {
-  "{(@farm.weeks_run, @farm.plans, @farm.cuts, @farm.is_rotating)} {(@page, @selected, @speed, @is_running)} {@dialog?.name else "no dialog"}"
+  "{(@farm.weeks_run, @farm.chosen_plans, @farm.cuts_due, @farm.is_rotating)} {(@page, @selected, @speed, @is_running)} {@dialog?.name else "no dialog"}"
 }
 
 test "whatever was going on, nothing changes in a small window, then or later" (

@@ -17,7 +17,7 @@ pub fn for_each_step(first: Plan, steps: Steps, check: fn(Game)) {
   for step in steps {
     match step {
       :choose(crop) => current.choose_crop(crop)
-      :set_date(cut) => current.farm.set_plan(0, Plan { ..current.selected_plan(), cut })
+      :set_date(cut) => current.farm.set_plan(0, Plan { ..current.farm.chosen_plans[0], cut })
       :run_weeks(weeks) => for _ in 0..weeks { current.run_week() }
       :finish_year => while not current.farm.is_between_years() { current.run_week() }
       :toggle_rotation => current.toggle_rotation()

@@ -22,11 +22,11 @@ pub type Strip {
   pub readonly cover: Percent,
   pub readonly soil: Soil = soil.best,
   // The week in which this year's crop was cut.
-  pub readonly cut_in: Week? = none,
+  pub readonly cut_done: Week? = none,
   pub readonly uneaten: CropShare = whole_crop,
 }
   // No strip is ever cut in winter, which is the last 12 of the year's 48 weeks.
-  claim if @cut_in is some(week) { week < 36 }
+  claim if @cut_done is some(week) { week < 36 }
 
 // What a cut sold for, and how much more it would have fetched with no pests.
 pub data Harvest { sale: Size, lost: Size }
@@ -36,16 +36,16 @@ pub data Harvest { sale: Size, lost: Size }
 pub spec fn Strip.earned(self) -> Int {
   claim 0 <= result <= @crop.price
 
-  week = @cut_in else return 0
+  week = @cut_done else return 0
   @crop.price * @crop.ripeness(week) / 100 * @soil / 100 * @uneaten / 10_000
 }
 
 // What this year's cut sold for, or none if there hasn't been one.
 pub fn Strip.sale(self) -> Size? {
-  claim (result is none) == (@cut_in is none)
+  claim (result is none) == (@cut_done is none)
   claim if result is some(dollars) { dollars == @earned() }
 
-  @worth_in(try @cut_in) * @uneaten / whole_crop
+  @worth_in(try @cut_done) * @uneaten / whole_crop
 }
 
 // What a cut in this week would fetch with no pests.
@@ -58,7 +58,7 @@ pub fn Strip.new(crop: Crop) -> Strip {
 
 // Starts a year. The strip is ploughed unless it stays under the same grass.
 pub fn Strip.sow(edit self, crop: Crop, sown_in: Soil) {
-  claim @crop == crop and @cut_in is none and @soil == sown_in
+  claim @crop == crop and @cut_done is none and @soil == sown_in
 
   cover = if crop == @crop and not crop.is_grain() { @cover } else { 0 }
   self = Strip { crop, cover, soil: sown_in }
@@ -74,14 +74,14 @@ pub fn Strip.sown(self, crop: Crop, sown_in: Soil) -> Strip {
 fn winter_cover(crop: Crop) -> Percent { crop.height * 2 / 3 }
 
 pub fn Strip.grow(edit self, week: Week) {
-  claim @crop == old @crop and @cut_in == old @cut_in and @earned() == (old self).earned()
+  claim @crop == old @crop and @cut_done == old @cut_done and @earned() == (old self).earned()
 
   crop = @crop
   if season_of(week) is :winter {
     if @cover > winter_cover(crop) { @cover = max(@cover - 4, winter_cover(crop)) }
   } else if not crop.is_grain() {
     @cover = min(@cover + grass_growth_each_week, crop.height)
-  } else if @cut_in is none and week >= crop.sprouts {
+  } else if @cut_done is none and week >= crop.sprouts {
     // Grain reaches its full height a little before it's ripe.
     weeks_to_full_height = crop.ripens - crop.sprouts - 3
     @cover = min(crop.height * (week - crop.sprouts + 1) / weeks_to_full_height, crop.height)
@@ -90,8 +90,14 @@ pub fn Strip.grow(edit self, week: Week) {
 
 // Cuts the strip if its week has come and it's still standing, unless autumn is over.
 pub fn Strip.cut_if_due(edit self, planned: CutWeek?, week: Week) -> Harvest? {
-  claim (result is not none) == (old @cut_in is none and planned is some(due) and due <= week < 36)
-  claim if result is none { self == old self } else { @cut_in == week and @cover <= stubble_cover }
+  claim (result is not none)
+    == (old @cut_done is none and planned is some(due) and due <= week < 36)
+  claim if result is none {
+    self == old self
+  } else {
+    @cut_done == week and @cover <= stubble_cover
+  }
+
   claim @crop == old @crop
   claim if result is some(harvest) { harvest.sale + harvest.lost <= @crop.price }
   claim if result is some(harvest) {
@@ -99,21 +105,21 @@ pub fn Strip.cut_if_due(edit self, planned: CutWeek?, week: Week) -> Harvest? {
   }
 
   due = try planned
-  if @cut_in is not none or week < due or week > last_cut_week { return none }
+  if @cut_done is not none or week < due or week > last_cut_week { return none }
 
   worth = @worth_in(week)
   sale = worth * @uneaten / whole_crop
-  @cut_in = week
+  @cut_done = week
   @cover = min(@cover, stubble_cover)
   Harvest { sale, lost: worth - sale }
 }
 
 // Whether there's a crop here that pests could spoil.
-pub fn Strip.is_at_risk(self) -> Bool { @crop.price > 0 and @cut_in is none and @cover > 0 }
+pub fn Strip.is_at_risk(self) -> Bool { @crop.price > 0 and @cut_done is none and @cover > 0 }
 
 // Pests eat `bites` ten-thousandths of what's left of the crop. Returns what that was worth.
 pub fn Strip.be_eaten(edit self, bites: Size) -> Size {
-  claim @crop == old @crop and @cut_in == old @cut_in and @earned() == (old self).earned()
+  claim @crop == old @crop and @cut_done == old @cut_done and @earned() == (old self).earned()
   claim @cover == old @cover
 
   if not @is_at_risk() { return 0 }
@@ -125,12 +131,12 @@ pub fn Strip.be_eaten(edit self, bites: Size) -> Size {
 pub fn Strip.percent_eaten(self) -> Percent { (whole_crop - @uneaten) / 100 }
 
 // Returns none unless the strip has been cut by this week.
-pub fn Strip.weeks_since_cut(self, week: Week) -> Size? { Size.of(week - try @cut_in) }
+pub fn Strip.weeks_since_cut(self, week: Week) -> Size? { Size.of(week - try @cut_done) }
 
 // How much greenery there is for grasshoppers.
 pub fn Strip.leaves(self) -> Percent {
   match @crop {
-    :barley | :wheat | :millet => if @cut_in is none { max(@cover, 3) } else { 3 }
+    :barley | :wheat | :millet => if @cut_done is none { max(@cover, 3) } else { 3 }
     :hay => @cover * 2 / 3
     :wild => 45
   }

@@ -34,14 +34,14 @@ test "the Plan page knows that a date given in winter leaves the strip standing"
 
   // Going back to the standing crop brings back the date that it was given.
   _ = player.press("5")
-  expect player.game.selected_plan() == Plan { crop: :wild, cut: 33 }
+  expect player.game.farm.chosen_plans[0] == Plan { crop: :wild, cut: 33 }
 }
 
 test "a forgotten crop can still be cut in the last week of autumn" {
   var player = Player.new()
   screen = player.press("{up.repeat(16)}{weeks(35)}{down}")
   expect screen.contains("Autumn week 11") and screen.contains("Sales $6,836,")
-  expect player.press(".").contains("Sales $7,047,") and player.game.farm.strips[0].cut_in == 35
+  expect player.press(".").contains("Sales $7,047,") and player.game.farm.strips[0].cut_done == 35
 }
 
 test "a crop that's still standing when autumn ends earns nothing that year" {
@@ -50,19 +50,19 @@ test "a crop that's still standing when autumn ends earns nothing that year" {
   expect screen.contains("Next year it is worth up to $630.")
 
   _ = player.press(weeks(12))
-  expect player.game.farm.strips[0].cut_in is none and player.game.farm.year.sales == 6836
+  expect player.game.farm.strips[0].cut_done is none and player.game.farm.year.sales == 6836
   _ = player.press(weeks(48))
-  expect player.game.farm.strips[0].cut_in == 35 and player.game.farm.year.sales == 5839
+  expect player.game.farm.strips[0].cut_done == 35 and player.game.farm.year.sales == 5839
 }
 
 test "a strip that's first given a date in winter isn't cut until that date next year" {
   var land = farm_after_weeks(1, patchwork("wild"), 40)
-  land.set_plan(0, land.plans[0].earlier())
+  land.set_plan(0, land.chosen_plans[0].earlier())
   while not land.is_between_years() { land.run_week() }
-  expect land.strips[0].cut_in is none
+  expect land.strips[0].cut_done is none
 
   for _ in 0..weeks_in_year { land.run_week() }
-  expect land.strips[0].cut_in == 35
+  expect land.strips[0].cut_done == 35
 }
 
 type WinterWeek = Int where 36 <= it < 48
