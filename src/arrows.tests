@@ -64,7 +64,7 @@ test "whatever the player has done, an arrow moves the date that's shown, and no
     for arrow in [later, earlier] {
       var player = player_on(page, current)
       shown = as_plan(crop_and_date(player.press(""), page))
-      moved = if arrow == later { shown.later() } else { shown.earlier() }
+      moved = if arrow == later { shown.moved(:later) } else { shown.moved(:earlier) }
       expect as_plan(crop_and_date(player.press(arrow), page)) == moved
 
       var plans = current.farm.chosen_plans, dates = current.farm.cuts_due

@@ -66,13 +66,15 @@ pub fn Plan.worth(self) -> Size {
   if @cut is some(week) { @crop.worth_in(week) } else { 0 }
 }
 
-// Leaving the strip uncut comes after the last week.
-pub fn Plan.later(self) -> Plan {
-  week = @cut else return self
-  Plan { ..self, cut: CutWeek.of(week + 1) }
-}
+pub type Direction = earlier | later
 
-pub fn Plan.earlier(self) -> Plan {
-  week = @cut else return Plan { ..self, cut: last_cut_week }
-  Plan { ..self, cut: max(week - 1, first_cut_week) }
+// The same crop, cut a week earlier or later. Leaving the strip uncut comes after the last week.
+pub fn Plan.moved(self, direction: Direction) -> Plan {
+  week = @cut else last_cut_week + 1
+  cut = match direction {
+    :earlier => CutWeek.of(max(week - 1, first_cut_week))
+    :later => CutWeek.of(week + 1)
+  }
+
+  Plan { ..self, cut }
 }

@@ -20,11 +20,13 @@ test "the usual plan cuts a crop at its best, and leaves a wild strip alone" {
 }
 
 test "a cut moves by a week, and past the last week it's never" {
-  expect Plan.usual(:wheat).later().cut == 21 and Plan.usual(:wheat).earlier().cut == 19
+  expect Plan.usual(:wheat).moved(:later).cut == 21 and Plan.usual(:wheat).moved(:earlier).cut == 19
 
   first = Plan { crop: :hay, cut: first_cut_week }
   last = Plan { crop: :hay, cut: last_cut_week }
   uncut = Plan { crop: :hay, cut: none }
-  expect first.earlier() == first
-  expect last.later() == uncut and uncut.later() == uncut and uncut.earlier() == last
+  expect first.moved(:earlier) == first
+  expect last.moved(:later) == uncut
+    and uncut.moved(:later) == uncut
+    and uncut.moved(:earlier) == last
 }

@@ -2,7 +2,7 @@
 // about the screen.
 import ./books
 import ./census { Census }
-import ./crops { Crop, Plan }
+import ./crops { Crop, Direction, Plan }
 import ./farm { Farm, Plans }
 import ./history { History }
 import ./strip { Place, strip_count }
@@ -74,9 +74,9 @@ pub fn Game.select_next(edit self, step: Int) {
   @selected = (@selected + step).floor_mod(strip_count)
 }
 
-// The crop and date that this page has for a strip. Plan and Soil show the next sowing all year.
-// Elsewhere rotation's crop waits until the harvest is over, so that the standing one's date can
-// still be moved.
+// The crop and date that this page has for a strip. Every page draws this plan, and the arrows move
+// its date. Plan and Soil show the next sowing all year. Elsewhere rotation's crop waits until the
+// harvest is over, so that the standing one's date can still be moved.
 pub fn Game.shown_plan(self, place: Place) -> Plan {
   if @page is :plan | :soil or @farm.is_harvest_over(place) { return @farm.plan_to_sow(place) }
   @farm.chosen_plans[place]
@@ -98,18 +98,11 @@ pub fn Game.choose_crop(edit self, crop: Crop) {
 }
 
 // If the crop that's shown is the one that rotation will sow, moving its date also chooses it.
-pub fn Game.cut_later(edit self) {
-  claim @shown_plan(@selected) == (old self).shown_plan(@selected).later()
+pub fn Game.move_cut(edit self, direction: Direction) {
+  claim @shown_plan(@selected) == (old self).shown_plan(@selected).moved(direction)
   claim moves_no_unseen_date(old self, self)
 
-  @farm.set_plan(@selected, @shown_plan(@selected).later())
-}
-
-pub fn Game.cut_earlier(edit self) {
-  claim @shown_plan(@selected) == (old self).shown_plan(@selected).earlier()
-  claim moves_no_unseen_date(old self, self)
-
-  @farm.set_plan(@selected, @shown_plan(@selected).earlier())
+  @farm.set_plan(@selected, @shown_plan(@selected).moved(direction))
 }
 
 // The selected strip's plan is what the page now shows, and no other strip's has changed. A

@@ -62,7 +62,7 @@ test "whatever keys are pressed, a strip grows what was chosen and is cut when t
     if Crop.from_name(press.name) is some(crop) and crop != planned.crop {
       planned = if crop == standing.crop { standing } else { Plan.usual(crop) }
     } else if press is :later | :earlier {
-      planned = if press is :later { planned.later() } else { planned.earlier() }
+      planned = if press is :later { planned.moved(:later) } else { planned.moved(:earlier) }
       if planned.crop == standing.crop { standing = planned }
     }
 

@@ -46,7 +46,7 @@ pub fn draw(edit frame: Frame, game: Game) {
 }
 
 fn draw_strip(edit frame: Frame, row: Size, game: Game, place: Place, year: [Strip]) {
-  plan = game.farm.plan_to_sow(place)
+  plan = game.shown_plan(place)
   style = ink(crop_color(plan.crop))
   name = "{"{place + 1}".pad_start(2)} {plan.crop.title.pad_end(7)}"
   frame.put(0, row, name, Style { ..style, bold: true, reverse: place == game.selected })

@@ -9,7 +9,7 @@ fn drawn(plans: Plans) -> List<Text> { page_of(Game.new(1, plans)) }
 
 fn page_of(current: Game) -> List<Text> {
   var frame = Frame.new((80, 21))
-  draw(edit frame, current)
+  draw(edit frame, Game { ..current, page: :plan })
   frame.text().lines().map(line => "{line}")
 }
 

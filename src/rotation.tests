@@ -96,7 +96,7 @@ type Change = replan(Place, Plan) | move_date(Place) | toggle
 fn Change.apply(self, edit land: Farm) {
   match self {
     :replan(place, plan) => land.set_plan(place, plan)
-    :move_date(place) => land.set_plan(place, land.chosen_plans[place].earlier())
+    :move_date(place) => land.set_plan(place, land.chosen_plans[place].moved(:earlier))
     :toggle => {}
   }
 }

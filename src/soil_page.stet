@@ -35,7 +35,7 @@ fn draw_year(edit frame: Frame, top: Size, game: Game, year: Size) {
 }
 
 fn draw_next_sowing(edit frame: Frame, top: Size, game: Game) {
-  plans = game.farm.plans_to_sow()
+  plans = List.filled_by(strip_count, place => game.shown_plan(place))
   draw_row(edit frame, top, "Next", game.selected, place => {
     (plans[place].crop.title, crop_color(plans[place].crop))
   })

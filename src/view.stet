@@ -153,8 +153,8 @@ fn handle_keys(edit game: Game) {
 
   if ui.is_pressed(previous) { game.select_next(-1) }
   if ui.is_pressed(next) { game.select_next(1) }
-  if ui.is_pressed(earlier) { game.cut_earlier() }
-  if ui.is_pressed(later) { game.cut_later() }
+  if ui.is_pressed(earlier) { game.move_cut(:earlier) }
+  if ui.is_pressed(later) { game.move_cut(:later) }
   for at, digit in "12345".char_list() {
     if ui.is_pressed(:char(digit)) { game.choose_crop(Crop.all[at]) }
   }

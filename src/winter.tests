@@ -57,7 +57,7 @@ test "a crop that's still standing when autumn ends earns nothing that year" {
 
 test "a strip that's first given a date in winter isn't cut until that date next year" {
   var land = farm_after_weeks(1, patchwork("wild"), 40)
-  land.set_plan(0, land.chosen_plans[0].earlier())
+  land.set_plan(0, land.chosen_plans[0].moved(:earlier))
   while not land.is_between_years() { land.run_week() }
   expect land.strips[0].cut_done is none
 
