@@ -45,7 +45,14 @@ pub fn Strip.sale(self) -> Size? {
   claim (result is none) == (@cut_done is none)
   claim if result is some(dollars) { dollars == @earned() }
 
-  @worth_in(try @cut_done) * @uneaten / whole_crop
+  @harvest_in(try @cut_done).sale
+}
+
+// What a cut in this week would sell for, and lose to the pests.
+fn Strip.harvest_in(self, week: Week) -> Harvest {
+  worth = @worth_in(week)
+  sale = worth * @uneaten / whole_crop
+  Harvest { sale, lost: worth - sale }
 }
 
 // What a cut in this week would fetch with no pests.
@@ -89,9 +96,9 @@ pub fn Strip.grow(edit self, week: Week) {
 }
 
 // Cuts the strip if its week has come and it's still standing, unless autumn is over.
-pub fn Strip.cut_if_due(edit self, planned: CutWeek?, week: Week) -> Harvest? {
+pub fn Strip.cut_if_due(edit self, cut_due: CutWeek?, week: Week) -> Harvest? {
   claim (result is not none)
-    == (old @cut_done is none and planned is some(due) and due <= week < 36)
+    == (old @cut_done is none and cut_due is some(due) and due <= week < 36)
   claim if result is none {
     self == old self
   } else {
@@ -104,14 +111,12 @@ pub fn Strip.cut_if_due(edit self, planned: CutWeek?, week: Week) -> Harvest? {
     harvest.sale == @earned() and harvest.sale + harvest.lost == @crop.worth_in(week) * @soil / 100
   }
 
-  due = try planned
+  due = try cut_due
   if @cut_done is not none or week < due or week > last_cut_week { return none }
 
-  worth = @worth_in(week)
-  sale = worth * @uneaten / whole_crop
   @cut_done = week
   @cover = min(@cover, stubble_cover)
-  Harvest { sale, lost: worth - sale }
+  @harvest_in(week)
 }
 
 // Whether there's a crop here that pests could spoil.
