@@ -3,24 +3,29 @@ import ./books { Year, good_years_to_win, year_of_win }
 import ./calendar { weeks_in_year }
 import ./crops { Crop, CutWeek, Plan }
 import ./farm { Farm, Plans, monoculture }
-import ./games { farm_after_weeks, has_won, profits, rotating_farms, run_year }
+import ./games {
+  accounts_of, farm_after_weeks, has_won, on_record, profits, rotating_farms, run_year,
+}
 import ./patchworks { hint, patchwork, staggered }
 import ./species { Species }
 
 fn years_of(seed: Int, plans: Plans, years: Size) -> List<Year> {
-  farm_after_weeks(u32(seed), plans, years * weeks_in_year).finished_years
+  accounts_of(farm_after_weeks(u32(seed), plans, years * weeks_in_year))
 }
 
 // Whether the farm would have won if money didn't count.
 fn has_kept_its_hunters(land: Farm) -> Bool {
-  year_of_win(land.finished_years.map(year => Year { ..year, sales: 1, costs: 0 })) is not none
+  paying = accounts_of(land).map(year => Year { ..year, sales: 1, costs: 0 })
+  year_of_win(on_record(paying)) is not none
 }
 
 // Of ten games in which the plan is never changed.
 fn wins(plans: Plans) -> Size {
   var won = 0
   for seed in 0..10 {
-    if year_of_win(years_of(seed, plans, good_years_to_win + 2)) is not none { won += 1 }
+    if has_won(farm_after_weeks(u32(seed), plans, (good_years_to_win + 2) * weeks_in_year)) {
+      won += 1
+    }
   }
 
   won

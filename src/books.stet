@@ -1,6 +1,7 @@
 // Each year's accounts, and whether the farm has met its goal.
 import ./crops { Plan }
 import ./hunters { Hunter }
+import ./strip { Strip, strip_count }
 
 pub const rent = 3800
 pub const good_years_to_win = 5
@@ -34,17 +35,21 @@ pub fn Year.is_good(self) -> Bool {
   @pays() and Hunter.all.all(hunter => @keeps(hunter))
 }
 
-// How many of the latest years have all been good.
-pub fn good_run(years: [Year]) -> Size {
-  claim result <= years.size and every at in years.size - result..years.size { years[at].is_good() }
-  claim result == years.size or not years[years.size - result - 1].is_good()
+// A year that has ended, and its strips as it left them.
+pub data FinishedYear { accounts: Year, strips: [Strip; strip_count] }
 
-  last_bad = years.find_last_where(year => not year.is_good()) else return years.size
+// How many of the latest years have all been good.
+pub fn good_run(years: [FinishedYear]) -> Size {
+  claim result <= years.size
+    and every at in years.size - result..years.size { years[at].accounts.is_good() }
+  claim result == years.size or not years[years.size - result - 1].accounts.is_good()
+
+  last_bad = years.find_last_where(year => not year.accounts.is_good()) else return years.size
   years.size - 1 - last_bad
 }
 
 // The year that completed the first winning run, counting from 1.
-pub fn year_of_win(years: [Year]) -> Size? {
+pub fn year_of_win(years: [FinishedYear]) -> Size? {
   claim if result is some(year) { ends_five_good_years(years, year) }
   claim every year in 0..years.size + 1 {
     if ends_five_good_years(years, year) { result is some(first) and first <= year }
@@ -57,6 +62,6 @@ pub fn year_of_win(years: [Year]) -> Size? {
   none
 }
 
-spec fn ends_five_good_years(years: [Year], end: Int) -> Bool {
-  5 <= end <= years.size and every at in end - 5..end { years[at].is_good() }
+spec fn ends_five_good_years(years: [FinishedYear], end: Int) -> Bool {
+  5 <= end <= years.size and every at in end - 5..end { years[at].accounts.is_good() }
 }

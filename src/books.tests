@@ -1,3 +1,5 @@
+import ./games { on_record }
+
 const just_safe: [Size; 3] = [Hunter.lizard.safe, Hunter.kestrel.safe, Hunter.secretary.safe]
 const good = Year { sales: 101, costs: 100, fewest: just_safe }
 const bad = Year { ..good, sales: 100 }
@@ -11,15 +13,15 @@ test "a good year pays and keeps every hunter" {
 }
 
 test "a bad year starts the run again" {
-  expect good_run([]) == 0 and good_run([good, good]) == 2
-  expect good_run([good, bad]) == 0 and good_run([good, bad, good]) == 1
+  expect good_run(on_record([])) == 0 and good_run(on_record([good, good])) == 2
+  expect good_run(on_record([good, bad])) == 0 and good_run(on_record([good, bad, good])) == 1
 }
 
 test "five good years in a row win, and a later bad one doesn't undo that" {
-  expect year_of_win([]) is none
-  expect year_of_win([good, good, good, good, bad, good]) is none
-  expect year_of_win([bad, good, good, good, good, good]) == 6
-  expect year_of_win([good, good, good, good, good, good, bad]) == 5
+  expect year_of_win(on_record([])) is none
+  expect year_of_win(on_record([good, good, good, good, bad, good])) is none
+  expect year_of_win(on_record([bad, good, good, good, good, good])) == 6
+  expect year_of_win(on_record([good, good, good, good, good, good, bad])) == 5
 }
 
 test "the safe numbers are 40 lizards, 8 kestrels and 4 secretary birds" {
@@ -35,6 +37,6 @@ test "over any twelve years, the win comes with the first five good ones in a ro
       if run == 5 and won is none { won = at + 1 }
     }
 
-    expect year_of_win(years) == won and good_run(years) == run
+    expect year_of_win(on_record(years)) == won and good_run(on_record(years)) == run
   }
 }

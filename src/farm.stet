@@ -14,7 +14,7 @@
 //     strips[place].cut_done     the week in which it was really cut, once it has been
 //     cut_done_or_coming(place)  that week, or else the one in which it's really going to be
 import random { Rng }
-import ./books { Year }
+import ./books { FinishedYear, Year }
 import ./calendar { Week, weeks_in_year }
 import ./census { Census, Population }
 import ./crops { CutWeek, Percent, Plan, last_cut_week }
@@ -40,9 +40,7 @@ pub type Farm {
   pub readonly weeks_run: Size = 0,
   // The year that's under way, or the one just finished until the next is sown.
   pub readonly year: Year,
-  pub readonly finished_years: List<Year> = [],
-  // The strips as each of those years left them.
-  finished_strips: List<[Strip; strip_count]> = [],
+  pub readonly finished_years: List<FinishedYear> = [],
   // The worth of what each pest ate in the last week.
   pub readonly crops_eaten: [Size; 2] = [0, 0],
   rng: Rng,
@@ -65,10 +63,10 @@ pub type Farm {
   }
   // The player has been paid once for each of this year's cuts, and for nothing else.
   claim @year.sales == @strips.sum(ground => ground.earned())
-  // Every finished year has its strips on record, and their cuts add up to its sales.
-  claim @finished_strips.size == @finished_years.size == @weeks_run / 48
-  claim every at in 0..@finished_years.size {
-    @finished_years[at].sales == @finished_strips[at].sum(ground => ground.earned())
+  // Every finished year is on record, and its cuts add up to its sales.
+  claim @finished_years.size == @weeks_run / 48
+  claim every finished in @finished_years {
+    finished.accounts.sales == finished.strips.sum(ground => ground.earned())
   }
 
 table first_on_farm(kind: Species) -> Size {
@@ -117,9 +115,9 @@ pub fn Farm.years_sown(self) -> Size { @weeks_run.ceil_div(weeks_in_year) }
 pub fn Farm.strips_in(self, year: Size) -> [Strip; strip_count] {
   require year < @years_sown()
   claim result.sum(ground => ground.earned())
-    == if year < @finished_years.size { @finished_years[year].sales } else { @year.sales }
+    == if year < @finished_years.size { @finished_years[year].accounts.sales } else { @year.sales }
 
-  if year < @finished_strips.size { @finished_strips[year] } else { @strips }
+  if year < @finished_years.size { @finished_years[year].strips } else { @strips }
 }
 
 // The crop that's in the ground, and its date.
@@ -231,7 +229,7 @@ pub fn Farm.set_plan(edit self, place: Place, plan: Plan) {
   // Planning alone never uproots a crop, makes it ready to cut again or touches the books.
   claim if @weeks_run > 0 { @strips == old @strips }
   claim @year == old @year and @census == old @census
-  claim @finished_strips == old @finished_strips and @is_rotating == old @is_rotating
+  claim @finished_years == old @finished_years and @is_rotating == old @is_rotating
 
   @chosen_plans[place] = plan
 
@@ -277,12 +275,14 @@ pub fn Farm.run_week(edit self) {
   claim every place in 0..strip_count { follows_its_plan(old self, self, place) }
   claim @year.costs
     == if (old self).is_between_years() { books.costs_of(@chosen_plans) } else { old @year.costs }
-  claim @finished_years
-    == if @is_between_years() { old @finished_years + [@year] } else { old @finished_years }
 
-  // The record gains each year's strips as it ends, and is never rewritten.
-  claim @finished_strips
-    == if @is_between_years() { old @finished_strips + [@strips] } else { old @finished_strips }
+  // The record gains each year as it ends, and is never rewritten.
+  claim @finished_years
+    == if @is_between_years() {
+      old @finished_years + [FinishedYear { accounts: @year, strips: @strips }]
+    } else {
+      old @finished_years
+    }
 
   // Soil changes only at sowing, and then to what was forecast just before.
   claim every place: Place {
@@ -341,8 +341,7 @@ pub fn Farm.run_week(edit self) {
   for at, count in hunter_counts(@census) { @year.fewest[at] = min(@year.fewest[at], count) }
   @weeks_run += 1
   if @weeks_run % weeks_in_year == 0 {
-    @finished_years.push(@year)
-    @finished_strips.push(@strips)
+    @finished_years.push(FinishedYear { accounts: @year, strips: @strips })
   }
 }
 

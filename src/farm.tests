@@ -1,4 +1,4 @@
-import ./games { farm_after_weeks, replan }
+import ./games { accounts_of, farm_after_weeks, replan }
 import ./ledger { Account }
 import ./patchworks { forecast, patchwork, staggered }
 import ./species { hunters_to_catch_half }
@@ -61,7 +61,7 @@ test "pests spoil the strip that they're on, and are blamed for it" {
 
 test "a year's books have the rent, the seed and all that the crops were worth" {
   land = farm_after_weeks(1, staggered, weeks_in_year)
-  expect land.finished_years == [land.year] and land.year.costs == books.rent + 700
+  expect accounts_of(land) == [land.year] and land.year.costs == books.rent + 700
 
   // Three of the cuts are three weeks late, and have shed 6%.
   expect land.year.sales + land.year.lost_to_pests == 925 + 1075 + 1000 + 869 + 1010 + 940 + 1075
@@ -78,7 +78,7 @@ test "a year's fewest hunters are those of its worst week" {
       counts.push(land.census.of(hunter.species).total())
     }
 
-    expect land.finished_years[year].fewest[Int(hunter)] == counts.min()
+    expect land.finished_years[year].accounts.fewest[Int(hunter)] == counts.min()
   }
 }
 
@@ -219,7 +219,7 @@ test "wheat after wheat wears out the soil, and the sales with it" {
   soils = List.filled_by(5, year => farm_after_weeks(1, monoculture, 48 * year + 1).strips[0].soil)
   expect soils == [100, 80, 60, 40, 40]
 
-  years = farm_after_weeks(1, monoculture, 5 * weeks_in_year).finished_years
+  years = accounts_of(farm_after_weeks(1, monoculture, 5 * weeks_in_year))
   expect years.map(year => year.sales) == [7603, 4467, 2392, 1561, 1526]
   expect years.map(year => year.lost_to_pests) == [2397, 3533, 3608, 2439, 2474]
   expect years[1].fewest == [14, 0, 0]
@@ -276,7 +276,7 @@ test "each year's strips stay on record as it left them, and add up to its sales
     left.push(land.strips)
   }
 
-  for at, year in land.finished_years {
+  for at, year in accounts_of(land) {
     expect land.strips_in(at) == left[at]
     expect land.strips_in(at).filter_map(ground => ground.sale()).sum() == year.sales
   }

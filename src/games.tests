@@ -1,10 +1,10 @@
 // Runs farms and games for the tests, with no screen.
-import ./books { year_of_win }
+import ./books { FinishedYear, Year, year_of_win }
 import ./calendar { weeks_in_year }
 import ./crops { Crop, CutWeek, Plan }
 import ./farm { Farm, Plans }
 import ./game { Game }
-import ./strip { Place, strip_count }
+import ./strip { Place, Strip, strip_count }
 
 pub fn farm_after_weeks(seed: u32, plans: Plans, weeks: Size) -> Farm {
   var land = Farm.new(seed, plans)
@@ -71,7 +71,14 @@ pub fn run_rotating_by_hand(edit current: Game, first: Plans, years: Size, date:
   }
 }
 
-pub fn profits(land: Farm) -> List<Int> { land.finished_years.map(year => year.profit()) }
+// A record with these accounts, for the tests that don't look at its strips.
+pub fn on_record(years: [Year]) -> List<FinishedYear> {
+  years.map(accounts => FinishedYear { accounts, strips: [Strip.new(:wild); strip_count] })
+}
+
+pub fn accounts_of(land: Farm) -> List<Year> { land.finished_years.map(year => year.accounts) }
+
+pub fn profits(land: Farm) -> List<Int> { land.finished_years.map(year => year.accounts.profit()) }
 
 // A strip's crop in each year, such as "wheat millet".
 pub fn grown(land: Farm, place: Place) -> Text {

@@ -1,12 +1,12 @@
 // How the years have gone, and how near the goal is.
 import extra/tui { Frame }
-import ./books { Year, good_run, good_years_to_win, year_of_win }
+import ./books { FinishedYear, Year, good_run, good_years_to_win, year_of_win }
 import ./farm { Farm }
 import ./hunters { Hunter }
 import ./paint { faint, ink, money, plain }
 
 // A dot for each good year of the run that's needed.
-pub fn goal(years: [Year]) -> Text {
+pub fn goal(years: [FinishedYear]) -> Text {
   if year_of_win(years) is some(year) { return "★ Won in {year}" }
   run = good_run(years)
   "Goal {"●".repeat(run)}{"○".repeat(good_years_to_win - run)}"
@@ -45,12 +45,12 @@ const cell_width = 10
 const hunters_column = 4 + 4 * cell_width
 
 // The latest years that fit, with whatever spoiled each one in red.
-pub fn draw(edit frame: Frame, years: [Year]) {
+pub fn draw(edit frame: Frame, years: [FinishedYear]) {
   paint.clear(edit frame)
   frame.put(
     0,
     1,
-    "Profit so far: {money(years.sum(year => year.profit()))}",
+    "Profit so far: {money(years.sum(year => year.accounts.profit()))}",
     ink(plain, bold: true),
   )
   frame.put(hunters_column + 3, 1, "Fewest / safe number", ink(faint))
@@ -66,7 +66,7 @@ pub fn draw(edit frame: Frame, years: [Year]) {
 
   if years.is_empty() { frame.put(0, 4, "No year has ended yet.", ink(faint)) }
   first = max(years.size - max(frame.rows - 3, 0), 0)
-  for at, year in years[first..] { draw_year(edit frame, 3 + at, first + at + 1, year) }
+  for at, year in years[first..] { draw_year(edit frame, 3 + at, first + at + 1, year.accounts) }
 }
 
 fn draw_year(edit frame: Frame, row: Size, number: Size, year: Year) {

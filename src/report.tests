@@ -1,5 +1,5 @@
 import ./farm { monoculture }
-import ./games { farm_after_weeks }
+import ./games { farm_after_weeks, on_record }
 import ./patchworks { hint, patchwork, staggered }
 import ./player { Player, down, keys_to_choose, years }
 import ./screens { color_of, crop_and_date, row_of }
@@ -7,15 +7,16 @@ import ./screens { color_of, crop_and_date, row_of }
 const good = Year { sales: 6000, costs: 4500, lost_to_pests: 900, fewest: [50, 9, 5] }
 const bad = Year { ..good, sales: 4000, fewest: [50, 2, 5] }
 
-fn drawn(years: [Year]) -> Text {
+fn drawn(accounts: [Year]) -> Text {
   var frame = Frame.new((80, 21))
-  draw(edit frame, years)
+  draw(edit frame, on_record(accounts))
   frame.text()
 }
 
 test "the goal counts the good years since the last bad one" {
-  expect goal([]) == "Goal ○○○○○" and goal([good, bad, good, good]) == "Goal ●●○○○"
-  expect goal([bad, good, good, good, good, good, bad]) == "★ Won in 6"
+  expect goal(on_record([])) == "Goal ○○○○○"
+    and goal(on_record([good, bad, good, good])) == "Goal ●●○○○"
+  expect goal(on_record([bad, good, good, good, good, good, bad])) == "★ Won in 6"
 }
 
 test "the news says why a year wasn't good, and fits on a line" {

@@ -2,7 +2,7 @@
 import ./crops { Plan }
 import ./farm { Farm, Plans }
 import ./game { Game, Page }
-import ./games { grown, harvests, replan, rotate_by_hand }
+import ./games { accounts_of, grown, harvests, replan, rotate_by_hand }
 import ./player { Player, down, right, screen_after, up, weeks, years }
 import ./strip { Place, strip_count }
 
@@ -12,7 +12,7 @@ fn farm_after(keys: Str) -> Farm {
   player.game.farm
 }
 
-fn sales(land: Farm) -> List<Size> { land.finished_years.map(year => year.sales) }
+fn sales(land: Farm) -> List<Size> { accounts_of(land).map(year => year.sales) }
 
 test "every sowing but the first takes the next crop" {
   land = farm_after("o{years(5)}")
