@@ -1,0 +1,207 @@
+// Runs one week: any sowing, the plants, the hunters and then the pests.
+part of farm
+
+pub fn Farm.run_week(edit self) {
+  claim @weeks_run == old @weeks_run + 1 and @is_rotating == old @is_rotating
+  claim every place: Place {
+    @chosen_plans[place]
+      == if (old self).is_between_years() {
+        (old self).plan_to_sow(place)
+      } else {
+        old @chosen_plans[place]
+      }
+  }
+
+  // A different crop that the player has planned is sown, with its date, and so is a wild strip.
+  claim every place: Place {
+    chosen = old @chosen_plans[place]
+    if (old self).is_between_years()
+        and (chosen.crop != old @strips[place].crop or chosen.crop is :wild) {
+      @standing_plan(place) == chosen
+    }
+  }
+
+  // With rotation on, no strip but a wild one has the same crop two years running.
+  claim every place: Place {
+    if @is_rotating and old @weeks_run > 0 and (old self).is_between_years() {
+      @strips[place].crop != old @strips[place].crop or @strips[place].crop is :wild
+    }
+  }
+
+  claim every place in 0..strip_count { follows_its_plan(old self, self, place) }
+  claim @year.costs
+    == if (old self).is_between_years() { books.costs_of(@chosen_plans) } else { old @year.costs }
+
+  // The record gains each year as it ends, and is never rewritten.
+  claim @finished_years
+    == if @is_between_years() {
+      old @finished_years + [FinishedYear { accounts: @year, strips: @strips }]
+    } else {
+      old @finished_years
+    }
+
+  // Soil changes only at sowing, and then to what was forecast just before.
+  claim every place: Place {
+    @strips[place].soil
+      == if (old self).is_between_years() {
+        (old self).next_soil(place)
+      } else {
+        old @strips[place].soil
+      }
+  }
+
+  // Until then, the forecast changes only if the player changes the plan.
+  claim every place: Place {
+    if not (old self).is_between_years() { @next_soil(place) == (old self).next_soil(place) }
+  }
+
+  // A year's fewest of a hunter is the least that it has had, from sowing to the end of this week.
+  claim every hunter: Hunter {
+    so_far = if (old self).is_between_years() {
+      (old @census).of(hunter.species).total()
+    } else {
+      old @year.fewest[Int(hunter)]
+    }
+
+    @year.fewest[Int(hunter)] == min(so_far, @census.of(hunter.species).total())
+  }
+
+  claim every hunter: Hunter, place: Place {
+    keeps_its_seasons(
+      (old @census).of(hunter.species).tallies[place],
+      @census.of(hunter.species).tallies[place],
+      old @weeks_run % 48,
+    )
+  }
+
+  claim every Pest.live(_, _, _, _, week) returned _ { week == old @weeks_run % 48 }
+  claim before Farm.run_hunters(_, _) { Farm.tend_strips returned _ }
+
+  // Nothing gets around the claims on a hunt or on a hunter's move.
+  claim never uses Population.feed_to except [hunting.hunt]
+  claim never uses Population.move except [hunting.seek, Pest.live]
+  claim never uses hunting.hunt except [Farm.run_hunters]
+  claim never uses hunting.seek except [Farm.run_hunters]
+
+  week = @next_week()
+  if week == 0 { @sow() }
+  @tend_strips()
+
+  // Hunters go first, so they find a new stubble before its pests can flee.
+  @run_hunters(week)
+  for pest in Pest.all {
+    @lose_crops_to(pest)
+    pest.live(edit @census.of(pest.species), edit @rng, @strips, week)
+  }
+
+  for at, count in hunter_counts(@census) { @year.fewest[at] = min(@year.fewest[at], count) }
+  @weeks_run += 1
+  if @weeks_run % weeks_in_year == 0 {
+    @finished_years.push(FinishedYear { accounts: @year, strips: @strips })
+  }
+}
+
+// In one week, a strip changes its crop only at sowing, and then to the one that was planned. It's
+// cut only if it's still standing, its date has come and winter hasn't, and then it always is.
+spec fn follows_its_plan(before: Farm, after: Farm, place: Place) -> Bool {
+  week = before.weeks_run % 48
+  plan = if week == 0 { before.plan_to_sow(place) } else { before.standing_plan(place) }
+  done_before = if week == 0 { none } else { before.strips[place].cut_done }
+  is_due = done_before is none and plan.cut is some(due) and due <= week < 36
+  after.standing_plan(place) == plan
+    and if is_due {
+      after.strips[place].cut_done == week
+    } else {
+      after.strips[place].cut_done == done_before
+    }
+}
+
+fn Farm.sow(edit self) {
+  require @is_between_years()
+  claim identical(self, Farm {
+    ..old self,
+    chosen_plans: @chosen_plans,
+    strips: @strips,
+    cuts_due: @cuts_due,
+    year: @year,
+  })
+
+  claim @year == Year { costs: books.costs_of(@chosen_plans), fewest: hunter_counts(@census) }
+  claim every place: Place {
+    plan = (old self).plan_to_sow(place)
+    @chosen_plans[place] == plan
+      and @cuts_due[place] == plan.cut
+      and @strips[place] == (old @strips[place]).sown(plan.crop, (old self).next_soil(place))
+  }
+
+  soils = List.filled_by(strip_count, place => @next_soil(place))
+  @chosen_plans = @plans_to_sow()
+  for place, plan in @chosen_plans {
+    @strips[place].sow(plan.crop, soils[place])
+    @cuts_due[place] = plan.cut
+  }
+
+  @year = Year { costs: books.costs_of(@chosen_plans), fewest: hunter_counts(@census) }
+}
+
+fn Farm.tend_strips(edit self) {
+  claim every place: Place {
+    before = (old @strips)[place]
+    is_due = before.cut_done is none and @cuts_due[place] is some(due) and due <= @next_week() < 36
+    @strips[place].crop == before.crop
+      and @strips[place].soil == before.soil
+      and if is_due {
+        @strips[place].cut_done == @next_week()
+      } else {
+        @strips[place].cut_done == before.cut_done
+      }
+  }
+
+  week = @next_week()
+  for place, due in @cuts_due {
+    @strips[place].grow(week)
+    if @strips[place].cut_if_due(due, week) is some(harvest) {
+      @year.sales += harvest.sale
+      @year.lost_to_pests += harvest.lost
+    }
+  }
+}
+
+fn Farm.run_hunters(edit self, week: Week) {
+  claim every kind: Species, place: Place {
+    keeps_its_seasons((old @census).of(kind).tallies[place], @census.of(kind).tallies[place], week)
+  }
+
+  // They choose their strips, hunt and shelter in the cover that's really there.
+  claim before Pack.live(_, _, _, covers, _) { are_covers_of(covers, old @strips) }
+  claim before hunting.seek(_, _, _, covers) { are_covers_of(covers, old @strips) }
+  claim before hunting.hunt(_, _, _, place, cover, _) { cover == old @strips[place].cover }
+
+  covers = @covers()
+  for edit pack in @packs { pack.live(edit @census, edit @rng, covers, week) }
+}
+
+spec fn are_covers_of(covers: [Percent; strip_count], strips: [Strip; strip_count]) -> Bool {
+  every place: Place { covers[place] == strips[place].cover }
+}
+
+fn Farm.covers(self) -> [Percent; strip_count] {
+  var covers: [Percent; strip_count] = [0; strip_count]
+  for place, strip in @strips { covers[place] = strip.cover }
+  covers
+}
+
+fn Farm.lose_crops_to(edit self, pest: Pest) {
+  claim every place: Place {
+    @strips[place].crop == old @strips[place].crop
+      and @strips[place].soil == old @strips[place].soil
+      and @strips[place].cut_done == old @strips[place].cut_done
+  }
+
+  var worth = 0
+  for place in 0..strip_count {
+    worth += @strips[place].be_eaten(pest.bites(@census.of(pest.species).count(place)))
+  }
+
+  @crops_eaten[Int(pest)] = worth
+}
