@@ -18,6 +18,14 @@ pub data Year {
   fewest: [Size; 3],
 }
 
+// Takes in how many of each hunter there are at the end of a week.
+pub fn Year.note_fewest(edit self, counts: [Size; 3]) {
+  claim self == Year { ..old self, fewest: @fewest }
+  claim every at in 0..3 { @fewest[at] == min(old @fewest[at], counts[at]) }
+
+  for at, count in counts { @fewest[at] = min(@fewest[at], count) }
+}
+
 pub fn Year.profit(self) -> Int { @sales - @costs }
 
 pub fn Year.pays(self) -> Bool { @profit() > 0 }

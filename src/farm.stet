@@ -13,7 +13,7 @@
 //     cuts_due[place]            the standing plan's date
 //     strips[place].cut_done     the week in which it was really cut, once it has been
 //     cut_done_or_coming(place)  that week, or else the one in which it's really going to be
-part farm/forecasts, farm/planning, farm/proofs, farm/record, farm/week
+part farm/forecasts, farm/planning, farm/proofs, farm/record, farm/week, farm/week_rules
 
 import random { Rng }
 import ./books { FinishedYear, Year }
@@ -100,6 +100,8 @@ pub fn Farm.new(seed: u32, plans: Plans) -> Farm {
 }
 
 fn hunter_counts(census: Census) -> [Size; 3] {
+  claim every hunter: Hunter { result[Int(hunter)] == census.of(hunter.species).total() }
+
   [census.of(:lizard).total(), census.of(:kestrel).total(), census.of(:secretary).total()]
 }
 

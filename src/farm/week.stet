@@ -1,77 +1,24 @@
 // Runs one week: any sowing, the plants, the hunters and then the pests.
 part of farm
 
+// The rules that these claims name are spelled out in week_rules.stet.
 pub fn Farm.run_week(edit self) {
-  claim @weeks_run == old @weeks_run + 1 and @is_rotating == old @is_rotating
-  claim every place: Place {
-    @chosen_plans[place]
-      == if (old self).is_between_years() {
-        (old self).plan_to_sow(place)
-      } else {
-        old @chosen_plans[place]
-      }
-  }
+  claim @weeks_run == old @weeks_run + 1
 
-  // A different crop that the player has planned is sown, with its date, and so is a wild strip.
-  claim every place: Place {
-    chosen = old @chosen_plans[place]
-    if (old self).is_between_years()
-        and (chosen.crop != old @strips[place].crop or chosen.crop is :wild) {
-      @standing_plan(place) == chosen
-    }
-  }
+  // Crops, dates and soil.
+  claim @is_rotating == old @is_rotating
+  claim every place: Place { follows_its_plan(old self, self, place) }
+  claim every place: Place { rotates_as_promised(old self, self, place) }
+  claim every place: Place { has_the_forecast_soil(old self, self, place) }
 
-  // With rotation on, no strip but a wild one has the same crop two years running.
-  claim every place: Place {
-    if @is_rotating and old @weeks_run > 0 and (old self).is_between_years() {
-      @strips[place].crop != old @strips[place].crop or @strips[place].crop is :wild
-    }
-  }
+  // The books.
+  claim pays_costs_only_at_sowing(old self, self)
+  claim every hunter: Hunter { has_its_fewest(old self, self, hunter) }
+  claim records_only_a_finished_year(old self, self)
 
-  claim every place in 0..strip_count { follows_its_plan(old self, self, place) }
-  claim @year.costs
-    == if (old self).is_between_years() { books.costs_of(@chosen_plans) } else { old @year.costs }
-
-  // The record gains each year as it ends, and is never rewritten.
-  claim @finished_years
-    == if @is_between_years() {
-      old @finished_years + [FinishedYear { accounts: @year, strips: @strips }]
-    } else {
-      old @finished_years
-    }
-
-  // Soil changes only at sowing, and then to what was forecast just before.
-  claim every place: Place {
-    @strips[place].soil
-      == if (old self).is_between_years() {
-        (old self).next_soil(place)
-      } else {
-        old @strips[place].soil
-      }
-  }
-
-  // Until then, the forecast changes only if the player changes the plan.
-  claim every place: Place {
-    if not (old self).is_between_years() { @next_soil(place) == (old self).next_soil(place) }
-  }
-
-  // A year's fewest of a hunter is the least that it has had, from sowing to the end of this week.
-  claim every hunter: Hunter {
-    so_far = if (old self).is_between_years() {
-      (old @census).of(hunter.species).total()
-    } else {
-      old @year.fewest[Int(hunter)]
-    }
-
-    @year.fewest[Int(hunter)] == min(so_far, @census.of(hunter.species).total())
-  }
-
+  // The animals live by this week's season, and the hunters find this week's cuts made.
   claim every hunter: Hunter, place: Place {
-    keeps_its_seasons(
-      (old @census).of(hunter.species).tallies[place],
-      @census.of(hunter.species).tallies[place],
-      old @weeks_run % 48,
-    )
+    hunter_keeps_its_seasons(old self, self, hunter, place)
   }
 
   claim every Pest.live(_, _, _, _, week) returned _ { week == old @weeks_run % 48 }
@@ -94,26 +41,11 @@ pub fn Farm.run_week(edit self) {
     pest.live(edit @census.of(pest.species), edit @rng, @strips, week)
   }
 
-  for at, count in hunter_counts(@census) { @year.fewest[at] = min(@year.fewest[at], count) }
+  @year.note_fewest(hunter_counts(@census))
   @weeks_run += 1
   if @weeks_run % weeks_in_year == 0 {
     @finished_years.push(FinishedYear { accounts: @year, strips: @strips })
   }
-}
-
-// In one week, a strip changes its crop only at sowing, and then to the one that was planned. It's
-// cut only if it's still standing, its date has come and winter hasn't, and then it always is.
-spec fn follows_its_plan(before: Farm, after: Farm, place: Place) -> Bool {
-  week = before.weeks_run % 48
-  plan = if week == 0 { before.plan_to_sow(place) } else { before.standing_plan(place) }
-  done_before = if week == 0 { none } else { before.strips[place].cut_done }
-  is_due = done_before is none and plan.cut is some(due) and due <= week < 36
-  after.standing_plan(place) == plan
-    and if is_due {
-      after.strips[place].cut_done == week
-    } else {
-      after.strips[place].cut_done == done_before
-    }
 }
 
 fn Farm.sow(edit self) {
@@ -134,6 +66,7 @@ fn Farm.sow(edit self) {
       and @strips[place] == (old @strips[place]).sown(plan.crop, (old self).next_soil(place))
   }
 
+  // The soil goes by last year's crops and plans, so it's worked out before those are replaced.
   soils = List.filled_by(strip_count, place => @next_soil(place))
   @chosen_plans = @plans_to_sow()
   for place, plan in @chosen_plans {
