@@ -85,6 +85,8 @@ pub fn Farm.new(seed: u32, plans: Plans) -> Farm {
     for _ in 0..first_on_farm(kind) { census.of(kind).admit(rng.below(strip_count), 1) }
   }
 
+  // A Farm has to meet its claims as soon as it's built, so its plans, strips and dates must agree.
+  // Ten wild strips plainly do, and `set_plan` keeps them agreeing as it lays out the real ones.
   var land = Farm {
     chosen_plans: [Plan.usual(:wild); strip_count],
     strips: [Strip.new(:wild); strip_count],

@@ -8,7 +8,8 @@ pub fn Farm.standing_plan(self, place: Place) -> Plan {
 
 // What the strip will be sown with, if nothing more is changed.
 pub fn Farm.plan_to_sow(self, place: Place) -> Plan {
-  // The next crop in the order, cut in the week that it's ripe.
+  // The next crop in the order, cut in the week that it's ripe. They're written out here, so that a
+  // slip in the tables of crops.stet shows.
   claim result
     == if @is_rotating and @weeks_run > 0 and @chosen_plans[place].crop == @strips[place].crop {
       match @strips[place].crop {

@@ -2,7 +2,8 @@
 part of farm
 
 // A sowing with rotation on leaves the whole farm just as one does with it off, if the player has
-// chosen the same crops and dates.
+// chosen the same crops and dates. A claim can't call a method that edits, so this makes the calls
+// in its body, and claims that their comparison is always true.
 pub fn rotation_sows_as_by_hand(land: Farm) -> ProofOnly<Bool> {
   require land.is_between_years() and land.weeks_run > 0
   claim result

@@ -42,6 +42,9 @@ pub fn Farm.run_week(edit self) {
   }
 
   @year.note_fewest(hunter_counts(@census))
+
+  // The farm's claims don't hold between the last week of a year and its record, so no method can
+  // be called here, not even `is_between_years`.
   @weeks_run += 1
   if @weeks_run % weeks_in_year == 0 {
     @finished_years.push(FinishedYear { accounts: @year, strips: @strips })
