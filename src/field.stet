@@ -1,7 +1,5 @@
 // The strips side by side, each with its plan and its animals.
 import extra/tui { Frame, Style }
-import ./calendar
-import ./farm { Farm }
 import ./game { Game }
 import ./paint { backdrop, centered, faint, highlight, ink, plain }
 import ./species { Species, species_count }
@@ -46,33 +44,4 @@ fn draw_column(edit frame: Frame, game: Game, place: Place) {
     (text, color) = if count == 0 { ("·", faint) } else { ("{count}", paint.species_color(kind)) }
     frame.put(left, 2 + row, centered(text.pad_start(4), width), ink(color, on))
   }
-}
-
-// A line about the selected strip as it stands now, to go with the table.
-pub fn describe_selected(game: Game) -> Text {
-  plan = game.shown_plan(game.selected)
-  ground = game.farm.strips[game.selected]
-  name = "Strip {game.selected + 1}"
-  if plan.crop != ground.crop {
-    date = game.farm.cut_done_or_coming(game.selected).map(week => calendar.short_name(week))
-      else "never"
-    return "{name}: {plan.crop.name} from the next sowing. Until then {ground.crop.name}, cut {date}."
-  }
-
-  damage = if ground.crop.price > 0 { ", pests ate {ground.percent_eaten()}%" } else { "" }
-  "{name}: cover {ground.cover}%{damage}. {describe_next_cut(game.farm, game.selected)}."
-}
-
-fn describe_next_cut(land: Farm, place: Place) -> Text {
-  if land.is_harvest_over(place) {
-    return "Next year it {describe_worth(land.next_worth(place))}"
-  }
-
-  week = land.cut_done_or_coming(place) else return "It will earn nothing"
-  cut = if week == land.next_week() { "Its cut next week" } else { "Its cut" }
-  "{cut} {describe_worth(land.strips[place].worth_in(week))}"
-}
-
-fn describe_worth(worth: Size) -> Text {
-  if worth == 0 { "will earn nothing" } else { "is worth up to {paint.money(worth)}" }
 }

@@ -3,11 +3,11 @@ import extra/tui { Frame, Style }
 import ./books
 import ./calendar { Season, weeks_in_season, weeks_in_year }
 import ./crops { Crop }
-import ./field
 import ./game { Game }
 import ./hunters { safe_cover }
 import ./paint { bars, crop_color, faint, ink, money, plain }
 import ./strip { Place, Strip, strip_count }
+import ./strip_line
 
 const first_column = 11
 const notes_column = first_column + weeks_in_year + 2
@@ -41,7 +41,7 @@ pub fn draw(edit frame: Frame, game: Game) {
   draw_totals(edit frame, 2 + strip_count, game, years)
 
   // A date can move this year's cut too, which the calendar doesn't show.
-  frame.put(0, 4 + strip_count, field.describe_selected(game), ink(plain))
+  frame.put(0, 4 + strip_count, strip_line.describe_selected(game), ink(plain))
   draw_crops(edit frame, 5 + strip_count)
 }
 

@@ -4,6 +4,7 @@ import ./field { label_width, strip_width }
 import ./game { Game }
 import ./paint { backdrop, centered, crop_color, faint, highlight, ink, money, plain }
 import ./strip { Place, strip_count }
+import ./strip_line
 
 // Three rows of figures, and one below them.
 const year_height = 4
@@ -47,7 +48,7 @@ fn draw_next_sowing(edit frame: Frame, top: Size, game: Game) {
   draw_row(edit frame, top + 2, " Cut", game.selected, place => (plans[place].cut_name(), plain))
 
   // A date can move this year's cut too, which the row above doesn't show.
-  frame.put(0, top + 3, field.describe_selected(game), ink(plain))
+  frame.put(0, top + 3, strip_line.describe_selected(game), ink(plain))
 }
 
 // `cell` gives a strip's text and its color.

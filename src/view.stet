@@ -14,6 +14,7 @@ import ./picture
 import ./planner
 import ./report
 import ./soil_page
+import ./strip_line
 
 const min_columns = 80
 const min_rows = 24
@@ -77,7 +78,7 @@ fn field_page(game: Game, spare_rows: Size) {
   picture_height = picture.min_height + min(spare_rows / 2, 6)
   ui.canvas(height: :fixed(picture_height), (edit frame) => picture.draw(edit frame, game.farm))
   ui.canvas(height: :fixed(field.table_height), (edit frame) => field.draw_table(edit frame, game))
-  ui.label(field.describe_selected(game))
+  ui.label(strip_line.describe_selected(game))
   ui.row(height: :fill, gap: 1, () => {
     ui.canvas((edit frame) => graphs.draw(edit frame, game, 2 * weeks_in_year))
     ui.canvas(width: :fixed(food_web.width), (edit frame) => food_web.draw(edit frame, game))
