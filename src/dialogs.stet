@@ -2,9 +2,9 @@
 import extra/term_ui as ui
 import extra/tui { Style }
 import ./books { good_years_to_win }
-import ./field { repeat_mark }
 import ./game { Dialog, Game, Page }
 import ./hunters { Hunter }
+import ./paint { repeat_mark }
 import ./soil
 
 pub fn show(edit game: Game, dialog: Dialog) {

@@ -1,12 +1,12 @@
 // Each population over time, with the harvests marked beneath.
 import extra/tui { Frame }
 import ./calendar { weeks_in_year }
-import ./field { label_width }
 import ./game { Game }
 import ./history { Sample }
 import ./hunters { Hunter }
 import ./paint { bars, faint, ink, plain, species_color }
 import ./species { Species, species_count }
+import ./strip_columns { label_width }
 
 // The weeks that one column shows, and how many had been run by the first of them.
 type Column { first_week: Size, samples: [Sample] }

@@ -16,6 +16,9 @@ pub const bad: u8 = 203
 // From none to eight eighths of a cell.
 pub const bars = [" ", "▁", "▂", "▃", "▄", "▅", "▆", "▇", "█"]
 
+// This follows a grain that will be sown again.
+pub const repeat_mark = "!"
+
 pub fn ink(color: u8, on: u8 = backdrop, bold: Bool = false) -> Style {
   Style { color: :numbered(color), background: :numbered(on), bold }
 }

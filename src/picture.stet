@@ -5,15 +5,15 @@ import extra/tui { Frame }
 import ./calendar { Season, Week, season_of }
 import ./crops { Crop }
 import ./farm { Farm }
-import ./field { label_width, strip_width }
 import ./hunting { in_view }
 import ./paint { ink, species_color }
 import ./species { Species }
 import ./strip { Place, Strip, stubble_cover }
+import ./strip_columns { strip_left, strip_width }
 
 pub const min_height = 6
 
-const soil: u8 = 236
+const earth_color: u8 = 236
 
 table sky_color(season: Season) -> u8 {
   :spring => 23
@@ -75,7 +75,7 @@ pub fn draw(edit frame: Frame, land: Farm) {
   var scene = empty_scene(frame.columns, frame.rows, season_of(week))
   draw_tree(edit scene, season_of(week))
   for place, ground in land.strips {
-    left = label_width + place * width
+    left = strip_left(frame, place)
     draw_plants(edit scene, left, width, ground, week)
     draw_small_animals(edit scene, left, width, land, place)
     draw_birds(edit scene, left, width, land, place)
@@ -87,7 +87,7 @@ pub fn draw(edit frame: Frame, land: Farm) {
 fn empty_scene(columns: Size, rows: Size, season: Season) -> Scene {
   var scene = Scene { frame: Frame.new((columns, rows)), backgrounds: [] }
   for row in 0..rows {
-    background = if row == rows - 1 { soil } else { sky_color(season) }
+    background = if row == rows - 1 { earth_color } else { sky_color(season) }
     scene.backgrounds.push(List.filled(columns, background))
     scene.frame.put(0, row, " ".repeat(columns), ink(background, background))
   }

@@ -2,6 +2,7 @@ import ./farm { monoculture }
 import ./games { farm_after_weeks }
 import ./patchworks { patchwork, staggered }
 import ./strip { strip_count }
+import ./strip_columns { label_width }
 import ./weeks { not_hidden }
 
 fn drawn(land: Farm, size: (Int, Int) = (80, 6)) -> Text {

@@ -1,9 +1,9 @@
 // What each strip has grown and earned, and what that has done to its soil.
-import extra/tui { Frame, Style }
-import ./field { label_width, strip_width }
+import extra/tui { Frame }
 import ./game { Game }
-import ./paint { backdrop, centered, crop_color, faint, highlight, ink, money, plain }
-import ./strip { Place, strip_count }
+import ./paint { crop_color, faint, ink, money, plain }
+import ./strip { strip_count }
+import ./strip_columns { draw_row }
 import ./strip_line
 
 // Three rows of figures, and one below them.
@@ -49,25 +49,4 @@ fn draw_next_sowing(edit frame: Frame, top: Size, game: Game) {
 
   // A date can move this year's cut too, which the row above doesn't show.
   frame.put(0, top + 3, strip_line.describe_selected(game), ink(plain))
-}
-
-// `cell` gives a strip's text and its color.
-fn draw_row(
-  edit frame: Frame,
-  row: Size,
-  label: Str,
-  selected: Place,
-  cell: fn(Place) -> (Text, u8),
-  is_heading: Bool = false,
-) {
-  frame.put(0, row, label, ink(faint))
-  width = strip_width(frame)
-  for place in 0..strip_count {
-    (text, color) = cell(place)
-    style = ink(color, if place == selected { highlight } else { backdrop })
-
-    // The selection is reversed as well as shaded, so that it shows with no colors.
-    reverse = is_heading and place == selected
-    frame.put(label_width + place * width, row, centered(text, width), Style { ..style, reverse })
-  }
 }

@@ -4,17 +4,14 @@ import extra/tui { Key, Run, Style }
 import ./calendar { weeks_in_year }
 import ./crops { Crop }
 import ./dialogs
-import ./field
-import ./food_web
+import ./field_page
 import ./game { Game, Page }
 import ./graphs
 import ./ledger_page
 import ./paint { faint, ink, plain }
-import ./picture
 import ./planner
 import ./report
 import ./soil_page
-import ./strip_line
 
 const min_columns = 80
 const min_rows = 24
@@ -59,7 +56,7 @@ fn screen(game: Game, columns: Size, rows: Size) {
   ui.column(height: :fill, style: ink(plain), () => {
     header(game, columns)
     match game.page {
-      :field => field_page(game, rows - min_rows)
+      :field => field_page.show(game, rows - min_rows)
       :plan => ui.canvas((edit frame) => planner.draw(edit frame, game))
       :graphs => ui.canvas((edit frame) => graphs.draw(edit frame, game, 6 * weeks_in_year))
       :ledger => ui.canvas((edit frame) => ledger_page.draw(edit frame, game))
@@ -70,18 +67,6 @@ fn screen(game: Game, columns: Size, rows: Size) {
     (news, color) = report.news(game.farm)
     ui.label(news, style: ink(color))
     key_line(game)
-  })
-}
-
-// The picture takes some of a tall window's spare rows, and the graphs take the rest.
-fn field_page(game: Game, spare_rows: Size) {
-  picture_height = picture.min_height + min(spare_rows / 2, 6)
-  ui.canvas(height: :fixed(picture_height), (edit frame) => picture.draw(edit frame, game.farm))
-  ui.canvas(height: :fixed(field.table_height), (edit frame) => field.draw_table(edit frame, game))
-  ui.label(strip_line.describe_selected(game))
-  ui.row(height: :fill, gap: 1, () => {
-    ui.canvas((edit frame) => graphs.draw(edit frame, game, 2 * weeks_in_year))
-    ui.canvas(width: :fixed(food_web.width), (edit frame) => food_web.draw(edit frame, game))
   })
 }
 

@@ -1,4 +1,3 @@
-import ./calendar { weeks_in_year }
 import ./crops { Plan }
 import ./player { Player, down, screen_after, up, weeks }
 import ./screens { crop_and_date, row_of }
