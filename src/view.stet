@@ -1,16 +1,18 @@
 // What the screen shows, and what each key does.
 import extra/term_ui as ui
-import extra/tui { Key, Run, Style }
+import extra/tui { Key, Run }
 import ./calendar { weeks_in_year }
 import ./crops { Crop }
 import ./dialogs
 import ./field_page
-import ./game { Game, Page }
+import ./game { Game }
 import ./graphs
+import ./heading
 import ./ledger_page
+import ./news
 import ./paint { faint, ink, plain }
 import ./planner
-import ./report
+import ./years_page
 import ./soil_page
 
 const min_columns = 80
@@ -54,51 +56,20 @@ fn ask_for_room() {
 
 fn screen(game: Game, columns: Size, rows: Size) {
   ui.column(height: :fill, style: ink(plain), () => {
-    header(game, columns)
+    heading.show(game, columns)
     match game.page {
       :field => field_page.show(game, rows - min_rows)
       :plan => ui.canvas((edit frame) => planner.draw(edit frame, game))
       :graphs => ui.canvas((edit frame) => graphs.draw(edit frame, game, 6 * weeks_in_year))
       :ledger => ui.canvas((edit frame) => ledger_page.draw(edit frame, game))
-      :years => ui.canvas((edit frame) => report.draw(edit frame, game.farm.finished_years))
+      :years => ui.canvas((edit frame) => years_page.draw(edit frame, game.farm.finished_years))
       :soil => ui.canvas((edit frame) => soil_page.draw(edit frame, game))
     }
 
-    (news, color) = report.news(game.farm)
-    ui.label(news, style: ink(color))
+    (line, color) = news.latest(game.farm)
+    ui.label(line, style: ink(color))
     key_line(game)
   })
-}
-
-fn header(game: Game, columns: Size) {
-  clock = if game.is_running { game.speed.symbol } else { "paused" }
-  goal = " {report.goal(game.farm.finished_years)} "
-  room = columns - Page.all.sum(page => 1 + page.title.size) - goal.char_count() - "  paused".size
-  ui.row(() => {
-    ui.label("{date(game.farm.weeks_run, room)}  {clock}", style: ink(plain, bold: true))
-    ui.spacer()
-    ui.label(goal, style: ink(paint.good))
-    for page in Page.all {
-      style = if page == game.page {
-        Style { ..ink(plain, bold: true), underline: true }
-      } else {
-        ink(faint)
-      }
-
-      ui.label(" ")
-      ui.label(page.title, style: style)
-    }
-  })
-}
-
-// The screen shows the farm as the last week left it. After a century, the week's whole name may
-// not fit in `room` columns.
-fn date(weeks_run: Size, room: Int) -> Text {
-  if weeks_run == 0 { return "Year 1, before sowing" }
-  last = weeks_run - 1
-  (year, week) = (last / weeks_in_year + 1, last % weeks_in_year)
-  in_full = "Year {year}, {calendar.long_name(week)}"
-  if in_full.size <= room { in_full } else { "Year {year}, {calendar.short_name(week)}" }
 }
 
 fn key_line(game: Game) {

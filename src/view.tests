@@ -1,5 +1,4 @@
-import ./games { replan, run_rotating_by_hand, run_years }
-import ./patchworks { hint, patchwork }
+import ./game { Page }
 import ./screens { crop_and_date }
 import ./player { Player, screen_after, weeks }
 
@@ -23,20 +22,6 @@ test "any keys can be pressed in a window of any size" (choices: List<u8>, colum
 test "no page is cut short on the smallest screen" {
   screen = screen_after(weeks(each(0, 70, 10 * 48)) + "\t".repeat(each(0..Page.all.size)))
   expect not screen.contains("…") and screen.contains("q quit")
-}
-
-test "the heading fits the smallest screen after a late win, and after a century" {
-  var player = Player.new()
-  replan(edit player.game.farm, patchwork("hay wild ".repeat(5)))
-  run_years(edit player.game, 10)
-  run_rotating_by_hand(edit player.game, hint, 89)
-
-  pages = "Field Plan Graphs Ledger Years Soil"
-  expect player.press("\r").lines()[0] == "Year 99, Winter week 12  paused ★ Won in 16  {pages}"
-
-  run_years(edit player.game, 1)
-  expect player.press("").lines()[0] == "Year 100, Win 12  paused        ★ Won in 16  {pages}"
-  expect player.resize((81, 24)).starts_with("Year 100, Winter week 12  paused ★")
 }
 
 test "every page says that rotation is on, and keeps all of its keys on the smallest screen" {

@@ -1,45 +1,8 @@
-// How the years have gone, and how near the goal is.
+// The Years page: each finished year's money, and its fewest hunters.
 import extra/tui { Frame }
-import ./books { FinishedYear, Year, good_run, good_years_to_win, year_of_win }
-import ./farm { Farm }
+import ./books { FinishedYear, Year }
 import ./hunters { Hunter }
 import ./paint { faint, ink, money, plain }
-
-// A dot for each good year of the run that's needed.
-pub fn goal(years: [FinishedYear]) -> Text {
-  if year_of_win(years) is some(year) { return "★ Won in {year}" }
-  run = good_run(years)
-  "Goal {"●".repeat(run)}{"○".repeat(good_years_to_win - run)}"
-}
-
-// One line about the year so far, and its color.
-pub fn news(land: Farm) -> (Text, u8) {
-  if land.weeks_run == 0 {
-    return (
-      "Plan the strips, and press Space to sow. Press ? to see how the farm works.",
-      paint.warning,
-    )
-  }
-
-  year = land.year
-  lost = Hunter.all
-    .filter(hunter => not year.keeps(hunter))
-    .map(hunter => hunter.species.title.lower_ascii())
-  shortage = if lost.is_empty() { "" } else { " Too few {lost.join(", ")}." }
-  if not land.is_between_years() {
-    return (
-      "Sales {money(year.sales)}, costs {money(year.costs)}.{shortage}",
-      if lost.is_empty() { plain } else { paint.bad },
-    )
-  }
-
-  outcome = "Year {land.finished_years.size} {if year.profit() < 0 { "lost" } else { "made" }} {money(year.profit().abs())}"
-  if year.is_good() {
-    return ("{outcome}, and kept its hunters. Space sows.", paint.good)
-  }
-
-  ("{outcome}.{shortage} Space sows.", if lost.is_empty() { paint.warning } else { paint.bad })
-}
 
 const cell_width = 10
 const hunters_column = 4 + 4 * cell_width
