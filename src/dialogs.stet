@@ -4,6 +4,7 @@ import extra/tui { Style }
 import ./books { good_years_to_win }
 import ./game { Dialog, Game, Page }
 import ./hunters { Hunter }
+import ./keys
 import ./paint { repeat_mark }
 import ./soil
 
@@ -25,7 +26,7 @@ pub fn show(edit game: Game, dialog: Dialog) {
         ui.text("Rotation's next crops aren't part of it.")
       }
 
-      quit_key(edit game)
+      keys.handle_quit(edit game)
       if ui.is_pressed(:char('y'), help: "start again") { game.restart() }
       play_on_keys(edit game)
       ui.key_help()
@@ -47,19 +48,12 @@ fn boxed(edit game: Game, title: Str, width: Size, content: fn()) {
       game.dialog = none
     }
 
-    quit_key(edit game)
+    keys.handle_quit(edit game)
   })
 }
 
 fn play_on_keys(edit game: Game) {
   if ui.is_pressed(:char('n'), help: "play on") or ui.is_pressed(:escape) { game.dialog = none }
-}
-
-// Asks first if there's a game to lose. A dialog takes every key, so each has to listen for this
-// one itself.
-pub fn quit_key(edit game: Game) {
-  if not ui.is_pressed(:char('q')) { return }
-  if game.farm.weeks_run == 0 { ui.quit() } else { game.dialog = :quit }
 }
 
 fn help(page: Page) {
@@ -79,19 +73,7 @@ fn help(page: Page) {
 
   // The smallest screen has no row to spare between these.
   ui.column(() => {
-    ui.text(keys(page))
+    ui.text(keys.help(page))
     ui.label("Enter closes this.", style: ui.theme().muted)
   })
-}
-
-fn keys(page: Page) -> Text {
-  (strip_keys, cut_keys) = if page is :plan { ("↑ ↓", "→ ←") } else { ("← →", "↑ ↓") }
-  """
-    {strip_keys}  choose a strip                         Space  run or pause
-    {cut_keys}  cut it later or earlier, or never      .      run one week
-    1-5  sow it next with barley, wheat,        + -    faster or slower
-         millet or hay, or leave it wild        Tab    next page
-    r    start again with the same plan         q      quit
-    o    turn rotation on or off: barley, wheat, millet, hay, barley
-    """
 }

@@ -1,8 +1,5 @@
-// What each key does.
-import extra/term_ui as ui
-import ./crops { Crop, Plan }
+import ./crops { Plan }
 import ./farm
-import ./game { Page }
 import ./player { Player, down, left, right, screen_after, shift_tab, up, weeks }
 import ./screens { crop_and_date }
 

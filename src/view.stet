@@ -1,16 +1,15 @@
-// What the screen shows, and what each key does.
+// Puts the screen together, and passes each key and each week to the game.
 import extra/term_ui as ui
-import extra/tui { Key, Run }
 import ./calendar { weeks_in_year }
-import ./crops { Crop }
 import ./dialogs
 import ./field_page
 import ./game { Game }
 import ./graphs
 import ./heading
+import ./keys
 import ./ledger_page
 import ./news
-import ./paint { faint, ink, plain }
+import ./paint { ink, plain }
 import ./planner
 import ./years_page
 import ./soil_page
@@ -40,7 +39,7 @@ pub fn show(edit game: Game, columns: Int, rows: Int) {
   screen(game, columns, rows)
   if game.dialog is some(dialog) { return dialogs.show(edit game, dialog) }
 
-  handle_keys(edit game)
+  keys.handle(edit game)
   if game.is_running and ui.every("week", game.speed.week_lasts) { game.run_week() }
 }
 
@@ -68,66 +67,6 @@ fn screen(game: Game, columns: Size, rows: Size) {
 
     (line, color) = news.latest(game.farm)
     ui.label(line, style: ink(color))
-    key_line(game)
+    keys.show_line(game)
   })
-}
-
-fn key_line(game: Game) {
-  (strip_keys, cut_keys) = if game.page is :plan { ("↑↓", "←→") } else { ("←→", "↑↓") }
-  keys = [
-    (strip_keys, "strip"),
-    ("1-5", "crop"),
-    (cut_keys, "cut"),
-    ("Space", if game.is_running { "pause" } else { "run" }),
-    ("+-", "speed"),
-    ("Tab", "page"),
-    ("?", "help"),
-    ("q", "quit"),
-  ]
-
-  // The keys close up, to leave room for the sign in 80 columns.
-  gap = if game.farm.is_rotating { " " } else { "  " }
-  var runs = List<Run>()
-  for (key, action) in keys {
-    runs.push(Run { text: key, style: ink(plain, bold: true) })
-    runs.push(Run { text: " {action}{gap}", style: ink(faint) })
-  }
-
-  if game.farm.is_rotating {
-    runs.push(Run { text: "Rotation on", style: ink(paint.good, bold: true) })
-  }
-
-  ui.styled_text(runs, wraps: false)
-}
-
-fn handle_keys(edit game: Game) {
-  // The plan has the strips down the page and the weeks across it, so its arrows are swapped.
-  [previous, next, earlier, later]: [Key; 4] = if game.page is :plan {
-    [:up, :down, :left, :right]
-  } else {
-    [:left, :right, :down, :up]
-  }
-
-  if ui.is_pressed(previous) { game.select_next(-1) }
-  if ui.is_pressed(next) { game.select_next(1) }
-  if ui.is_pressed(earlier) { game.move_cut(:earlier) }
-  if ui.is_pressed(later) { game.move_cut(:later) }
-  for at, digit in "12345".char_list() {
-    if ui.is_pressed(:char(digit)) { game.choose_crop(Crop.all[at]) }
-  }
-
-  if ui.is_pressed(:char('o')) { game.toggle_rotation() }
-  if ui.is_pressed(:char(' ')) { game.is_running = not game.is_running }
-  if ui.is_pressed(:char('.')) {
-    game.is_running = false
-    game.run_week()
-  }
-
-  if ui.is_pressed(:char('+')) or ui.is_pressed(:char('=')) { game.change_speed(1) }
-  if ui.is_pressed(:char('-')) { game.change_speed(-1) }
-  if ui.is_pressed(:tab) { game.turn_page(1) }
-  if ui.is_pressed(:tab, mods: :shift) { game.turn_page(-1) }
-  if ui.is_pressed(:char('r')) { game.dialog = :restart }
-  if ui.is_pressed(:char('?')) { game.dialog = :help }
-  dialogs.quit_key(edit game)
 }
