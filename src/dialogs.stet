@@ -8,48 +8,67 @@ import ./keys
 import ./paint { repeat_mark }
 import ./soil
 
-pub fn show(edit game: Game, dialog: Dialog) {
-  match dialog {
-    :help => {
-      page = game.page
-      boxed(edit game, "Hunters in the Stubble", 78, () => help(page))
-    }
-    :won => boxed(edit game, "A patchwork that lasts", 50, () => {
-      ui.text(
-        "{good_years_to_win} years in a row have paid and kept their hunters. You've won! Play on to see how much more this farm can earn."
-      )
-      ui.label("Enter closes this.", style: ui.theme().muted)
-    })
-    :restart => ui.dialog("restart", "Start again?", () => {
-      ui.text("The farm goes back to year 1, with this plan.")
-      if game.farm.plans_to_sow() != game.farm.chosen_plans {
-        ui.text("Rotation's next crops aren't part of it.")
-      }
+table title_of(dialog: Dialog) -> Str {
+  :help    => "Hunters in the Stubble"
+  :won     => "A patchwork that lasts"
+  :restart => "Start again?"
+  :quit    => "Quit the game?"
+}
 
+pub fn show(edit game: Game, dialog: Dialog) {
+  ui.dialog(
+    dialog.name,
+    title_of(dialog),
+    width: :fixed(if dialog is :help { 78 } else { 50 }),
+    () => {
+      // A dialog takes every key, so it has to listen for q itself. That must come before its own
+      // keys, for the proof in view.stet that a game under way never quits unasked. The prover
+      // doesn't know that keys come one at a time, and a y that starts again leaves a game that q
+      // quits at once.
       keys.handle_quit(edit game)
-      if ui.is_pressed(:char('y'), help: "start again") { game.restart() }
-      play_on_keys(edit game)
-      ui.key_help()
-    })
-    :quit => ui.dialog("quit", "Quit the game?", () => {
-      ui.text("Nothing is saved, so this farm will be lost.")
-      if ui.is_pressed(:char('y'), help: "quit") { ui.quit() }
-      play_on_keys(edit game)
-      ui.key_help()
-    })
+
+      page = game.page
+      match dialog {
+        :help => notice(edit game, () => help(page))
+        :won => notice(edit game, () => announce_win())
+        :restart => ask_to_restart(edit game)
+        :quit => ask_to_quit(edit game)
+      }
+    },
+  )
+}
+
+// The inside of a dialog that asks nothing, and is only there to be read.
+fn notice(edit game: Game, content: fn()) {
+  ui.column(gap: 1, padding: (1, 0), content)
+  if ui.is_pressed(:enter) or ui.is_pressed(:escape) or ui.is_pressed(:char('?')) {
+    game.dialog = none
   }
 }
 
-// A dialog that's only there to be read.
-fn boxed(edit game: Game, title: Str, width: Size, content: fn()) {
-  ui.dialog(title, title, width: :fixed(width), () => {
-    ui.column(gap: 1, padding: (1, 0), content)
-    if ui.is_pressed(:enter) or ui.is_pressed(:escape) or ui.is_pressed(:char('?')) {
-      game.dialog = none
-    }
+fn announce_win() {
+  ui.text(
+    "{good_years_to_win} years in a row have paid and kept their hunters. You've won! Play on to see how much more this farm can earn."
+  )
+  ui.label("Enter closes this.", style: ui.theme().muted)
+}
 
-    keys.handle_quit(edit game)
-  })
+fn ask_to_restart(edit game: Game) {
+  ui.text("The farm goes back to year 1, with this plan.")
+  if game.farm.plans_to_sow() != game.farm.chosen_plans {
+    ui.text("Rotation's next crops aren't part of it.")
+  }
+
+  if ui.is_pressed(:char('y'), help: "start again") { game.restart() }
+  play_on_keys(edit game)
+  ui.key_help()
+}
+
+fn ask_to_quit(edit game: Game) {
+  ui.text("Nothing is saved, so this farm will be lost.")
+  if ui.is_pressed(:char('y'), help: "quit") { ui.quit() }
+  play_on_keys(edit game)
+  ui.key_help()
 }
 
 fn play_on_keys(edit game: Game) {
