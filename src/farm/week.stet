@@ -62,6 +62,12 @@ fn Farm.sow(edit self) {
   })
 
   claim @year == Year { costs: books.costs_of(@chosen_plans), fewest: hunter_counts(@census) }
+
+  // This follows from the two above, but the proof of `run_week` takes a long search to see that.
+  claim every hunter: Hunter {
+    @year.fewest[Int(hunter)] == (old @census).of(hunter.species).total()
+  }
+
   claim every place: Place {
     plan = (old self).plan_to_sow(place)
     @chosen_plans[place] == plan
@@ -81,6 +87,7 @@ fn Farm.sow(edit self) {
 }
 
 fn Farm.tend_strips(edit self) {
+  claim @year.fewest == old @year.fewest
   claim every place: Place {
     before = (old @strips)[place]
     is_due = before.cut_done is none and @cuts_due[place] is some(due) and due <= @next_week() < 36

@@ -51,13 +51,13 @@ spec fn pays_costs_only_at_sowing(before: Farm, after: Farm) -> Bool {
 
 // A year's fewest of a hunter is the least that it has had, from sowing to the end of this week.
 spec fn has_its_fewest(before: Farm, after: Farm, hunter: Hunter) -> Bool {
-  so_far = if before.is_between_years() {
-    before.census.of(hunter.species).total()
-  } else {
-    before.year.fewest[Int(hunter)]
-  }
+  after.year.fewest[Int(hunter)]
+    == min(fewest_so_far(before, hunter), after.census.of(hunter.species).total())
+}
 
-  after.year.fewest[Int(hunter)] == min(so_far, after.census.of(hunter.species).total())
+spec fn fewest_so_far(before: Farm, hunter: Hunter) -> Int {
+  if before.is_between_years() { return before.census.of(hunter.species).total() }
+  before.year.fewest[Int(hunter)]
 }
 
 // The record gains each year as it ends, and is never rewritten.
