@@ -16,26 +16,21 @@ table title_of(dialog: Dialog) -> Str {
 }
 
 pub fn show(edit game: Game, dialog: Dialog) {
-  ui.dialog(
-    dialog.name,
-    title_of(dialog),
-    width: :fixed(if dialog is :help { 78 } else { 50 }),
-    () => {
-      // A dialog takes every key, so it has to listen for q itself. That must come before its own
-      // keys, for the proof in view.stet that a game under way never quits unasked. The prover
-      // doesn't know that keys come one at a time, and a y that starts again leaves a game that q
-      // quits at once.
-      keys.handle_quit(edit game)
+  width = if dialog is :help { 78 } else { 50 }
+  ui.dialog(dialog.name, title_of(dialog), width: :fixed(width), () => {
+    // A dialog takes every key, so it has to listen for q itself. It does that before its own keys,
+    // for the proof in view.stet that a game under way never quits unasked. The prover doesn't know
+    // that keys come one at a time, so otherwise it would see a y start again, and a q then quit.
+    keys.handle_quit(edit game)
 
-      page = game.page
-      match dialog {
-        :help => notice(edit game, () => help(page))
-        :won => notice(edit game, () => announce_win())
-        :restart => ask_to_restart(edit game)
-        :quit => ask_to_quit(edit game)
-      }
-    },
-  )
+    page = game.page
+    match dialog {
+      :help => notice(edit game, () => help(page))
+      :won => notice(edit game, () => announce_win())
+      :restart => ask_to_restart(edit game)
+      :quit => ask_to_quit(edit game)
+    }
+  })
 }
 
 // The inside of a dialog that asks nothing, and is only there to be read.

@@ -31,18 +31,11 @@ fn draw_table(edit frame: Frame, game: Game) {
   paint.clear(edit frame)
   draw_plans(edit frame, game)
   for at, kind in Species.all {
-    color = species_color(kind)
-    draw_row(
-      edit frame,
-      2 + at,
-      paint.short_title(kind),
-      game.selected,
-      label_color: color,
-      place => {
-        count = game.farm.census.of(kind).count(place)
-        if count == 0 { ("·".pad_start(4), faint) } else { ("{count}".pad_start(4), color) }
-      },
-    )
+    (title, color) = (paint.short_title(kind), species_color(kind))
+    draw_row(edit frame, 2 + at, title, game.selected, label_color: color, place => {
+      count = game.farm.census.of(kind).count(place)
+      if count == 0 { ("·".pad_start(4), faint) } else { ("{count}".pad_start(4), color) }
+    })
   }
 }
 

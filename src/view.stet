@@ -11,8 +11,8 @@ import ./ledger_page
 import ./news
 import ./paint { ink, plain }
 import ./planner
-import ./years_page
 import ./soil_page
+import ./years_page
 
 const min_columns = 80
 const min_rows = 24

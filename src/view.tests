@@ -1,6 +1,6 @@
 import ./game { Page }
-import ./screens { crop_and_date }
 import ./player { Player, screen_after, weeks }
+import ./screens { crop_and_date }
 
 test "the game opens paused, on ten strips of wheat" {
   screen = screen_after("")
