@@ -73,7 +73,7 @@ pub fn RunWeek.prey_for(self, hunter: Species, prey: Species, place: Place) -> S
 // Full cover hides 95% of the prey.
 pub fn not_hidden(count: Size, ground: Strip) -> Size { count - count * ground.cover * 95 / 10_000 }
 
-// These are from NOTES.md, so that a slip in the program's own table shows.
+// These are from README.md, so that a slip in the program's own table shows.
 pub table sight_of(hunter: Hunter) -> Size {
   :lizard    => 1
   :kestrel   => 4
